@@ -1,0 +1,52 @@
+/*
+ * The course's B+ tree: a sorted index of distinct keys, which sit in linked leaf pages.
+ *
+ * A page holds at most `capacity` keys. A branch with n keys has n + 1 children, and child i holds
+ * the keys k with keys[i - 1] <= k < keys[i].
+ *
+ * The module aborts if memory runs out, or if it's given a page that isn't in use.
+ */
+#ifndef BTREE_H
+#define BTREE_H
+
+#include <stdint.h>
+
+#define BT_MIN_CAPACITY 2
+#define BT_MAX_CAPACITY 65535
+#define BT_NO_PAGE (-1)
+
+typedef int64_t bt_key;
+typedef int32_t bt_pageno;
+typedef struct bt_tree bt_tree;
+
+typedef enum { BT_FREE, BT_LEAF, BT_BRANCH } bt_kind;
+
+typedef struct {
+    bt_kind kind;
+    int count;           /* of keys */
+    bt_pageno next;      /* the next leaf, or the next free page */
+    bt_key *keys;
+    bt_pageno *children; /* in a branch */
+} bt_page;
+
+/* pager.c: page storage */
+
+bt_tree *bt_create(int capacity);
+void bt_destroy(bt_tree *tree);
+bt_pageno bt_root(const bt_tree *tree);
+
+/* Every page's number is below this one. Some of those pages may be free. */
+bt_pageno bt_page_limit(const bt_tree *tree);
+int bt_page_in_use(const bt_tree *tree, bt_pageno number);
+const bt_page *bt_page_read(const bt_tree *tree, bt_pageno number);
+
+/* search.c */
+
+int bt_find(const bt_tree *tree, bt_key key);
+
+/* insert.c */
+
+/* Returns 0, and changes nothing, if the key is already there. */
+int bt_insert(bt_tree *tree, bt_key key);
+
+#endif

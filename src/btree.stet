@@ -1,0 +1,26 @@
+// The course's C B+ tree, as Stet sees it. The C is in course/, and btree.c is the glue.
+
+// The most keys that a page holds. These are BT_MIN_CAPACITY and BT_MAX_CAPACITY in btree.h.
+pub type Capacity = Int where 2 <= it <= 65_535
+
+pub type PageId = Int where 0 <= it < 1 << 31
+
+// A leaf has no children, and a branch has no `next`.
+pub data Page { id: PageId, keys: List<Int>, children: List<PageId> = [], next: PageId? = none }
+
+pub fn Page.is_leaf(self) -> Bool { @children.is_empty() }
+
+// All of a tree at one moment. `pages` is indexed by id, and has none for a free page.
+pub data Snapshot { root: PageId, pages: List<Page?> }
+
+pub foreign type Tree
+
+pub port BTree {
+  Tree.create(capacity: Capacity) -> Tree
+  Tree.find(self, key: Int) readonly -> Bool
+
+  // Returns false if the key was already there.
+  Tree.insert(edit self, key: Int) -> Bool
+
+  Tree.snapshot(self) readonly -> Snapshot
+}
