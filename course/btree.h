@@ -4,7 +4,7 @@
  * A page holds at most `capacity` keys. A branch with n keys has n + 1 children, and child i holds
  * the keys k with keys[i - 1] <= k < keys[i].
  *
- * The module aborts if memory runs out, or if it's given a page that isn't in use.
+ * The module aborts if memory runs out, or if it's given a page or a cursor that isn't in use.
  */
 #ifndef BTREE_H
 #define BTREE_H
@@ -29,6 +29,12 @@ typedef struct {
     bt_pageno *children; /* in a branch */
 } bt_page;
 
+/* Where a record is. The end of the index is slot 0 of BT_NO_PAGE. */
+typedef struct {
+    bt_pageno page;
+    int slot;
+} bt_place;
+
 /* pager.c: page storage */
 
 bt_tree *bt_create(int capacity);
@@ -48,5 +54,19 @@ int bt_find(const bt_tree *tree, bt_key key);
 
 /* Returns 0, and changes nothing, if the key is already there. */
 int bt_insert(bt_tree *tree, bt_key key);
+
+/* cursor.c: scans, which stay open while the tree changes */
+
+/* Opens a scan of the keys above `bound`, and of `bound` itself if `inclusive` is set. */
+int bt_cursor_open(bt_tree *tree, bt_key bound, int inclusive);
+
+/* Gives the smallest key that's now ahead of the scan. Returns 0 if there's none. */
+int bt_cursor_next(bt_tree *tree, int cursor, bt_key *key);
+void bt_cursor_close(bt_tree *tree, int cursor);
+
+/* Every cursor's number is below this one. Some of those cursors may be closed. */
+int bt_cursor_limit(const bt_tree *tree);
+int bt_cursor_is_open(const bt_tree *tree, int cursor);
+bt_place bt_cursor_tell(const bt_tree *tree, int cursor);
 
 #endif

@@ -21,6 +21,7 @@ static split split_leaf(bt_tree *tree, bt_pageno number)
     right->next = left->next;
     left->next = result.right;
     left->count = kept;
+    bt_cursors_follow(tree, number, kept, result.right, 0);
     return result;
 }
 
@@ -48,7 +49,11 @@ static split insert_below(bt_tree *tree, bt_pageno number, bt_key key)
     split unsplit = {BT_NO_PAGE, 0};
 
     if (page->kind == BT_LEAF) {
-        bt_put_key(page, bt_slot_for(page, key), key);
+        int slot = bt_slot_for(page, key);
+
+        bt_put_key(page, slot, key);
+        bt_cursors_follow(tree, number, slot, number, slot + 1);
+        bt_cursors_notice(tree, number, slot);
     } else {
         int slot = bt_child_for(page, key);
         split below = insert_below(tree, page->children[slot], key);

@@ -42,6 +42,7 @@ void bt_destroy(bt_tree *tree)
         free(tree->pages[number]);
     }
     free(tree->pages);
+    free(tree->cursors);
     free(tree);
 }
 

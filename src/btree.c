@@ -1,6 +1,6 @@
 // The C side of btree.stet. It only converts values, and leaves the work to the course's module.
 // files: course
-// cc: -Icourse course/pager.c course/search.c course/insert.c
+// cc: -Icourse course/pager.c course/search.c course/insert.c course/cursor.c
 #include "btree.h"
 #include "stet.h"
 
@@ -24,6 +24,29 @@ static void btree_free_Tree(Tree *self) { bt_destroy(unwrap(self)); }
 static bool btree_Tree_find(Tree *self, int64_t key) { return bt_find(unwrap(self), key); }
 
 static bool btree_Tree_insert(Tree *self, int64_t key) { return bt_insert(unwrap(self), key); }
+
+static int64_t btree_Tree_open_cursor(Tree *self, Bound bound) {
+  return bt_cursor_open(unwrap(self), bound.key, bound.is_inclusive);
+}
+
+static IntOrNone btree_Tree_next(Tree *self, int64_t cursor) {
+  IntOrNone key = {0};
+  key.is_some = bt_cursor_next(unwrap(self), cursor, &key.value);
+  return key;
+}
+
+static void btree_Tree_close_cursor(Tree *self, int64_t cursor) { bt_cursor_close(unwrap(self), cursor); }
+
+static CursorList btree_Tree_cursors(Tree *self) {
+  const bt_tree *tree = unwrap(self);
+  CursorList cursors = {0};
+  for (int id = 0; id < bt_cursor_limit(tree); id++) {
+    if (!bt_cursor_is_open(tree, id)) continue;
+    bt_place place = bt_cursor_tell(tree, id);
+    stet_push(&cursors, (Cursor){id, {place.page != BT_NO_PAGE, {place.page, place.slot}}});
+  }
+  return cursors;
+}
 
 static Snapshot btree_Tree_snapshot(Tree *self) {
   const bt_tree *tree = unwrap(self);

@@ -10,6 +10,15 @@ pub data Page { id: PageId, keys: List<Int>, children: List<PageId> = [], next: 
 
 pub fn Page.is_leaf(self) -> Bool { @children.is_empty() }
 
+pub type CursorId = Int where 0 <= it < 1 << 31
+pub data Place { page: PageId, slot: Size }
+
+// `place` is that of the record which the cursor returns next, or none at the end of the index.
+pub data Cursor { id: CursorId, place: Place? }
+
+// Divides the keys that are ahead of a scan from those that are behind it.
+pub data Bound { key: Int, is_inclusive: Bool }
+
 // All of a tree at one moment. `pages` is indexed by id, and has none for a free page.
 pub data Snapshot { root: PageId, pages: List<Page?> }
 
@@ -21,6 +30,11 @@ pub port BTree {
 
   // Returns false if the key was already there.
   Tree.insert(edit self, key: Int) -> Bool
+
+  Tree.open_cursor(edit self, bound: Bound) -> CursorId
+  Tree.next(edit self, cursor: CursorId) -> Int?
+  Tree.close_cursor(edit self, cursor: CursorId)
+  Tree.cursors(self) readonly -> List<Cursor>
 
   Tree.snapshot(self) readonly -> Snapshot
 }

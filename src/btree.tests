@@ -27,3 +27,39 @@ test "a key is found once it's inserted, and is inserted only once" (
 
   for key in 0..40 { expect tree.find(key) == held.has(key) }
 }
+
+test "a scan starts at its bound, and crosses the leaves" (
+  capacity: SmallCapacity,
+  keys: List<SmallKey>,
+  start: SmallKey,
+  is_inclusive: Bool,
+) {
+  var tree = tree_of(capacity, keys)
+  cursor = tree.open_cursor(Bound { key: start, is_inclusive })
+  for key in (if is_inclusive { start } else { start + 1 })..40 {
+    if keys.has(key) { expect tree.next(cursor) == key }
+  }
+
+  expect tree.next(cursor) is none
+}
+
+test "a scan keeps its place through splits, and sees only the new keys that are ahead of it" {
+  var tree = tree_of(2, [10, 20, 30])
+  cursor = tree.open_cursor(Bound { key: 20, is_inclusive: true })
+  expect tree.next(cursor) == 20
+  for key in [19, 25, 5, 22] { _ = tree.insert(key) }
+  for key in [22, 25, 30] { expect tree.next(cursor) == key }
+  expect tree.next(cursor) is none
+
+  for key in [29, 31] { _ = tree.insert(key) }
+  expect tree.next(cursor) == 31
+}
+
+test "a closed cursor is forgotten, and its id is used again" {
+  var tree = tree_of(4, [1, 2])
+  first = tree.open_cursor(Bound { key: 1, is_inclusive: true })
+  second = tree.open_cursor(Bound { key: 1, is_inclusive: false })
+  tree.close_cursor(first)
+  expect tree.cursors() == [Cursor { id: second, place: Place { page: 0, slot: 1 } }]
+  expect tree.open_cursor(Bound { key: 9, is_inclusive: true }) == first
+}
