@@ -45,6 +45,7 @@ bt_pageno bt_root(const bt_tree *tree);
 bt_pageno bt_page_limit(const bt_tree *tree);
 int bt_page_in_use(const bt_tree *tree, bt_pageno number);
 const bt_page *bt_page_read(const bt_tree *tree, bt_pageno number);
+void bt_page_free(bt_tree *tree, bt_pageno number);
 
 /* search.c */
 
@@ -54,6 +55,11 @@ int bt_find(const bt_tree *tree, bt_key key);
 
 /* Returns 0, and changes nothing, if the key is already there. */
 int bt_insert(bt_tree *tree, bt_key key);
+
+/* delete.c */
+
+/* Returns 0, and changes nothing, if the key isn't there. */
+int bt_delete(bt_tree *tree, bt_key key);
 
 /* cursor.c: scans, which stay open while the tree changes */
 

@@ -104,6 +104,15 @@ bt_pageno bt_page_alloc(bt_tree *tree, bt_kind kind)
     return number;
 }
 
+void bt_page_free(bt_tree *tree, bt_pageno number)
+{
+    bt_page *page = bt_page_edit(tree, number);
+
+    page->kind = BT_FREE;
+    page->next = tree->first_free;
+    tree->first_free = number;
+}
+
 void bt_put_key(bt_page *page, int slot, bt_key key)
 {
     memmove(page->keys + slot + 1, page->keys + slot, (page->count - slot) * sizeof key);

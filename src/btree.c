@@ -1,6 +1,6 @@
 // The C side of btree.stet. It only converts values, and leaves the work to the course's module.
 // files: course
-// cc: -Icourse course/pager.c course/search.c course/insert.c course/cursor.c
+// cc: -Icourse course/pager.c course/search.c course/insert.c course/cursor.c course/delete.c
 #include "btree.h"
 #include "stet.h"
 
@@ -24,6 +24,8 @@ static void btree_free_Tree(Tree *self) { bt_destroy(unwrap(self)); }
 static bool btree_Tree_find(Tree *self, int64_t key) { return bt_find(unwrap(self), key); }
 
 static bool btree_Tree_insert(Tree *self, int64_t key) { return bt_insert(unwrap(self), key); }
+
+static bool btree_Tree_delete(Tree *self, int64_t key) { return bt_delete(unwrap(self), key); }
 
 static int64_t btree_Tree_open_cursor(Tree *self, Bound bound) {
   return bt_cursor_open(unwrap(self), bound.key, bound.is_inclusive);

@@ -31,6 +31,9 @@ pub port BTree {
   // Returns false if the key was already there.
   Tree.insert(edit self, key: Int) -> Bool
 
+  // The course's own deletion. Returns false if the key wasn't there.
+  Tree.delete(edit self, key: Int) -> Bool
+
   Tree.open_cursor(edit self, bound: Bound) -> CursorId
   Tree.next(edit self, cursor: CursorId) -> Int?
   Tree.close_cursor(edit self, cursor: CursorId)

@@ -1,5 +1,5 @@
 // These tests call the real C code.
-import ./helpers { SmallCapacity, SmallKey, outline, tree_of }
+import ./helpers { SmallCapacity, SmallKey, expect_scans_survive, outline, tree_of }
 
 test "a full leaf splits, and the halves are linked" {
   expect outline(tree_of(4, [])) == "[]"
@@ -62,4 +62,34 @@ test "a closed cursor is forgotten, and its id is used again" {
   tree.close_cursor(first)
   expect tree.cursors() == [Cursor { id: second, place: Place { page: 0, slot: 1 } }]
   expect tree.open_cursor(Bound { key: 9, is_inclusive: true }) == first
+}
+
+fn after_deleting(capacity: Capacity, keys: [Int], deleted: [Int]) -> Text {
+  var tree = tree_of(capacity, keys)
+  for key in deleted { expect tree.delete(key) }
+  outline(tree)
+}
+
+test "the old deletion borrows one key, and tries the left first" {
+  keys = [10, 20, 30, 40, 50, 60, 70, 80]
+  expect after_deleting(4, keys + [5], []) == "([5 10 20] 30 [30 40] 50 [50 60 70 80])"
+  expect after_deleting(4, keys + [5], [30]) == "([5 10] 20 [20 40] 50 [50 60 70 80])"
+  expect after_deleting(4, keys, [30]) == "([10 20] 30 [40 50] 60 [60 70 80])"
+}
+
+test "the old deletion merges to the left, and drops a root that has one child" {
+  expect after_deleting(4, [1, 2, 3, 4, 5, 6, 7], [7, 3]) == "([1 2 4] 5 [5 6])"
+  expect after_deleting(2, [1, 2, 3, 4, 5], [1]) == "([2] 3 [3] 4 [4 5])"
+  expect after_deleting(2, [1, 2, 3, 4, 5], [1, 2, 3, 4, 5]) == "[]"
+}
+
+test "a scan survives the old deletion" (capacity: SmallCapacity, deleted: List<SmallKey>) {
+  expect_scans_survive(capacity, deleted, (edit tree, key) => tree.delete(key))
+}
+
+test "a freed page is used again" {
+  var tree = tree_of(2, [1, 2, 3])
+  for key in [1, 2] { _ = tree.delete(key) }
+  for key in [1, 2] { _ = tree.insert(key) }
+  expect tree.snapshot().pages.size == 3
 }

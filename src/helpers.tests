@@ -1,5 +1,5 @@
 // What the tests of several modules share.
-import ./btree { Capacity, PageId, Snapshot, Tree }
+import ./btree { Bound, Capacity, PageId, Snapshot, Tree }
 
 // With small pages and few keys, generated steps often meet, and trees grow several levels.
 pub type SmallCapacity = Int where 2 <= it <= 5
@@ -26,4 +26,24 @@ fn outline_below(snapshot: Snapshot, id: PageId) -> Text {
   }
 
   text + ")"
+}
+
+// Opens a scan at every key of a tree, deletes some keys, and then reads each scan to its end.
+pub fn expect_scans_survive(
+  capacity: Capacity,
+  deleted: [Int],
+  delete: fn(edit Tree, Int) -> Bool,
+) {
+  keys = List.filled_by(40, i => i * 7 % 40)
+  var tree = tree_of(capacity, keys)
+  cursors = List.filled_by(40, key => tree.open_cursor(Bound { key, is_inclusive: true }))
+  for at, key in deleted { expect delete(edit tree, key) == not deleted[..at].has(key) }
+
+  for start, cursor in cursors {
+    for key in start..40 {
+      if not deleted.has(key) { expect tree.next(cursor) == key }
+    }
+
+    expect tree.next(cursor) is none
+  }
 }
