@@ -40,11 +40,15 @@ typedef struct {
 bt_tree *bt_create(int capacity);
 void bt_destroy(bt_tree *tree);
 bt_pageno bt_root(const bt_tree *tree);
+void bt_set_root(bt_tree *tree, bt_pageno number);
 
 /* Every page's number is below this one. Some of those pages may be free. */
 bt_pageno bt_page_limit(const bt_tree *tree);
 int bt_page_in_use(const bt_tree *tree, bt_pageno number);
 const bt_page *bt_page_read(const bt_tree *tree, bt_pageno number);
+
+/* Replaces a page with a copy of `contents`. The cursors stay where they are. */
+void bt_page_write(bt_tree *tree, bt_pageno number, const bt_page *contents);
 void bt_page_free(bt_tree *tree, bt_pageno number);
 
 /* search.c */
@@ -74,5 +78,6 @@ void bt_cursor_close(bt_tree *tree, int cursor);
 int bt_cursor_limit(const bt_tree *tree);
 int bt_cursor_is_open(const bt_tree *tree, int cursor);
 bt_place bt_cursor_tell(const bt_tree *tree, int cursor);
+void bt_cursor_move(bt_tree *tree, int cursor, bt_place place);
 
 #endif

@@ -78,6 +78,11 @@ bt_place bt_cursor_tell(const bt_tree *tree, int cursor)
     return open_cursor(tree, cursor)->place;
 }
 
+void bt_cursor_move(bt_tree *tree, int cursor, bt_place place)
+{
+    open_cursor(tree, cursor)->place = place;
+}
+
 void bt_cursors_follow(bt_tree *tree, bt_pageno from, int from_slot, bt_pageno to, int to_slot)
 {
     int number;

@@ -51,6 +51,12 @@ bt_pageno bt_root(const bt_tree *tree)
     return tree->root;
 }
 
+void bt_set_root(bt_tree *tree, bt_pageno number)
+{
+    bt_require(bt_page_in_use(tree, number), "the new root isn't in use");
+    tree->root = number;
+}
+
 bt_pageno bt_page_limit(const bt_tree *tree)
 {
     return tree->page_limit;
@@ -71,6 +77,20 @@ bt_page *bt_page_edit(bt_tree *tree, bt_pageno number)
 {
     bt_require(bt_page_in_use(tree, number), "change to a page that isn't in use");
     return tree->pages[number];
+}
+
+void bt_page_write(bt_tree *tree, bt_pageno number, const bt_page *contents)
+{
+    bt_page *page = bt_page_edit(tree, number);
+
+    bt_require(contents->kind == page->kind, "a write changes a page's kind");
+    bt_require(contents->count >= 0 && contents->count <= tree->capacity, "a write doesn't fit");
+    page->count = contents->count;
+    page->next = contents->next;
+    if (page->count > 0)
+        memmove(page->keys, contents->keys, page->count * sizeof *page->keys);
+    if (page->kind == BT_BRANCH)
+        memmove(page->children, contents->children, (page->count + 1) * sizeof *page->children);
 }
 
 static bt_pageno append_page(bt_tree *tree)

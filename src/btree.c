@@ -50,6 +50,32 @@ static CursorList btree_Tree_cursors(Tree *self) {
   return cursors;
 }
 
+static void btree_Tree_move_cursor(Tree *self, Cursor cursor) {
+  bt_place place = {BT_NO_PAGE, 0};
+  if (cursor.place.is_some) place = (bt_place){cursor.place.value.page, cursor.place.value.slot};
+  bt_cursor_move(unwrap(self), cursor.id, place);
+}
+
+static int64_t btree_Tree_root(Tree *self) { return bt_root(unwrap(self)); }
+
+static void btree_Tree_set_root(Tree *self, int64_t id) { bt_set_root(unwrap(self), id); }
+
+static Page btree_Tree_read_page(Tree *self, int64_t id) { return export_page(unwrap(self), id); }
+
+static void btree_Tree_write_page(Tree *self, Page page) {
+  bt_page contents = {
+    .kind = page.children.size == 0 ? BT_LEAF : BT_BRANCH,
+    .count = page.keys.size,
+    .next = page.next.is_some ? page.next.value : BT_NO_PAGE,
+    .keys = page.keys.data,
+    .children = stet_allocate((page.keys.size + 1) * sizeof(bt_pageno)),
+  };
+  for (size_t slot = 0; slot < page.children.size; slot++) contents.children[slot] = page.children.data[slot];
+  bt_page_write(unwrap(self), page.id, &contents);
+}
+
+static void btree_Tree_free_page(Tree *self, int64_t id) { bt_page_free(unwrap(self), id); }
+
 static Snapshot btree_Tree_snapshot(Tree *self) {
   const bt_tree *tree = unwrap(self);
   Snapshot snapshot = {.root = bt_root(tree)};

@@ -38,6 +38,16 @@ pub port BTree {
   Tree.next(edit self, cursor: CursorId) -> Int?
   Tree.close_cursor(edit self, cursor: CursorId)
   Tree.cursors(self) readonly -> List<Cursor>
+  Tree.move_cursor(edit self, cursor: Cursor)
 
+  // The page calls. They panic if a page isn't in use, and leave it to the caller to move cursors.
+  Tree.root(self) readonly -> PageId
+  Tree.set_root(edit self, id: PageId)
+  Tree.read_page(self, id: PageId) readonly -> Page
+
+  Tree.write_page(edit self, page: Page)
+    require page.is_leaf() or page.children.size == page.keys.size + 1
+
+  Tree.free_page(edit self, id: PageId)
   Tree.snapshot(self) readonly -> Snapshot
 }
