@@ -26,9 +26,9 @@ pub fn plan(tree: Tree, capacity: Capacity, key: Int) -> List<Step> {
   }
 
   removed = page.keys.find(key) else return []
-  page.keys.remove(removed)
   var cursors = tree.cursors()
   moved = move_cursors(edit cursors, place => follow_removal(place, page, removed))
+  page.keys.remove(removed)
   var steps: List<Step> = [Step { action: :remove(page.id), pages: [page], cursors: moved }]
 
   while page.keys.size < min_keys(page, capacity) and path.pop() is some(turn) {
@@ -53,16 +53,26 @@ fn read_family(tree: Tree, turn: Turn, page: Page) -> Family {
   }
 }
 
-// Returns where a cursor belongs once `leaf` has lost the record at slot `removed`. One that was on
-// that record goes on to the next.
+// Returns where a cursor belongs once `leaf` has lost the record at slot `removed`.
 fn follow_removal(place: Place, leaf: Page, removed: Size) -> Place? {
-  if place.page != leaf.id { return place }
-  slot = if place.slot > removed { place.slot - 1 } else { place.slot }
-  if slot < leaf.keys.size {
-    Place { page: leaf.id, slot }
-  } else {
-    Place { page: try leaf.next, slot: 0 }
+  claim if place.page != leaf.id { result == place }
+
+  // A cursor stays on its key, or goes on to the next one if its own was removed.
+  claim if place.page == leaf.id and place.slot < leaf.keys.size and removed < leaf.keys.size {
+    surviving = leaf.keys[..removed] + leaf.keys[removed + 1..]
+    match leaf.keys.get(if place.slot == removed { removed + 1 } else { place.slot }) {
+      some(key) => result is some(to) and to.page == leaf.id and surviving.get(to.slot) == key
+      none => if result is some(to) {
+        to.page == leaf.next and to.slot == 0
+      } else {
+        leaf.next is none
+      }
+    }
   }
+
+  if place.page != leaf.id or place.slot < removed { return place }
+  if place.slot > removed { return Place { page: leaf.id, slot: place.slot - 1 } }
+  if removed < leaf.keys.size - 1 { place } else { Place { page: try leaf.next, slot: 0 } }
 }
 
 // Returns the cursors that moved.

@@ -1,6 +1,6 @@
 // How the new deletion refills a page that's less than half full. This only computes pages, and
 // deletion.stet reads and writes them.
-import ./btree { Capacity, Page, Place }
+import ./btree { Capacity, Page, PageId, Place }
 
 // Two neighboring pages, with their parent's key for the right one.
 pub data Pair { left: Page, separator: Int, right: Page }
@@ -13,8 +13,82 @@ pub type Outcome = borrowed(Pair) | merged(Page)
 // `before` is the short page and the sibling that it chose, and `parent` is their updated parent.
 pub data Refill { before: Pair, after: Outcome, parent: Page }
 
+// A branch has room for one more child than it has for keys.
+spec fn room(page: Page, capacity: Int) -> Int {
+  if page.children.size == 0 { capacity } else { capacity + 1 }
+}
+
+spec fn entries(page: Page) -> Int {
+  if page.children.size == 0 { page.keys.size } else { page.children.size }
+}
+
+spec fn is_half_full(page: Page, capacity: Int) -> Bool {
+  room(page, capacity) <= 2 * entries(page) and entries(page) <= room(page, capacity)
+}
+
+// Whether the page would still be half full with one entry fewer.
+spec fn can_lend(sibling: Page?, capacity: Int) -> Bool {
+  sibling is some(page) and room(page, capacity) <= 2 * (entries(page) - 1)
+}
+
+// Whether the two are both leaves, or both branches with a child on each side of every key.
+spec fn are_alike(a: Page, b: Page) -> Bool {
+  (a.children.size == 0 and b.children.size == 0)
+    or (a.children.size == a.keys.size + 1 and b.children.size == b.keys.size + 1)
+}
+
+// What a deletion leaves in a sound tree: a page that's one entry short, beside sound siblings.
+spec fn is_one_short(family: Family, capacity: Int) -> Bool {
+  2 * entries(family.page) < room(family.page, capacity) <= 2 * (entries(family.page) + 1)
+    and (if family.left is some(left) {
+      are_alike(left, family.page) and is_half_full(left, capacity)
+    })
+    and (if family.right is some(right) {
+      are_alike(right, family.page) and is_half_full(right, capacity)
+    })
+}
+
+// A pair's keys from left to right. Between branches, the separator is one of them.
+spec fn keys_of(pair: Pair) -> [Int] {
+  if pair.left.children.size == 0 {
+    pair.left.keys + pair.right.keys
+  } else {
+    pair.left.keys + [pair.separator] + pair.right.keys
+  }
+}
+
+spec fn children_of(pair: Pair) -> [PageId] { pair.left.children + pair.right.children }
+
+// Whether the outcome has the pair's keys and children in the same order, and its leaves' links.
+spec fn keeps_all(outcome: Outcome, before: Pair) -> Bool {
+  match outcome {
+    :merged(page) => page.keys == keys_of(before)
+      and page.children == children_of(before)
+      and page.id == before.left.id
+      and page.next == before.right.next
+    :borrowed(pair) => keys_of(pair) == keys_of(before)
+      and children_of(pair) == children_of(before)
+      and pair.left.id == before.left.id
+      and pair.left.next == before.left.next
+      and pair.right.id == before.right.id
+      and pair.right.next == before.right.next
+  }
+}
+
+spec fn key_in(page: Page, place: Place) -> Int? {
+  if place.page == page.id { page.keys.get(place.slot) } else { none }
+}
+
+spec fn key_in_pair(pair: Pair, place: Place) -> Int? {
+  if place.page == pair.left.id { key_in(pair.left, place) } else { key_in(pair.right, place) }
+}
+
 // A leaf is measured by its keys, and a branch by its children, of which it holds one more.
 pub fn min_keys(page: Page, capacity: Capacity) -> Int {
+  claim if are_alike(page, page) {
+    (page.keys.size >= result) == (room(page, capacity) <= 2 * entries(page))
+  }
+
   if page.is_leaf() { (capacity + 1) / 2 } else { capacity / 2 }
 }
 
@@ -64,6 +138,26 @@ fn Family.fullest_pair(self) -> (Pair, Size) {
 }
 
 pub fn Family.refill(self, capacity: Capacity) -> Refill {
+  // It works on the short page and one of its siblings.
+  claim (identical(result.before.left, @page) and @right == result.before.right)
+    or (@left == result.before.left and identical(result.before.right, @page))
+
+  claim if is_one_short(self, capacity) {
+    // Pages merge only when borrowing is impossible.
+    (result.after is :merged(_)) == not (can_lend(@left, capacity) or can_lend(@right, capacity))
+  }
+
+  // No key, child or link is lost, added or reordered.
+  claim if is_one_short(self, capacity) { keeps_all(result.after, result.before) }
+
+  // The pages end up at least half full, and none overflows.
+  claim if is_one_short(self, capacity) {
+    match result.after {
+      :merged(page) => is_half_full(page, capacity)
+      :borrowed(pair) => is_half_full(pair.left, capacity) and is_half_full(pair.right, capacity)
+    }
+  }
+
   (pair, gap) = @fullest_pair()
   var parent = @parent
   if max(pair.left.keys.size, pair.right.keys.size) > min_keys(@page, capacity) {
@@ -79,6 +173,19 @@ pub fn Family.refill(self, capacity: Capacity) -> Refill {
 
 // Returns where the record that was at `place` is after the refill.
 pub fn Refill.follow(self, place: Place) -> Place {
+  // A cursor on either leaf stays on its key.
+  claim if keeps_all(@after, @before)
+      and children_of(@before).size == 0
+      and @before.left.id != @before.right.id
+      and key_in_pair(@before, place) is some(key) {
+    match @after {
+      :merged(page) => key_in(page, result) == key
+      :borrowed(pair) => key_in_pair(pair, result) == key
+    }
+  }
+
+  claim if place.page != @before.left.id and place.page != @before.right.id { result == place }
+
   if place.page != @before.left.id and place.page != @before.right.id { return place }
   offset = if place.page == @before.left.id {
     place.slot
