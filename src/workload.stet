@@ -1,0 +1,111 @@
+// A workload, and the text that it's written in. README.md describes the format.
+import ./btree { Capacity }
+
+const default_capacity = 4
+
+pub type Operation =
+  | insert(key: Int)
+  | delete(key: Int)
+  | find(key: Int)
+  | open(scan: Text, from: Int?)
+  | next(scan: Text)
+  | close(scan: Text)
+
+pub Operation is Shown {
+  fn text(self) -> Text {
+    match self {
+      :insert(key) => "insert {key}"
+      :delete(key) => "delete {key}"
+      :find(key) => "find {key}"
+      :open(scan, some(from)) => "open {scan} {from}"
+      :open(scan, none) => "open {scan}"
+      :next(scan) => "next {scan}"
+      :close(scan) => "close {scan}"
+    }
+  }
+}
+
+pub data Entry { line_number: Int, operation: Operation }
+pub data Workload { capacity: Capacity, entries: List<Entry> }
+
+pub table Problem | message: LogLine {
+  unknown_word    | "expected capacity, insert, delete, find, open, next or close"
+  bad_capacity    | "expected one capacity, from 2 to 65535"
+  late_capacity   | "the capacity has to come first, and only once"
+  bad_key         | "expected a key, which is a whole number that fits in 64 bits"
+  bad_scan        | "expected a scan's name: a letter, and then letters, digits or underscores"
+  extra_words     | "there are too many words"
+  already_open    | "that scan is already open"
+  not_open        | "that scan isn't open"
+}
+
+pub data InvalidLine { line_number: Int, problem: Problem }
+
+pub fn parse(text: Str) -> Workload {
+  var capacity: Capacity? = none
+  var entries = List<Entry>(), open_scans = Set<Text>()
+  for index, line in text.trim_prefix("\u{feff}").lines() {
+    line_number = index + 1
+    words = line.cut('#').0.words().list()
+    verb = words.first() else continue
+    {
+      if verb == "capacity" {
+        if capacity is not none or not entries.is_empty() { fail Problem.late_capacity }
+        capacity = parse_capacity(words[1..]) else fail Problem.bad_capacity
+      } else {
+        for operation in parse_operations(verb, words[1..]) {
+          if track_scans(edit open_scans, operation) is some(problem) { fail problem }
+          entries.push(Entry { line_number, operation })
+        }
+      }
+    } catch problem {
+      fail InvalidLine { line_number, problem }
+    }
+  }
+
+  Workload { capacity: capacity else default_capacity, entries }
+}
+
+fn parse_capacity(words: [Str]) -> Capacity? {
+  [word] = words else return none
+  Capacity.of(try word.to_int())
+}
+
+fn parse_operations(verb: Str, words: [Str]) -> List<Operation> {
+  match verb {
+    "insert" => parse_keys(words).map(key => Operation.insert(key))
+    "delete" => parse_keys(words).map(key => Operation.delete(key))
+    "find" => parse_keys(words).map(key => Operation.find(key))
+    "open" => [:open(parse_scan(words, max_words: 2), words.get(1).map(word => parse_key(word)))]
+    "next" => [:next(parse_scan(words, max_words: 1))]
+    "close" => [:close(parse_scan(words, max_words: 1))]
+    else => fail Problem.unknown_word
+  }
+}
+
+fn parse_key(word: Str) -> Int { word.to_int() else fail Problem.bad_key }
+
+fn parse_keys(words: [Str]) -> List<Int> {
+  if words.is_empty() { fail Problem.bad_key }
+  words.map(word => parse_key(word))
+}
+
+fn parse_scan(words: [Str], max_words: Int) -> Text {
+  if words.size > max_words { fail Problem.extra_words }
+  name = words.first() else fail Problem.bad_scan
+  is_name = name[0].is_letter() and name.bytes.all(c => c.is_letter() or c.is_digit() or c == '_')
+  if not is_name { fail Problem.bad_scan }
+  name
+}
+
+// Notes a scan that the operation opens or closes, or else returns why it can't come next.
+pub fn track_scans(edit open_scans: Set<Text>, operation: Operation) -> Problem? {
+  match operation {
+    :insert(_) | :delete(_) | :find(_) => {}
+    :open(scan, _) => if not open_scans.add(scan) { return :already_open }
+    :next(scan) => if not open_scans.has(scan) { return :not_open }
+    :close(scan) => if not open_scans.swap_remove(scan) { return :not_open }
+  }
+
+  none
+}

@@ -1,0 +1,38 @@
+test "every kind of line is read" {
+  workload = parse(
+    "# A sample\r\ncapacity 3\n\n  insert 5\t-7 # two keys\ndelete 5\nfind 9\nopen a\nopen b_2 4\nnext a\nclose a"
+  )
+  expect workload.capacity == 3
+  expect workload.entries.map(entry => "{entry.line_number}: {entry.operation}") == [
+    "4: insert 5", "4: insert -7", "5: delete 5", "6: find 9", "7: open a", "8: open b_2 4",
+    "9: next a", "10: close a",
+  ]
+}
+
+expect parse("") == Workload { capacity: 4, entries: [] }
+expect parse("\u{feff}capacity 65535").capacity == 65_535
+expect parse("open a\nclose a\nopen a").entries.size == 3
+
+fn refusal(text: Str) -> (Int, Problem)? {
+  _ = parse(text) catch e { return (e.line_number, e.problem) }
+  none
+}
+
+test refusal {
+  "remove 1"                 => (1, :unknown_word)
+  "capacity"                 => (1, :bad_capacity)
+  "capacity 1"               => (1, :bad_capacity)
+  "capacity 65536"           => (1, :bad_capacity)
+  "capacity 4\ncapacity 4"   => (2, :late_capacity)
+  "insert 1\ncapacity 4"     => (2, :late_capacity)
+  "insert"                   => (1, :bad_key)
+  "delete 1 two"             => (1, :bad_key)
+  "find 9223372036854775808" => (1, :bad_key)
+  "open a b"                 => (1, :bad_key)
+  "open"                     => (1, :bad_scan)
+  "open 5"                   => (1, :bad_scan)
+  "open a\nnext a 2"         => (2, :extra_words)
+  "open a\nopen a"           => (2, :already_open)
+  "next a"                   => (1, :not_open)
+  "open a\nclose a\nclose a" => (3, :not_open)
+}
