@@ -1,0 +1,16 @@
+import ./workload
+
+fn answers(text: Str) -> Text {
+  var model = Model.new()
+  workload.parse(text).entries.map(entry => "{model.apply(entry.operation)}").join(", ")
+}
+
+test answers {
+  "insert 2 2\nfind 2 3"                                 => "inserted, already there, found, not there"
+  "insert 2\ndelete 2 2\nfind 2"                         => "inserted, deleted, not there, not there"
+  "insert 2 1\nopen a\nnext a\nnext a\nnext a"           => "inserted, inserted, opened, 1, 2, the end"
+  "insert 1 2\nopen a 2\nnext a\nclose a"                => "inserted, inserted, opened, 2, closed"
+  "open a\nnext a\ninsert 1\nnext a"                     => "opened, the end, inserted, 1"
+  "insert 1\nopen a\nnext a\ndelete 1\ninsert 1\nnext a" => "inserted, opened, 1, deleted, inserted, the end"
+  "insert -9223372036854775808\nopen a\nnext a"          => "inserted, opened, -9223372036854775808"
+}
