@@ -1,0 +1,71 @@
+// The ways in which a tree can be wrong.
+import ./btree { PageId }
+import ./model { Answer }
+import ./view { Target }
+
+// A symptom is visible if someone who only searches and scans could notice it.
+pub table Symptom  | is_visible: Bool | title: Str {
+  wrong_answer     | true             | "a wrong answer"
+  broken_link      | true             | "a broken link"
+  lost_key         | true             | "a lost key"
+  stray_key        | true             | "a stray key"
+  hidden_key       | true             | "a key that a search misses"
+  misplaced_cursor | true             | "a misplaced cursor"
+  underfull_page   | false            | "a page that's less than half full"
+  needless_merge   | false            | "a merge where a sibling could lend"
+  uneven_depth     | false            | "leaves at different depths"
+  leaked_page      | false            | "a page that's never freed"
+}
+
+pub type Fault =
+  | wrong_answer(given: Answer, expected: Answer)
+  | dead_end(PageId)
+  | wrong_next(leaf: PageId, next: PageId?, expected: PageId?)
+  | lost_key(Int)
+  | stray_key(Int)
+  | hidden_key(key: Int, leaf: PageId)
+  | misplaced_cursor(scan: Text, target: Target, expected: Target)
+  | underfull_page(PageId)
+  | needless_merge
+  | uneven_depth
+  | leaked_page
+
+pub fn Fault.symptom(self) -> Symptom {
+  match self {
+    :wrong_answer(_, _) => :wrong_answer
+    :dead_end(_) | :wrong_next(_, _, _) => :broken_link
+    :lost_key(_) => :lost_key
+    :stray_key(_) => :stray_key
+    :hidden_key(_, _) => :hidden_key
+    :misplaced_cursor(_, _, _) => :misplaced_cursor
+    :underfull_page(_) => :underfull_page
+    :needless_merge => :needless_merge
+    :uneven_depth => :uneven_depth
+    :leaked_page => :leaked_page
+  }
+}
+
+// The text says what the tree does, so it follows words such as "the new tree".
+pub Fault is Shown {
+  fn text(self) -> Text {
+    match self {
+      :wrong_answer(given, expected) => "answers \"{given}\" instead of \"{expected}\""
+      :dead_end(page) => "links to p{page}, which is free or belongs elsewhere"
+      :wrong_next(leaf, next, expected) =>
+        "links p{leaf} to {link_text(next)} instead of {link_text(expected)}"
+      :lost_key(key) => "has lost key {key}"
+      :stray_key(key) => "has key {key} where it shouldn't"
+      :hidden_key(key, leaf) => "has key {key} in p{leaf}, where a search doesn't look"
+      :misplaced_cursor(scan, target, expected) =>
+        "has scan {scan} at {target} instead of {expected}"
+      :underfull_page(page) => "leaves p{page} less than half full"
+      :needless_merge => "merges pages when a sibling could lend"
+      :uneven_depth => "has leaves at different depths"
+      :leaked_page => "keeps a page that nothing links to"
+    }
+  }
+}
+
+fn link_text(link: PageId?) -> Text {
+  if link is some(page) { "p{page}" } else { "nothing" }
+}
