@@ -1,5 +1,7 @@
 // What the tests of several modules share.
+import random
 import ./btree { Bound, Capacity, PageId, Snapshot, Tree }
+import ./workload { Operation, track_scans }
 
 // With small pages and few keys, generated steps often meet, and trees grow several levels.
 pub type SmallCapacity = Int where 2 <= it <= 5
@@ -46,4 +48,26 @@ pub fn expect_scans_survive(
 
     expect tree.next(cursor) is none
   }
+}
+
+// A workload that grows and drains a tree by turns, with up to three scans open on it.
+pub fn churn(seed: Int, size: Int, key_count: Int) -> List<Operation> {
+  var rng = random.new(seed), open_scans = Set<Text>(), operations = List<Operation>()
+  while operations.size < size {
+    key = rng.below(key_count)
+    scan = "s{rng.below(3)}"
+    is_growing = operations.size / (3 * key_count) % 2 == 0
+    operation: Operation = match rng.below(20) {
+      0..=10 => if is_growing { :insert(key) } else { :delete(key) }
+      11..=12 => if is_growing { :delete(key) } else { :insert(key) }
+      13 => :find(key)
+      14..=15 => :open(scan, key)
+      16..=18 => :next(scan)
+      else => :close(scan)
+    }
+
+    if track_scans(edit open_scans, operation) is none { operations.push(operation) }
+  }
+
+  operations
 }

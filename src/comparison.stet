@@ -1,0 +1,85 @@
+// Runs the two trees side by side, and judges them after every operation.
+import ./audit
+import ./btree { Capacity }
+import ./deletion { Action }
+import ./fault { Fault }
+import ./model { Answer, Model }
+import ./shape
+import ./subject { Side, Subject }
+import ./view { View }
+import ./workload { Operation }
+
+pub data Finding { side: Side, fault: Fault }
+
+pub type Verdict = same | structural(shape.Difference) | faulty(List<Finding>)
+
+// `answer` is the right one. If a tree gave another, that's among the verdict's findings.
+pub data Outcome { answer: Answer, actions: List<Action>, verdict: Verdict }
+
+// A tree, and how it looked after the latest operation.
+type Watched { subject: Subject, view: View }
+
+pub type Comparison {
+  capacity: Capacity,
+  model: Model,
+  original: Watched,
+  replacement: Watched,
+  has_fault: Bool = false,
+}
+
+pub fn Comparison.new(capacity: Capacity, model: Model = Model.new()) -> Comparison {
+  Comparison {
+    capacity,
+    model,
+    original: Watched(Subject(:original, capacity, model)),
+    replacement: Watched(Subject(:replacement, capacity, model)),
+  }
+}
+
+pub fn Comparison.apply(edit self, operation: Operation) -> Outcome {
+  // A damaged tree could crash the C code, and its one fault would hide any later ones.
+  if @has_fault { self = Comparison(@capacity, @model) }
+
+  answer = @model.apply(operation)
+  (_, in_original) = @original.apply(operation, answer, @model, @capacity)
+  (actions, in_replacement) = @replacement.apply(operation, answer, @model, @capacity)
+  findings = in_original + in_replacement
+  @has_fault = not findings.is_empty()
+  if @has_fault {
+    return Outcome { answer, actions, verdict: :faulty(findings) }
+  }
+
+  difference = shape.compare(@original.view, @replacement.view)
+  Outcome {
+    answer,
+    actions,
+    verdict: if difference is some(kind) { :structural(kind) } else { :same },
+  }
+}
+
+pub fn Comparison.view(self, side: Side) -> read View {
+  match side {
+    :original => @original.view
+    :replacement => @replacement.view
+  }
+}
+
+fn Watched.new(take subject: Subject) -> Watched { Watched { view: subject.view(), subject } }
+
+fn Watched.apply(
+  edit self,
+  operation: Operation,
+  expected: Answer,
+  model: Model,
+  capacity: Capacity,
+) -> (List<Action>, List<Finding>) {
+  response = @subject.apply(operation)
+  before = replace(edit @view, @subject.view())
+  var faults = audit.audit(@view, model, capacity)
+  if response.answer != expected { faults.push(:wrong_answer(response.answer, expected)) }
+  if operation is :delete(key) and audit.merge_fault(before, @view, key, capacity) is some(fault) {
+    faults.push(fault)
+  }
+
+  (response.actions, faults.map(fault => Finding { side: @subject.side, fault }))
+}

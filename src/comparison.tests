@@ -1,0 +1,56 @@
+import ./helpers { SmallCapacity, churn }
+
+fn verdicts(text: Str) -> List<Verdict> {
+  parsed = workload.parse(text)
+  var comparison = Comparison(parsed.capacity)
+  parsed.entries.map(entry => comparison.apply(entry.operation).verdict)
+}
+
+fn expect_no_fault(capacity: Capacity, operations: [Operation]) {
+  var comparison = Comparison(capacity)
+  for operation in operations { expect comparison.apply(operation).verdict is not :faulty(_) }
+}
+
+test "the trees part when they borrow from different siblings, and can meet again" {
+  found = verdicts("insert 10 20 30 40 50 60 70 5\ndelete 30\ndelete 5 10 20 40 50")
+  expect found[..8].all(verdict => verdict == :same)
+  expect found[8] == :structural(:leaves)
+  expect found.last() == :same
+}
+
+test "both trees keep every rule as they grow and drain" (capacity: SmallCapacity, seed: u32) {
+  expect_no_fault(capacity, churn(seed, 400, key_count: 30))
+}
+
+test "both trees keep every rule when they're deep, or their pages are large" {
+  capacity: Capacity = each(2, 3, 4, 7, 8, 33)
+  expect_no_fault(capacity, churn(capacity, 1200, key_count: 200))
+}
+
+test "the smallest and largest keys are like any others" {
+  ends = "{Int.min_value()} {Int.max_value()}"
+  scans = "open a\nopen b {Int.max_value()}\nnext a\nnext b\n"
+  text = "capacity 2\ninsert 0 1 {ends}\n{scans}delete {ends}\ninsert {ends}\nnext a\nnext b"
+  expect verdicts(text).all(verdict => verdict is not :faulty(_))
+}
+
+test "a fault in the old tree is blamed on it, and both trees are then rebuilt" {
+  var comparison = Comparison(4)
+  _ = comparison.original.subject.apply(:insert(7))
+  expect comparison.apply(:find(7)).verdict == :faulty([
+    Finding { side: :original, fault: :stray_key(7) },
+    Finding { side: :original, fault: :wrong_answer(:found, :missing) },
+  ])
+  expect comparison.apply(:find(7)).verdict == :same
+}
+
+test "the same fault in both trees isn't taken for agreement" {
+  var comparison = Comparison(4)
+  _ = comparison.apply(:insert(7))
+  _ = comparison.original.subject.apply(:delete(7))
+  _ = comparison.replacement.subject.apply(:delete(7))
+  expect comparison.apply(:insert(8)).verdict == :faulty([
+    Finding { side: :original, fault: :lost_key(7) },
+    Finding { side: :replacement, fault: :lost_key(7) },
+  ])
+}

@@ -1,0 +1,80 @@
+// One of the two trees, and the scans that are open on it.
+import ./btree { Bound, Capacity, CursorId, Tree }
+import ./deletion { Action }
+import ./model { Answer, Model, first_bound, scan_answer }
+import ./view { Scan, View }
+import ./workload { Operation }
+
+// The original deletes in C, and the replacement in Stet.
+pub table Side | title: Str {
+  original     | "old tree"
+  replacement  | "new tree"
+}
+
+pub type Subject {
+  pub readonly side: Side,
+  capacity: Capacity,
+  tree: Tree,
+  cursors: Map<Text, CursorId> = Map(),
+}
+
+// `actions` is what the new deletion did. The old one doesn't say.
+pub data Response { answer: Answer, actions: List<Action> = [] }
+
+// Builds a tree that has the model's keys and scans.
+pub fn Subject.new(side: Side, capacity: Capacity, model: Model) -> Subject {
+  var subject = Subject { side, capacity, tree: Tree.create(capacity) }
+  for key in model.keys { _ = subject.tree.insert(key) }
+  for scan, bound in model.scans { subject.open(scan, bound) }
+  subject
+}
+
+pub fn Subject.apply(edit self, operation: Operation) -> Response {
+  answer: Answer = match operation {
+    :delete(key) => return @delete(key)
+    :insert(key) => if @tree.insert(key) { :inserted } else { :already_there }
+    :find(key) => if @tree.find(key) { :found } else { :missing }
+    :next(scan) => scan_answer(@tree.next(@cursor_of(scan)))
+    :open(scan, from) => {
+      @open(scan, first_bound(from))
+      :opened
+    }
+    :close(scan) => {
+      @tree.close_cursor(@cursor_of(scan))
+      _ = @cursors.swap_remove(scan)
+      :closed
+    }
+  }
+
+  Response { answer }
+}
+
+fn Subject.delete(edit self, key: Int) -> Response {
+  match @side {
+    :original => Response { answer: if @tree.delete(key) { :deleted } else { :missing } }
+    :replacement => {
+      steps = deletion.plan(@tree, @capacity, key)
+      deletion.carry_out(edit @tree, steps)
+      Response {
+        answer: if steps.is_empty() { :missing } else { :deleted },
+        actions: steps.map(step => step.action),
+      }
+    }
+  }
+}
+
+fn Subject.open(edit self, scan: Str, bound: Bound) { @cursors[scan] = @tree.open_cursor(bound) }
+
+fn Subject.cursor_of(self, scan: Str) -> CursorId {
+  @cursors.get(scan) else panic("a workload only uses open scans")
+}
+
+pub fn Subject.view(self) -> View {
+  places = Map.of(@tree.cursors(), cursor => (cursor.id, cursor.place))
+  scans = @cursors.map((name, id) => Scan {
+    name,
+    place: places.get(id) else panic("the cursor is open"),
+  })
+
+  View { snapshot: @tree.snapshot(), scans }
+}
