@@ -1,0 +1,114 @@
+// Draws the two trees side by side, with a line for each page and each open scan.
+import diff
+import unicode
+import ./btree { Page, PageId, Place }
+import ./subject { Side }
+import ./view { Scan, View }
+
+// Matching lines are kept if they're this close to a difference, or to an end of the diagram.
+const context = 6
+
+// Two lines match if they have the same `content`, which leaves out page numbers.
+data Line { lead: Text = "", text: Text, content: Text }
+
+data Row { original: Text, replacement: Text, differs: Bool }
+
+pub fn draw(original: View, replacement: View) -> Text {
+  var cells: List<List<Text>> = [["", Side.original.title, Side.replacement.title]]
+  rows = align(page_lines(original), page_lines(replacement))
+    + align(scan_lines(original), scan_lines(replacement))
+  for run in rows.chunks_by(row => row.differs) {
+    for row in if run[0].differs { run } else { shortened(run) } {
+      cells.push([if row.differs { "*" } else { " " }, row.original + "  ", row.replacement])
+    }
+  }
+
+  unicode.format_table(cells, []).lines().map(line => line.trim_end()).join("\n")
+}
+
+// Puts matching lines beside each other, and pairs off the lines between them.
+fn align(left: [Line], right: [Line]) -> List<Row> {
+  var rows = List<Row>(), left_rest = left, right_rest = right
+  changes = diff.items(left.map(line => line.content), right.map(line => line.content))
+  for run in changes.chunks_by(change => change is :same(_, _)) {
+    left_count = run.count(change => change is not :added(_))
+    right_count = run.count(change => change is not :removed(_))
+    for at in 0..max(left_count, right_count) {
+      rows.push(Row {
+        original: cell(left_rest, left_count, at),
+        replacement: cell(right_rest, right_count, at),
+        differs: run[0] is not :same(_, _),
+      })
+    }
+
+    left_rest = left_rest[left_count..]
+    right_rest = right_rest[right_count..]
+  }
+
+  rows
+}
+
+// Below the first `count` lines, the cells only carry the tree's upright strokes down to the next.
+fn cell(lines: [Line], count: Size, at: Size) -> Text {
+  if at < count { return lines[at].lead + lines[at].text }
+  next = lines.get(count) else return ""
+  next.lead.replace("├─", "│").replace("└─", "│")
+}
+
+fn shortened(run: [Row]) -> List<Row> {
+  hidden = run.size - 2 * context
+  if hidden < context { return copy run }
+  gap = Row { original: "... {hidden} matching lines", replacement: "...", differs: false }
+  run.first_items(context) + [gap] + run.last_items(context)
+}
+
+fn page_lines(view: View) -> List<Line> {
+  var found = List<Line>(), drawn = Set<PageId>()
+  add_subtree(edit found, edit drawn, view, view.snapshot.root, "", "")
+  found
+}
+
+// `lead` goes before the page's own line, and `indent` before the lines of the pages below it.
+fn add_subtree(
+  edit found: List<Line>,
+  edit drawn: Set<PageId>,
+  view: View,
+  id: PageId,
+  lead: Str,
+  indent: Str,
+) {
+  if not view.is_in_use(id) or not drawn.add(id) {
+    note = if view.is_in_use(id) { "(again)" } else { "(free)" }
+    found.push(Line { lead, text: "p{id} {note}", content: note })
+    return
+  }
+
+  page = view.page(id)
+  line = page_line(view, page)
+  found.push(Line { ..line, lead, text: "p{id} {line.text}" })
+  for slot, child in page.children {
+    (twig, trunk) = if slot == page.children.size - 1 { ("└─ ", "   ") } else { ("├─ ", "│  ") }
+    add_subtree(edit found, edit drawn, view, child, indent + twig, indent + trunk)
+  }
+}
+
+fn page_line(view: View, page: Page) -> Line {
+  var cells = List<Text>()
+  for slot, key in page.keys {
+    here = view.scans.filter(scan => scan.place == Place { page: page.id, slot })
+    cells.push(here.map(scan => "{scan.name}▸").join("") + "{key}")
+  }
+
+  keys = if page.is_leaf() { "[{cells.join(" ")}]" } else { "<{cells.join(" ")}>" }
+  next = page.next else return Line { text: keys, content: keys }
+  note = if view.is_in_use(next) { "" } else { " (free)" }
+  Line { text: "{keys} → p{next}{note}", content: keys + note }
+}
+
+fn scan_lines(view: View) -> List<Line> {
+  view.scans.map(scan => {
+    content = "scan {scan.name} at {view.target(scan)}"
+    place = scan.place else return Line { text: content, content }
+    Line { text: "{content} (p{place.page}, slot {place.slot})", content }
+  })
+}

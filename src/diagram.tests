@@ -1,0 +1,45 @@
+import ./helpers { tree_of }
+
+fn view_of(capacity: Int, keys: [Int]) -> View {
+  View { snapshot: tree_of(capacity, keys).snapshot() }
+}
+
+test "matching pages line up, and the others are starred" {
+  expect draw(view_of(2, [1, 2, 3, 4, 5]), view_of(2, [5, 1, 4, 3, 2])) == """
+       old tree             new tree
+    *  p6 <3>               p2 <2 4>
+    *  ├─ p2 <2>            │
+       │  ├─ p0 [1] → p1    ├─ p0 [1] → p3
+    *  │  └─ p1 [2] → p3    ├─ p3 [2 3] → p1
+    *  └─ p5 <4>            │
+    *     ├─ p3 [3] → p4    │
+          └─ p4 [4 5]       └─ p1 [4 5]
+    """
+}
+
+test "cursors and damage are drawn" {
+  sound = View {
+    ..view_of(4, [1, 2, 3, 4, 5]),
+    scans: [Scan { name: "a", place: Place { page: 1, slot: 1 } }, Scan { name: "b", place: none }],
+  }
+
+  var damaged = copy sound
+  damaged.snapshot.pages[1] = none
+  damaged.snapshot.pages[2] = Page { id: 2, keys: [3, 9], children: [0, 1, 2] }
+  expect draw(sound, damaged) == """
+       old tree                        new tree
+    *  p2 <3>                          p2 <3 9>
+    *  ├─ p0 [1 2] → p1                ├─ p0 [1 2] → p1 (free)
+    *  └─ p1 [3 a▸4 5]                 ├─ p1 (free)
+    *                                  └─ p2 (again)
+    *  scan a at key 4 (p1, slot 1)    scan a at an empty slot (p1, slot 1)
+       scan b at the end               scan b at the end
+    """
+}
+
+test "a long run of matching pages is shortened, and no difference is" {
+  keys = List.filled_by(400, i => 2 * i)
+  drawn = draw(view_of(4, keys), view_of(4, keys + [401]))
+  expect drawn.count("matching lines") == 2 and drawn.count("*") == 1
+  expect drawn.contains("[400 401 402]") and drawn.lines().size == 28
+}
