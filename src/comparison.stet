@@ -5,7 +5,7 @@ import ./deletion { Action }
 import ./fault { Fault }
 import ./model { Answer, Model }
 import ./shape
-import ./subject { Side, Subject }
+import ./subject { Setup, Side, Subject }
 import ./view { View }
 import ./workload { Operation }
 
@@ -20,29 +20,29 @@ pub data Outcome { answer: Answer, actions: List<Action>, verdict: Verdict }
 type Watched { subject: Subject, view: View }
 
 pub type Comparison {
-  capacity: Capacity,
+  setup: Setup,
   model: Model,
   original: Watched,
   replacement: Watched,
   has_fault: Bool = false,
 }
 
-pub fn Comparison.new(capacity: Capacity, model: Model = Model.new()) -> Comparison {
+pub fn Comparison.new(setup: Setup, model: Model = Model.new()) -> Comparison {
   Comparison {
-    capacity,
+    setup,
     model,
-    original: Watched(Subject(:original, capacity, model)),
-    replacement: Watched(Subject(:replacement, capacity, model)),
+    original: Watched(Subject(:original, setup, model)),
+    replacement: Watched(Subject(:replacement, setup, model)),
   }
 }
 
 pub fn Comparison.apply(edit self, operation: Operation) -> Outcome {
   // A damaged tree could crash the C code, and its one fault would hide any later ones.
-  if @has_fault { self = Comparison(@capacity, @model) }
+  if @has_fault { self = Comparison(@setup, @model) }
 
   answer = @model.apply(operation)
-  (_, in_original) = @original.apply(operation, answer, @model, @capacity)
-  (actions, in_replacement) = @replacement.apply(operation, answer, @model, @capacity)
+  (_, in_original) = @original.apply(operation, answer, @model, @setup.capacity)
+  (actions, in_replacement) = @replacement.apply(operation, answer, @model, @setup.capacity)
   findings = in_original + in_replacement
   @has_fault = not findings.is_empty()
   if @has_fault {

@@ -2,12 +2,12 @@ import ./helpers { SmallCapacity, churn }
 
 fn verdicts(text: Str) -> List<Verdict> {
   parsed = workload.parse(text)
-  var comparison = Comparison(parsed.capacity)
+  var comparison = Comparison(Setup { capacity: parsed.capacity })
   parsed.entries.map(entry => comparison.apply(entry.operation).verdict)
 }
 
 fn expect_no_fault(capacity: Capacity, operations: [Operation]) {
-  var comparison = Comparison(capacity)
+  var comparison = Comparison(Setup { capacity })
   for operation in operations { expect comparison.apply(operation).verdict is not :faulty(_) }
 }
 
@@ -35,7 +35,7 @@ test "the smallest and largest keys are like any others" {
 }
 
 test "a fault in the old tree is blamed on it, and both trees are then rebuilt" {
-  var comparison = Comparison(4)
+  var comparison = Comparison(Setup { capacity: 4 })
   _ = comparison.original.subject.apply(:insert(7))
   expect comparison.apply(:find(7)).verdict == :faulty([
     Finding { side: :original, fault: :stray_key(7) },
@@ -45,12 +45,23 @@ test "a fault in the old tree is blamed on it, and both trees are then rebuilt" 
 }
 
 test "the same fault in both trees isn't taken for agreement" {
-  var comparison = Comparison(4)
+  var comparison = Comparison(Setup { capacity: 4 })
   _ = comparison.apply(:insert(7))
   _ = comparison.original.subject.apply(:delete(7))
   _ = comparison.replacement.subject.apply(:delete(7))
   expect comparison.apply(:insert(8)).verdict == :faulty([
     Finding { side: :original, fault: :lost_key(7) },
     Finding { side: :replacement, fault: :lost_key(7) },
+  ])
+}
+
+test "a needless merge is found in either tree" {
+  // The trees keep two keys in a leaf, but are judged as if one were enough.
+  var comparison = Comparison(Setup { capacity: 3 })
+  for key in 1..=4 { _ = comparison.apply(:insert(key)) }
+  comparison.setup.capacity = 2
+  expect comparison.apply(:delete(1)).verdict == :faulty([
+    Finding { side: :original, fault: :needless_merge },
+    Finding { side: :replacement, fault: :needless_merge },
   ])
 }

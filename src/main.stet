@@ -1,9 +1,10 @@
-// twotrees [--draw WHEN] [WORKLOAD]
+// twotrees [--draw WHEN] [--mistake NAME] [WORKLOAD]
 //
 // Runs a workload on two copies of a C B+ tree, one of which deletes in Stet, and reports how they
 // differ.
 import cli
 import io
+import ./mistake { Mistake }
 import ./report { Drawing }
 import ./workload
 
@@ -11,9 +12,12 @@ import ./workload
 data Options {
   file: cli.File?,
   drawing: Drawing = :changes,  // when to draw the trees
+  mistake: Mistake?,            // plant a mistake in the new deletion
 }
 
-Options is cli.Cli { file as "WORKLOAD", drawing as "--draw" }
+Options is cli.Cli {
+  file as "WORKLOAD", drawing as "--draw WHEN", mistake as "--mistake"
+}
 
 fn main() -> u8 {
   options = cli.read<Options>("twotrees") catch e { return cli.report(e) }
@@ -26,5 +30,9 @@ fn main() -> u8 {
     return io.report(2, "twotrees: line {e.line_number}: {e.problem.message}")
   }
 
-  if report.write(parsed, options.drawing, line => Console.print(line)) { 0 } else { 1 }
+  if report.write(parsed, options.mistake, options.drawing, line => Console.print(line)) {
+    0
+  } else {
+    1
+  }
 }

@@ -2,6 +2,7 @@
 import server/scenarios { CommandResult, run_command }
 
 const borrow_workload: Str = embed "../workloads/borrow.txt"
+const term_workload: Str = embed "../workloads/term.txt"
 const borrow_report: Str = embed "golden/borrow.txt"
 
 fn with_tool(scene: fn()) {
@@ -36,5 +37,21 @@ test "a bad workload is refused before any of it runs" with scenarios {
       == CommandResult { exit_code: 2, stderr: "twotrees: line 2: that scan isn't open\n" }
     expect run_command("x")
       == CommandResult { exit_code: 2, stderr: "twotrees: \"x\": no such file or folder\n" }
+  })
+}
+
+test "each mistake gets its label, and the same workload passes without one" with scenarios {
+  with_tool(() => {
+    expect run_command("", input: term_workload).exit_code == 0
+    for (name, words) in [
+      ("short-copy", "visible: the new tree has lost key"),
+      ("stale-cursor", "visible: the new tree has scan"),
+      ("stale-separator", "where a search doesn't look"),
+      ("stale-link", "visible: the new tree links"),
+      ("no-refill", "structural, against the rules: the new tree leaves"),
+    ] {
+      result = run_command("--mistake {name}", input: term_workload)
+      expect result.exit_code == 1 and result.stdout.contains(words)
+    }
   })
 }

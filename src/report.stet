@@ -2,6 +2,8 @@
 import ./comparison { Comparison, Finding, Outcome, Verdict }
 import ./deletion { Action }
 import ./diagram
+import ./mistake { Mistake }
+import ./subject { Setup }
 import ./workload { Entry, Workload }
 
 // When to draw the trees.
@@ -27,12 +29,23 @@ pub fn label(verdict: Verdict) -> Label {
 }
 
 // Returns whether both trees were free of faults.
-pub fn write<E>(workload: Workload, drawing: Drawing, print: fn(Str) fails E) -> Bool {
+pub fn write<E>(
+  workload: Workload,
+  mistake: Mistake?,
+  drawing: Drawing,
+  print: fn(Str) fails E,
+) -> Bool {
   print(
-    "A page holds up to {workload.capacity} keys. The old tree deletes in C, and the new one in Stet.\n"
+    "A page holds up to {workload.capacity} keys. The old tree deletes in C, and the new one in Stet."
   )
+  if mistake is some(planted) {
+    print("A mistake is planted in the new tree: {planted.text}.")
+  }
+
+  print("")
   print(row("line", "operation", "answer", "difference"))
-  var comparison = Comparison(workload.capacity), counts = Map<Label, Int>()
+  var comparison = Comparison(Setup { capacity: workload.capacity, mistake })
+  var counts = Map<Label, Int>()
   var previous = Verdict.same
   for at, entry in workload.entries {
     outcome = comparison.apply(entry.operation)
@@ -86,6 +99,10 @@ fn describe(entry: Entry, outcome: Outcome) -> Text {
   for difference in differences[1..] { lines.push(row("", "", "", difference)) }
   for action in outcome.actions {
     if describe_refill(action) is some(text) { lines.push("        in the new tree, {text}") }
+  }
+
+  if outcome.verdict is :faulty(_) {
+    lines.push("        before going on, both trees are rebuilt with the right keys and scans")
   }
 
   lines.join("\n")

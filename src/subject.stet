@@ -1,6 +1,7 @@
 // One of the two trees, and the scans that are open on it.
 import ./btree { Bound, Capacity, CursorId, Tree }
 import ./deletion { Action }
+import ./mistake { Mistake, plant }
 import ./model { Answer, Model, first_bound, scan_answer }
 import ./view { Scan, View }
 import ./workload { Operation }
@@ -11,9 +12,12 @@ pub table Side | title: Str {
   replacement  | "new tree"
 }
 
+// What a pair of trees is run with. The mistake is only for the replacement.
+pub data Setup { capacity: Capacity, mistake: Mistake? = none }
+
 pub type Subject {
   pub readonly side: Side,
-  capacity: Capacity,
+  setup: Setup,
   tree: Tree,
   cursors: Map<Text, CursorId> = Map(),
 }
@@ -22,8 +26,8 @@ pub type Subject {
 pub data Response { answer: Answer, actions: List<Action> = [] }
 
 // Builds a tree that has the model's keys and scans.
-pub fn Subject.new(side: Side, capacity: Capacity, model: Model) -> Subject {
-  var subject = Subject { side, capacity, tree: Tree.create(capacity) }
+pub fn Subject.new(side: Side, setup: Setup, model: Model) -> Subject {
+  var subject = Subject { side, setup, tree: Tree.create(setup.capacity) }
   for key in model.keys { _ = subject.tree.insert(key) }
   for scan, bound in model.scans { subject.open(scan, bound) }
   subject
@@ -53,7 +57,8 @@ fn Subject.delete(edit self, key: Int) -> Response {
   match @side {
     :original => Response { answer: if @tree.delete(key) { :deleted } else { :missing } }
     :replacement => {
-      steps = deletion.plan(@tree, @capacity, key)
+      var steps = deletion.plan(@tree, @setup.capacity, key)
+      if @setup.mistake is some(mistake) { plant(edit steps, mistake) }
       deletion.carry_out(edit @tree, steps)
       Response {
         answer: if steps.is_empty() { :missing } else { :deleted },

@@ -1,0 +1,34 @@
+import ./comparison { Comparison, Finding }
+import ./fault { Symptom }
+import ./helpers { SmallCapacity, churn }
+import ./subject { Setup }
+
+fn findings(mistake: Mistake, capacity: Int, seed: Int, size: Int) -> List<Finding> {
+  var comparison = Comparison(Setup { capacity, mistake }), found = List<Finding>()
+  for operation in churn(seed, size, key_count: 30) {
+    if comparison.apply(operation).verdict is :faulty(latest) { found.extend(latest) }
+  }
+
+  found
+}
+
+fn symptoms(mistake: Mistake) -> List<Symptom> {
+  found = findings(mistake, 4, seed: 1, size: 1500)
+  Symptom.all.filter(symptom => found.any(finding => finding.fault.symptom() == symptom))
+}
+
+test symptoms {
+  :short_copy      => [:lost_key, :misplaced_cursor]
+  :stale_cursor    => [:misplaced_cursor]
+  :stale_separator => [:hidden_key]
+  :stale_link      => [:broken_link]
+  :no_refill       => [:underfull_page]
+}
+
+test "no mistake crashes the comparison, or is blamed on the old tree" (
+  mistake: Mistake,
+  capacity: SmallCapacity,
+  seed: u32,
+) {
+  expect findings(mistake, capacity, seed, size: 200).all(finding => finding.side == :replacement)
+}
