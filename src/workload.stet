@@ -25,6 +25,14 @@ pub Operation is Shown {
   }
 }
 
+pub fn Operation.key(self) -> Int? {
+  match self {
+    :insert(key) | :delete(key) | :find(key) => key
+    :open(_, from) => from
+    :next(_) | :close(_) => none
+  }
+}
+
 pub data Entry { line_number: Int, operation: Operation }
 pub data Workload { capacity: Capacity, entries: List<Entry> }
 
@@ -108,4 +116,18 @@ pub fn track_scans(edit open_scans: Set<Text>, operation: Operation) -> Problem?
   }
 
   none
+}
+
+// Writes what `parse` reads, with a run of insertions on one line.
+pub fn write(capacity: Capacity, operations: [Operation]) -> Text {
+  var text = "capacity {capacity}"
+  for at, operation in operations {
+    if operation is :insert(key) and operations.get(at - 1) is some(:insert(_)) {
+      text.add(" {key}")
+    } else {
+      text.add("\n{operation}")
+    }
+  }
+
+  text
 }

@@ -1,3 +1,5 @@
+import ./helpers { churn }
+
 test "every kind of line is read" {
   workload = parse(
     "# A sample\r\ncapacity 3\n\n  insert 5\t-7 # two keys\ndelete 5\nfind 9\nopen a\nopen b_2 4\nnext a\nclose a"
@@ -35,4 +37,13 @@ test refusal {
   "open a\nopen a"           => (2, :already_open)
   "next a"                   => (1, :not_open)
   "open a\nclose a\nclose a" => (3, :not_open)
+}
+
+expect write(3, [:insert(1), :insert(-2), :delete(1), :insert(3)])
+  == "capacity 3\ninsert 1 -2\ndelete 1\ninsert 3"
+
+test "what's written reads back the same" (capacity: Capacity, seed: u32) {
+  operations = churn(seed, 60, key_count: 5)
+  parsed = parse(write(capacity, operations))
+  expect parsed.capacity == capacity and parsed.entries.map(entry => entry.operation) == operations
 }

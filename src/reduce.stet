@@ -1,0 +1,133 @@
+// Cuts a workload that shows a fault down to one that fits on a blackboard.
+import ./btree { Capacity }
+import ./comparison { Comparison, Finding }
+import ./fault { Symptom }
+import ./mistake { Mistake }
+import ./subject { Setup, Side }
+import ./workload { Operation, track_scans }
+
+// An example is easier to follow with small pages, so these are tried first, in this order.
+const classroom_capacities: List<Capacity> = [4, 3, 2]
+
+// What an example has to show. The keys and pages in it needn't be those of the first fault.
+pub data Goal { side: Side, symptom: Symptom }
+
+pub fn goal_of(finding: Finding) -> Goal {
+  Goal { side: finding.side, symptom: finding.fault.symptom() }
+}
+
+pub data Example { capacity: Capacity, operations: List<Operation> }
+
+// `best` always shows the goal, at its last operation.
+type Search { goal: Goal, mistake: Mistake?, best: Example }
+
+// `operations` has to show the goal for the first time at its end. So does the result, and it
+// doesn't show it at all without any one of its operations.
+pub fn reduce(setup: Setup, operations: [Operation], goal: Goal) -> Example {
+  var search = Search {
+    goal,
+    mistake: setup.mistake,
+    best: Example { capacity: setup.capacity, operations },
+  }
+
+  search.zoom_in()
+  loop {
+    size = search.best.operations.size
+    search.drop_runs()
+    search.drop_keys()
+    if search.best.operations.size == size { break }
+  }
+
+  _ = search.try_operations(renumbered(search.best.operations))
+  search.best
+}
+
+// Keeps the candidate if it shows the goal, as far as the first operation that does. An operation
+// on a scan that has lost its `open`, or an `open` that has lost the `close` before it, is left
+// out.
+fn Search.try_example(edit self, capacity: Capacity, operations: [Operation]) -> Bool {
+  var comparison = Comparison(Setup { capacity, mistake: @mistake })
+  var done = List<Operation>(), open_scans = Set<Text>()
+  for operation in operations {
+    if track_scans(edit open_scans, operation) is not none { continue }
+    done.push(operation)
+    :faulty(findings) = comparison.apply(operation).verdict else continue
+    if findings.any(finding => goal_of(finding) == @goal) {
+      @best = Example { capacity, operations: done }
+      return true
+    }
+  }
+
+  false
+}
+
+fn Search.try_operations(edit self, operations: [Operation]) -> Bool {
+  @try_example(@best.capacity, operations)
+}
+
+// Tries just the keys near the last one, in a window that widens. A fault is usually local, and a
+// small tree is far quicker to replay than a large one with a few operations dropped.
+fn Search.zoom_in(edit self) {
+  Example { capacity, operations } = copy @best
+  keys = distinct_keys(operations)
+  last = operations.filter_map(operation => operation.key()).last() else return
+  center = keys.partition_point(key => key < last)
+  capacities = if capacity > classroom_capacities[0] {
+    classroom_capacities + [capacity]
+  } else {
+    [capacity]
+  }
+
+  var reach = 4
+  while reach < 2 * keys.size {
+    low = keys[max(center - reach, 0)]
+    high = keys[min(center + reach, keys.size - 1)]
+    nearby = operations.filter(operation => match operation {
+      :insert(key) | :delete(key) | :find(key) => low <= key <= high
+      :open(_, _) | :next(_) | :close(_) => true
+    })
+
+    if capacities.any(small => @try_example(small, nearby)) { return }
+
+    reach *= 2
+  }
+}
+
+// Drops runs of operations, first long ones and then shorter ones, down to one at a time.
+fn Search.drop_runs(edit self) {
+  var length = @best.operations.size
+  while length > 1 {
+    length = length.ceil_div(2)
+    var at = 0
+    while at < @best.operations.size {
+      var rest = copy @best.operations
+      rest.remove_range(at, min(at + length, rest.size))
+      if not @try_operations(rest) { at += length }
+    }
+  }
+}
+
+// A key's insertion and its deletion can often go together, when neither can go alone.
+fn Search.drop_keys(edit self) {
+  for key in distinct_keys(@best.operations) {
+    _ = @try_operations(@best.operations.filter(operation => operation.key() != key))
+  }
+}
+
+fn distinct_keys(operations: [Operation]) -> List<Int> {
+  Set.of(operations.filter_map(operation => operation.key())).keys().sorted()
+}
+
+// Numbers the keys from 1, in the same order.
+fn renumbered(operations: [Operation]) -> List<Operation> {
+  keys = distinct_keys(operations)
+  operations.map(operation => match operation {
+    :insert(key) => Operation.insert(rank(keys, key))
+    :delete(key) => :delete(rank(keys, key))
+    :find(key) => :find(rank(keys, key))
+    :open(scan, from) => :open(scan, from.map(key => rank(keys, key)))
+    :next(_) | :close(_) => operation
+  })
+}
+
+fn rank(keys: [Int], key: Int) -> Int { keys.partition_point(other => other <= key) }
