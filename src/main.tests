@@ -3,6 +3,7 @@ import server/scenarios { CommandResult, run_command }
 
 const borrow_workload: Str = embed "../workloads/borrow.txt"
 const term_workload: Str = embed "../workloads/term.txt"
+const example_report: Str = embed "golden/stale_cursor.txt"
 const borrow_report: Str = embed "golden/borrow.txt"
 
 fn with_tool(scene: fn()) {
@@ -53,5 +54,26 @@ test "each mistake gets its label, and the same workload passes without one" wit
       result = run_command("--mistake {name}", input: term_workload)
       expect result.exit_code == 1 and result.stdout.contains(words)
     }
+  })
+}
+
+test "a visible difference ends in an example, which can be run as it's printed" with scenarios {
+  with_tool(() => {
+    expect run_command("--mistake stale-cursor --draw off", input: term_workload)
+      == CommandResult { exit_code: 1, stdout: example_report }
+
+    (_, some(from_example)) =
+      example_report.cut_text("    capacity") else panic("there's an example")
+    rerun =
+      run_command("--mistake stale-cursor", input: "capacity" + from_example.cut_text("\n\n").0)
+    expect rerun.exit_code == 1 and rerun.stdout.contains("Example: a misplaced cursor")
+  })
+}
+
+test "each symptom gets one example, however often it shows" with scenarios {
+  with_tool(() => {
+    report = run_command("--mistake short-copy", input: term_workload).stdout
+    expect report.contains("8 visible") and report.count("Example:") == 2
+    expect report.contains("Example: a lost key, first seen in the new tree at line 12\n")
   })
 }
