@@ -25,6 +25,10 @@ static bool btree_Tree_find(Tree *self, int64_t key) { return bt_find(unwrap(sel
 
 static bool btree_Tree_insert(Tree *self, int64_t key) { return bt_insert(unwrap(self), key); }
 
+static void btree_Tree_insert_all(Tree *self, IntSlice keys) {
+  for (size_t at = 0; at < keys.size; at++) bt_insert(unwrap(self), keys.data[at]);
+}
+
 static bool btree_Tree_delete(Tree *self, int64_t key) { return bt_delete(unwrap(self), key); }
 
 static int64_t btree_Tree_open_cursor(Tree *self, Bound bound) {

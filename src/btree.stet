@@ -30,6 +30,7 @@ pub port BTree {
 
   // Returns false if the key was already there.
   Tree.insert(edit self, key: Int) -> Bool
+  Tree.insert_all(edit self, keys: [Int])
 
   // The course's own deletion. Returns false if the key wasn't there.
   Tree.delete(edit self, key: Int) -> Bool

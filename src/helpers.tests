@@ -9,7 +9,7 @@ pub type SmallKey = Int where 0 <= it < 40
 
 pub fn tree_of(capacity: Capacity, keys: [Int]) -> Tree {
   var tree = Tree.create(capacity)
-  for key in keys { _ = tree.insert(key) }
+  tree.insert_all(keys)
   tree
 }
 

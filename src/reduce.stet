@@ -9,6 +9,9 @@ import ./workload { Operation, track_scans }
 // An example is easier to follow with small pages, so these are tried first, in this order.
 const classroom_capacities: List<Capacity> = [4, 3, 2]
 
+// How many keys to zoom in on at first. It's enough to split a page of any of those sizes.
+const first_width = 6
+
 // What an example has to show. The keys and pages in it needn't be those of the first fault.
 pub data Goal { side: Side, symptom: Symptom }
 
@@ -30,16 +33,30 @@ pub fn reduce(setup: Setup, operations: [Operation], goal: Goal) -> Example {
     best: Example { capacity: setup.capacity, operations },
   }
 
-  search.zoom_in()
+  search.shrink()
+
+  // Dropping an insertion shifts every later split, so shrinking can get stuck. Zooming in on the
+  // result gives it a new start.
   loop {
-    size = search.best.operations.size
-    search.drop_runs()
-    search.drop_keys()
-    if search.best.operations.size == size { break }
+    var again = copy search
+    again.shrink()
+    if again.best.operations.size >= search.best.operations.size { break }
+    search = again
   }
 
   _ = search.try_operations(renumbered(search.best.operations))
   search.best
+}
+
+fn Search.shrink(edit self) {
+  @zoom_in()
+  loop {
+    size = @best.operations.size
+    _ = @try_operations(with_sorted_insertions(@best.operations))
+    @drop_runs()
+    @drop_keys()
+    if @best.operations.size == size { return }
+  }
 }
 
 // Keeps the candidate if it shows the goal, as far as the first operation that does. An operation
@@ -78,19 +95,24 @@ fn Search.zoom_in(edit self) {
     [capacity]
   }
 
-  var reach = 4
-  while reach < 2 * keys.size {
-    low = keys[max(center - reach, 0)]
-    high = keys[min(center + reach, keys.size - 1)]
-    nearby = operations.filter(operation => match operation {
-      :insert(key) | :delete(key) | :find(key) => low <= key <= high
-      :open(_, _) | :next(_) | :close(_) => true
-    })
-
-    if capacities.any(small => @try_example(small, nearby)) { return }
-
-    reach *= 2
+  var width = first_width
+  loop {
+    window = keys[max(min(center - width / 2, keys.size - width), 0)..].first_items(width)
+    candidate = focused(operations, window)
+    if capacities.any(small => @try_example(small, candidate)) or width >= keys.size { return }
+    width *= 2
   }
+}
+
+// Keeps the operations on scans and on the window's keys. Fewer keys fall into different pages, so
+// this then deletes them all, which gives the fault more borrows and merges to show in.
+fn focused(operations: [Operation], window: [Int]) -> List<Operation> {
+  nearby = operations.filter(operation => match operation {
+    :insert(key) | :delete(key) | :find(key) => window[0] <= key <= window[window.size - 1]
+    :open(_, _) | :next(_) | :close(_) => true
+  })
+
+  nearby + window.map(key => Operation.delete(key))
 }
 
 // Drops runs of operations, first long ones and then shorter ones, down to one at a time.
@@ -116,6 +138,19 @@ fn Search.drop_keys(edit self) {
 
 fn distinct_keys(operations: [Operation]) -> List<Int> {
   Set.of(operations.filter_map(operation => operation.key())).keys().sorted()
+}
+
+fn with_sorted_insertions(operations: [Operation]) -> List<Operation> {
+  var sorted = List<Operation>()
+  for run in operations.chunks_by(operation => operation is :insert(_)) {
+    if run[0] is :insert(_) {
+      sorted.append(distinct_keys(run).map(key => Operation.insert(key)))
+    } else {
+      sorted.extend(run)
+    }
+  }
+
+  sorted
 }
 
 // Numbers the keys from 1, in the same order.

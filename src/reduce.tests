@@ -22,7 +22,7 @@ test "an example is small, shows its fault as it's written, and needs every oper
   (length, goal) = first_fault(setup, operations, _ => true) else panic("the mistake shows")
 
   example = reduce(setup, operations[..length], goal)
-  expect example.operations.size <= 15
+  expect example.operations.size <= 10
   written = workload.parse(workload.write(example.capacity, example.operations))
   small_setup = Setup { capacity: written.capacity, mistake }
   replayed = written.entries.map(entry => entry.operation)

@@ -28,7 +28,7 @@ pub data Response { answer: Answer, actions: List<Action> = [] }
 // Builds a tree that has the model's keys and scans.
 pub fn Subject.new(side: Side, setup: Setup, model: Model) -> Subject {
   var subject = Subject { side, setup, tree: Tree.create(setup.capacity) }
-  for key in model.keys { _ = subject.tree.insert(key) }
+  subject.tree.insert_all(model.keys)
   for scan, bound in model.scans { subject.open(scan, bound) }
   subject
 }

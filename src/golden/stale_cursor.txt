@@ -83,7 +83,7 @@ line  operation       answer         difference
 Example: a misplaced cursor, first seen in the new tree at line 16
 
     capacity 4
-    insert 4 1 2 5 3
+    insert 1 2 3 4 5
     open roll
     next roll
     next roll
