@@ -5,14 +5,28 @@ import ./fault { Fault }
 import ./model { Model }
 import ./view { Scan, Target, View, Visit, Walk }
 
+// Whether the leaves hold exactly the model's keys, and each scan is on the key that's next for it.
+pub spec fn agrees(view: View, model: Model) -> Bool {
+  keys_in(view, leaves_of(view, view.walk())) == model.keys
+    and every scan in view.scans { is_due(view.target(scan), model, scan.name) }
+}
+
+spec fn is_due(target: Target, model: Model, scan: Str) -> Bool {
+  model.scans.get(scan) is some(bound) and match target {
+    :key(key) => model.upcoming(bound) == key
+    :end => model.upcoming(bound) is none
+    :nowhere => false
+  }
+}
+
 // Returns the worst fault in the pages, if they have any, and then one for each misplaced cursor.
 pub fn audit(view: View, model: Model, capacity: Capacity) -> List<Fault> {
-  walk = view.walk()
-  leaves = walk.visits.filter(visit => view.page(visit.id).is_leaf())
-  var keys = List<Int>()
-  for leaf in leaves { keys.extend(view.page(leaf.id).keys) }
+  // A lost key or a misplaced cursor is never passed off as harmless.
+  claim agrees(view, model) or result.any(fault => fault.symptom().is_visible)
 
-  in_pages = key_fault(keys, model.keys)
+  walk = view.walk()
+  leaves = leaves_of(view, walk)
+  in_pages = key_fault(keys_in(view, leaves), model.keys)
     else link_fault(view, walk, leaves)
     else search_fault(view, leaves)
     else balance_fault(view, walk, leaves, capacity)
@@ -22,8 +36,19 @@ pub fn audit(view: View, model: Model, capacity: Capacity) -> List<Fault> {
   faults + view.scans.filter_map(scan => cursor_fault(scan.name, view.target(scan), model))
 }
 
+fn leaves_of(view: View, walk: Walk) -> List<Visit> {
+  walk.visits.filter(visit => view.page(visit.id).is_leaf())
+}
+
+fn keys_in(view: View, leaves: [Visit]) -> List<Int> {
+  var keys = List<Int>()
+  for leaf in leaves { keys.extend(view.page(leaf.id).keys) }
+  keys
+}
+
 fn key_fault(held: [Int], expected: [Int]) -> Fault? {
   claim (result is none) == (held == expected)
+  claim if result is some(fault) { fault is :lost_key(_) | :stray_key(_) }
 
   for at, key in expected {
     if held.get(at) != key {
@@ -35,6 +60,9 @@ fn key_fault(held: [Int], expected: [Int]) -> Fault? {
 }
 
 fn cursor_fault(scan: Str, target: Target, model: Model) -> Fault? {
+  claim (result is none) == is_due(target, model, scan)
+  claim if result is some(fault) { fault is :misplaced_cursor(_, _, _) }
+
   bound = model.scans.get(scan) else panic("the model has every open scan")
   expected: Target = if model.upcoming(bound) is some(key) { :key(key) } else { :end }
   if target == expected { none } else { :misplaced_cursor(scan, target, expected) }

@@ -13,6 +13,10 @@ pub data Finding { side: Side, fault: Fault }
 
 pub type Verdict = same | structural(shape.Difference) | faulty(List<Finding>)
 
+pub fn Verdict.is_visible(self) -> Bool {
+  self is :faulty(findings) and findings.any(finding => finding.fault.symptom().is_visible)
+}
+
 // `answer` is the right one. If a tree gave another, that's among the verdict's findings.
 pub data Outcome { answer: Answer, actions: List<Action>, verdict: Verdict }
 
@@ -37,6 +41,10 @@ pub fn Comparison.new(setup: Setup, model: Model = Model.new()) -> Comparison {
 }
 
 pub fn Comparison.apply(edit self, operation: Operation) -> Outcome {
+  // Unless the verdict is a visible difference, both trees have the model's keys and scans.
+  claim result.verdict.is_visible()
+    or (audit.agrees(@original.view, @model) and audit.agrees(@replacement.view, @model))
+
   // A damaged tree could crash the C code, and its one fault would hide any later ones.
   if @has_fault { self = Comparison(@setup, @model) }
 
@@ -73,6 +81,8 @@ fn Watched.apply(
   model: Model,
   capacity: Capacity,
 ) -> (List<Action>, List<Finding>) {
+  claim audit.agrees(@view, model) or result.1.any(finding => finding.fault.symptom().is_visible)
+
   response = @subject.apply(operation)
   before = replace(edit @view, @subject.view())
   var faults = audit.audit(@view, model, capacity)

@@ -17,15 +17,13 @@ pub table Label | text: Str {
   visible       | "visible"
 }
 
-pub fn label(verdict: Verdict) -> Label {
+fn label(verdict: Verdict) -> Label {
+  claim (result == :visible) == verdict.is_visible()
+
   match verdict {
     :same => :same
     :structural(_) => :structural
-    :faulty(findings) => if findings.any(finding => finding.fault.symptom().is_visible) {
-      :visible
-    } else {
-      :broken_rule
-    }
+    :faulty(_) => if verdict.is_visible() { :visible } else { :broken_rule }
   }
 }
 

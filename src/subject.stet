@@ -34,6 +34,17 @@ pub fn Subject.new(side: Side, setup: Setup, model: Model) -> Subject {
 }
 
 pub fn Subject.apply(edit self, operation: Operation) -> Response {
+  // The old tree is left to the C code.
+  claim if old @side == :original {
+    Tree.write_page never called
+      and Tree.free_page never called
+      and Tree.set_root never called
+      and Tree.move_cursor never called
+  }
+
+  // The new tree never falls back on the C deletion.
+  claim if old @side == :replacement { Tree.delete never called }
+
   answer: Answer = match operation {
     :delete(key) => return @delete(key)
     :insert(key) => if @tree.insert(key) { :inserted } else { :already_there }
