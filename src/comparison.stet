@@ -45,9 +45,7 @@ pub fn Comparison.apply(edit self, operation: Operation) -> Outcome {
   claim result.verdict.is_visible()
     or (audit.agrees(@original.view, @model) and audit.agrees(@replacement.view, @model))
 
-  // A damaged tree could crash the C code, and its one fault would hide any later ones.
-  if @has_fault { self = Comparison(@setup, @model) }
-
+  @recover()
   answer = @model.apply(operation)
   (_, in_original) = @original.apply(operation, answer, @model, @setup.capacity)
   (actions, in_replacement) = @replacement.apply(operation, answer, @model, @setup.capacity)
@@ -63,6 +61,12 @@ pub fn Comparison.apply(edit self, operation: Operation) -> Outcome {
     actions,
     verdict: if difference is some(kind) { :structural(kind) } else { :same },
   }
+}
+
+// Rebuilds both trees if the latest operation showed a fault. A damaged tree could crash the C
+// code, and its one fault would hide any later ones.
+pub fn Comparison.recover(edit self) {
+  if @has_fault { self = Comparison(@setup, @model) }
 }
 
 pub fn Comparison.view(self, side: Side) -> read View {

@@ -95,6 +95,7 @@ fn lesson(example: Example, mistake: Mistake?) -> Text {
     _ = comparison.apply(operation)
   }
 
+  comparison.recover()
   before = picture(comparison)
   outcome = comparison.apply(last)
   :faulty(findings) = outcome.verdict else panic("an example shows its fault on every run")
