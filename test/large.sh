@@ -1,0 +1,29 @@
+#!/bin/sh
+# Runs the built program, $PROGRAM, on workloads far larger than a class would write.
+set -eu
+
+# Prints a workload that inserts $2 keys in a scattered order, and deletes them all in another,
+# while two scans are open.
+workload() {
+  awk -v capacity="$1" -v keys="$2" 'BEGIN {
+    print "capacity", capacity
+    for (i = 0; i < keys; i++) print "insert", i * 7919 % keys
+    print "open a"
+    print "open b", int(keys / 2)
+    for (i = 0; i < keys; i++) {
+      print "delete", i * 104729 % keys
+      if (i % 10 == 0) print "next a\nnext b"
+    }
+  }'
+}
+
+for capacity in 2 5 64 65535; do
+  workload $capacity 2000 | "$PROGRAM" > out
+  grep -qx '4,402 operations' out
+done
+
+# A fault among large pages still comes down to a few keys in small ones.
+code=0
+workload 64 2000 | "$PROGRAM" --mistake stale-separator --draw off > out || code=$?
+test $code = 1
+grep -qx '    insert 1 2 3 4 5' out
