@@ -18,3 +18,20 @@
 5. A lost key or a misplaced cursor is never passed off as a harmless difference in shape.
 6. A classroom example, run as it's printed, shows the fault that it's an example of.
 7. The old tree is changed by the C code alone, and the new tree never uses the C deletion.
+
+## Other rules that a user would notice
+- A record is just its key. Inserting a key that's there, or deleting one that isn't, changes nothing.
+- A leaf is half full with half its capacity in keys, rounded up. A branch is measured by its
+  children, of which it holds one more than the capacity.
+- A scan that has reached the end goes on if a larger key is inserted. It never goes back for a key
+  that's behind it, even one that was deleted and inserted again.
+- Page numbers are no part of a tree's shape. A separator may be a key that has been deleted.
+- A workload is refused before any of it runs if a line is wrong, or uses a scan that isn't open.
+- A cursor is misplaced as soon as it's on the wrong record, whether or not the scan is read again.
+- For each operation and tree, the report names the worst fault in the pages, and every misplaced cursor.
+- After a fault, both trees are rebuilt by inserting the right keys in order, and their scans are put
+  back, so that later faults are found too. Their shapes start the same again.
+- There's one example for each symptom in each tree, made from its first occurrence. It shows the same
+  symptom, but may have smaller pages, renumbered keys and deletions that the workload didn't have.
+- A diagram folds a long run of lines that match in both trees, and never a line that differs.
+- If the C code crashes or aborts, the command stops with a panic, and doesn't label that.
