@@ -77,3 +77,17 @@ test "each symptom gets one example, however often it shows" with scenarios {
     expect report.contains("Example: a lost key, first seen in the new tree at line 12\n")
   })
 }
+
+test "every example that a report prints shows its own symptom when it's run" with scenarios {
+  options = "--draw off --mistake {each(Mistake.all).name.replace("_", "-")}"
+  with_tool(() => {
+    examples = run_command(options, input: term_workload).stdout.split_text("\nExample: ").list()
+    expect examples.size > 1
+    for example in examples[1..] {
+      [heading, printed, ..] = example.split_text("\n\n").list() else panic("it has a workload")
+      rerun = run_command(options, input: printed)
+      expect rerun.exit_code == 1
+      expect rerun.stdout.contains("Example: {heading.cut_text(" at line").0}")
+    }
+  })
+}

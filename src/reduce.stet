@@ -12,6 +12,9 @@ const classroom_capacities: List<Capacity> = [4, 3, 2]
 // How many keys to zoom in on at first. It's enough to split a page of any of those sizes.
 const first_width = 6
 
+// Trying every pair takes a replay for each, so that's left until an example is this short.
+const max_size_for_pairs = 16
+
 // What an example has to show. The keys and pages in it needn't be those of the first fault.
 pub data Goal { side: Side, symptom: Symptom }
 
@@ -55,6 +58,7 @@ fn Search.shrink(edit self) {
     _ = @try_operations(with_sorted_insertions(@best.operations))
     @drop_runs()
     @drop_keys()
+    if @best.operations.size == size and size <= max_size_for_pairs { @drop_pair() }
     if @best.operations.size == size { return }
   }
 }
@@ -133,6 +137,20 @@ fn Search.drop_runs(edit self) {
 fn Search.drop_keys(edit self) {
   for key in distinct_keys(@best.operations) {
     _ = @try_operations(@best.operations.filter(operation => operation.key() != key))
+  }
+}
+
+// Two insertions can fill a leaf that the fault doesn't need, when dropping one would shift a
+// split.
+fn Search.drop_pair(edit self) {
+  size = @best.operations.size
+  for second in 1..size {
+    for first in 0..second {
+      var rest = copy @best.operations
+      rest.remove(second)
+      rest.remove(first)
+      if @try_operations(rest) { return }
+    }
   }
 }
 

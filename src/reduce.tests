@@ -1,36 +1,57 @@
 import ./helpers { churn }
 
-// Returns how many operations it takes to show a fault that `wanted` accepts, and that fault's
-// goal.
-fn first_fault(setup: Setup, operations: [Operation], wanted: fn(Goal) -> Bool) -> (Size, Goal)? {
-  var comparison = Comparison(setup), open_scans = Set<Text>()
+// Returns how many operations it takes to show each goal, in the order that they first show.
+fn first_faults(setup: Setup, operations: [Operation]) -> Map<Goal, Size> {
+  var comparison = Comparison(setup), open_scans = Set<Text>(), lengths = Map<Goal, Size>()
   for at, operation in operations {
     if track_scans(edit open_scans, operation) is not none { continue }
     :faulty(findings) = comparison.apply(operation).verdict else continue
-    if findings.map(finding => goal_of(finding)).first_where(wanted) is some(goal) {
-      return (at + 1, goal)
-    }
+    for finding in findings { _ = lengths.get_or_insert(goal_of(finding), at + 1) }
   }
 
-  none
+  lengths
 }
 
-test "an example is small, shows its fault as it's written, and needs every operation" {
-  mistake = each(Mistake.all)
-  setup = Setup { capacity: each(2, 3, 4, 9), mistake }
-  operations = churn(each(1, 2), 1200, key_count: 60)
-  (length, goal) = first_fault(setup, operations, _ => true) else panic("the mistake shows")
-
-  example = reduce(setup, operations[..length], goal)
+fn expect_good_example(setup: Setup, operations: [Operation], goal: Goal) {
+  example = reduce(setup, operations, goal)
   expect example.operations.size <= 10
   written = workload.parse(workload.write(example.capacity, example.operations))
-  small_setup = Setup { capacity: written.capacity, mistake }
+  small_setup = Setup { ..setup, capacity: written.capacity }
   replayed = written.entries.map(entry => entry.operation)
-  expect first_fault(small_setup, replayed, other => other == goal) == (replayed.size, goal)
+  expect first_faults(small_setup, replayed).get(goal) == replayed.size
   for at in 0..replayed.size {
-    expect first_fault(small_setup, replayed[..at] + replayed[at + 1..], other => other == goal)
-      is none
+    expect not first_faults(small_setup, replayed[..at] + replayed[at + 1..]).has(goal)
   }
+}
+
+test "each symptom's example is small, shows it as it's written, and needs every operation" {
+  set_time_limit(120s)
+  setup = Setup { capacity: each(2, 3, 4, 9), mistake: each(Mistake.all) }
+  operations = churn(each(1, 2), 360, key_count: 60)
+  lengths = first_faults(setup, operations)
+  expect not lengths.is_empty()
+  for goal, length in lengths { expect_good_example(setup, operations[..length], goal) }
+}
+
+fn operations_in(text: Str) -> List<Operation> {
+  workload.parse(text).entries.map(entry => entry.operation)
+}
+
+test "a symptom that's first seen after a rebuild gets an example of its own" {
+  setup = Setup { capacity: 3, mistake: :short_copy }
+  operations = operations_in("insert 1 2 3 4 5 6\ndelete 1\nopen a 6\ndelete 4 2")
+  lengths = first_faults(setup, operations)
+  expect lengths.keys().map(goal => goal.symptom) == [:lost_key, :misplaced_cursor]
+  expect lengths.values()[0] < lengths.values()[1]
+  for goal, length in lengths { expect_good_example(setup, operations[..length], goal) }
+}
+
+test "two insertions are dropped together when neither can go alone" {
+  expect_good_example(
+    Setup { capacity: 3, mistake: :short_copy },
+    operations_in("insert 2 3 5 6 7 4 8\nopen a 7\ninsert 1\nnext a\ndelete 5"),
+    Goal { side: :replacement, symptom: :misplaced_cursor },
+  )
 }
 
 expect renumbered([:insert(50), :insert(-3), :open("a", 7), :next("a"), :delete(50)])
