@@ -9,6 +9,9 @@ import ./view { Scan, Target, View, Visit, Walk }
 pub spec fn agrees(view: View, model: Model) -> Bool {
   keys_in(view, leaves_of(view, view.walk())) == model.keys
     and every scan in view.scans { is_due(view.target(scan), model, scan.name) }
+    and every name, _ in model.scans {
+      any scan in view.scans { scan.name == name }
+    }
 }
 
 spec fn is_due(target: Target, model: Model, scan: Str) -> Bool {
@@ -33,7 +36,22 @@ pub fn audit(view: View, model: Model, capacity: Capacity) -> List<Fault> {
 
   var faults = List<Fault>()
   if in_pages is some(fault) { faults.push(fault) }
-  faults + view.scans.filter_map(scan => cursor_fault(scan.name, view.target(scan), model))
+  faults
+    + view.scans.filter_map(scan => cursor_fault(scan.name, view.target(scan), model))
+    + lost_scans(view, model)
+}
+
+// The model says which scans are open, so one can't go unjudged by being left out of the view.
+fn lost_scans(view: View, model: Model) -> List<Fault> {
+  claim every fault in result { fault is :lost_scan(_) }
+  claim if result.is_empty() {
+    every name, _ in model.scans {
+      any scan in view.scans { scan.name == name }
+    }
+  }
+
+  shown = Set.of(view.scans.map(scan => scan.name))
+  model.scans.filter_map((name, _) => if shown.has(name) { none } else { Fault.lost_scan(name) })
 }
 
 fn leaves_of(view: View, walk: Walk) -> List<Visit> {

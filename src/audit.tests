@@ -68,6 +68,10 @@ test faults_with_cursor {
   none                       => ["has scan a at the end instead of key 30"]
 }
 
+test "a scan that's open, but missing from the view, is a fault" {
+  expect faults_in(View { ..sound_view(), scans: [] }) == ["has no cursor for scan a"]
+}
+
 test "a tree with the right keys can still be out of balance" {
   expect faults_in(sound_view(), capacity: 5) == ["leaves p0 less than half full"]
   expect faults_with([Page { id: 4, keys: [1, 2] }]) == ["keeps a page that nothing links to"]

@@ -55,6 +55,22 @@ test "the same fault in both trees isn't taken for agreement" {
   ])
 }
 
+test "every open scan is judged and rebuilt, however many there are" {
+  side = each(Side.all)
+  scan: Text = "s{each(0..12)}"
+  var comparison = Comparison(Setup { capacity: 4 })
+  for key in [1, 2] { _ = comparison.apply(:insert(key)) }
+  for at in 0..12 {
+    expect comparison.apply(:open("s{at}", none)).verdict == :same
+  }
+
+  edit watched = if side == :original { comparison.original } else { comparison.replacement }
+  _ = watched.subject.apply(:next(scan))
+  expect comparison.apply(:find(1)).verdict
+    == :faulty([Finding { side, fault: :misplaced_cursor(scan, :key(2), :key(1)) }])
+  expect comparison.apply(:find(1)).verdict == :same
+}
+
 test "a needless merge is found in either tree" {
   // The trees keep two keys in a leaf, but are judged as if one were enough.
   var comparison = Comparison(Setup { capacity: 3 })

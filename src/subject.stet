@@ -86,6 +86,9 @@ fn Subject.cursor_of(self, scan: Str) -> CursorId {
 }
 
 pub fn Subject.view(self) -> View {
+  // Every open scan is passed on.
+  claim result.scans.map(scan => scan.name) == @cursors.keys()
+
   places = Map.of(@tree.cursors(), cursor => (cursor.id, cursor.place))
   scans = @cursors.map((name, id) => Scan {
     name,
