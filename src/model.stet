@@ -43,9 +43,13 @@ pub type Model { pub readonly keys: List<Int> = [], pub readonly scans: Map<Text
     every j in i + 1..@keys.size { @keys[i] < @keys[j] }
   }
 
-pub fn Model.new() -> Model { Model {} }
+pub fn Model.new() -> Model {
+  claim result.keys.is_empty() and result.scans.is_empty()
 
-spec fn is_ahead(key: Int, bound: Bound) -> Bool {
+  Model {}
+}
+
+pub spec fn is_ahead(key: Int, bound: Bound) -> Bool {
   key > bound.key or (bound.is_inclusive and key == bound.key)
 }
 
@@ -64,7 +68,46 @@ pub fn Model.upcoming(self, bound: Bound) -> Int? {
   )
 }
 
+// Whether a scan that has given `answer` skipped no key, and now has just the larger keys ahead.
+spec fn is_next(answer: Answer, keys: [Int], before: Bound, after: Bound) -> Bool {
+  match answer {
+    :key(key) => keys.has(key)
+      and is_ahead(key, before)
+      and (every other in keys {
+        if is_ahead(other, before) { key <= other }
+      })
+      and every other: Int { is_ahead(other, after) == (other > key) }
+    :end => after == before and every key in keys { not is_ahead(key, before) }
+    else => false
+  }
+}
+
 pub fn Model.apply(edit self, operation: Operation) -> Answer {
+  // An insertion adds its key and a deletion removes its key. No other key comes or goes.
+  claim every key: Int {
+    @keys.has(key)
+      == (operation == :insert(key) or ((old @keys).has(key) and operation != :delete(key)))
+  }
+
+  claim match operation {
+    :insert(key) => result == if (old @keys).has(key) { :already_there } else { :inserted }
+    :delete(key) => result == if (old @keys).has(key) { :deleted } else { :missing }
+    :find(key) => result == if @keys.has(key) { :found } else { :missing }
+    :open(scan, from) => result == :opened and @scans.get(scan) is some(bound) and every key: Int {
+      is_ahead(key, bound) == not (from is some(first) and key < first)
+    }
+    :next(scan) => (old @scans).get(scan) is some(before)
+      and @scans.get(scan) is some(after)
+      and is_next(result, @keys, before, after)
+    :close(scan) => result == :closed and not @scans.has(scan)
+  }
+
+  // A scan is only opened, moved or closed by an operation that names it.
+  claim every other: Text {
+    (operation is :open(scan, _) | :next(scan) | :close(scan) and scan == other)
+      or @scans.get(other) == (old @scans).get(other)
+  }
+
   match operation {
     :insert(key) => {
       slot = @slot_for(key)
