@@ -1,30 +1,35 @@
 // Finds what's wrong with one tree. It shares no code with either deletion, so that it can't share
 // their mistakes.
-import ./btree { Capacity, Page }
+import ./btree { Capacity, Page, Snapshot }
 import ./fault { Fault }
+import ./meaning { all_keys, all_leaves, is_chained, is_intact, key_at, keys_at, page_at }
 import ./model { Model }
-import ./view { Scan, Target, View, Visit, Walk }
+import ./view { Scan, Target, View, Visit, Walk, is_record_of, leaves_among }
 
-// Whether the leaves hold exactly the model's keys, and each scan is on the key that's next for it.
+// Whether someone who only searches and scans would find just what the model has.
 pub spec fn agrees(view: View, model: Model) -> Bool {
-  keys_in(view, leaves_of(view, view.walk())) == model.keys
-    and every scan in view.scans { is_due(view.target(scan), model, scan.name) }
+  is_intact(view.snapshot)
+    and all_keys(view.snapshot) == model.keys
+    and is_chained(view.snapshot)
+    and (every scan in view.scans { is_due(view.snapshot, scan, model) })
     and every name, _ in model.scans {
       any scan in view.scans { scan.name == name }
     }
 }
 
-spec fn is_due(target: Target, model: Model, scan: Str) -> Bool {
-  model.scans.get(scan) is some(bound) and match target {
-    :key(key) => model.upcoming(bound) == key
-    :end => model.upcoming(bound) is none
-    :nowhere => false
+// Whether the scan is on the key that's next for it, in one of the tree's own leaves.
+spec fn is_due(tree: Snapshot, scan: Scan, model: Model) -> Bool {
+  model.scans.get(scan.name) is some(bound) and match scan.place {
+    some(place) => all_leaves(tree).has(place.page)
+      and key_at(tree, place) is some(key)
+      and model.upcoming(bound) == key
+    none => model.upcoming(bound) is none
   }
 }
 
 // Returns the worst fault in the pages, if they have any, and then one for each misplaced cursor.
 pub fn audit(view: View, model: Model, capacity: Capacity) -> List<Fault> {
-  // A lost key or a misplaced cursor is never passed off as harmless.
+  // A lost key, a broken link or a misplaced cursor is never passed off as harmless.
   claim agrees(view, model) or result.any(fault => fault.symptom().is_visible)
 
   walk = view.walk()
@@ -37,7 +42,7 @@ pub fn audit(view: View, model: Model, capacity: Capacity) -> List<Fault> {
   var faults = List<Fault>()
   if in_pages is some(fault) { faults.push(fault) }
   faults
-    + view.scans.filter_map(scan => cursor_fault(scan.name, view.target(scan), model))
+    + view.scans.filter_map(scan => cursor_fault(view, walk, scan, model))
     + lost_scans(view, model)
 }
 
@@ -55,10 +60,14 @@ fn lost_scans(view: View, model: Model) -> List<Fault> {
 }
 
 fn leaves_of(view: View, walk: Walk) -> List<Visit> {
+  claim result.map(leaf => leaf.id) == leaves_among(view.snapshot, walk.visits)
+
   walk.visits.filter(visit => view.page(visit.id).is_leaf())
 }
 
 fn keys_in(view: View, leaves: [Visit]) -> List<Int> {
+  claim result == leaves.map(leaf => leaf.id).flat_map(id => keys_at(view.snapshot, id))
+
   var keys = List<Int>()
   for leaf in leaves { keys.extend(view.page(leaf.id).keys) }
   keys
@@ -77,16 +86,32 @@ fn key_fault(held: [Int], expected: [Int]) -> Fault? {
   :stray_key(try held.get(expected.size))
 }
 
-fn cursor_fault(scan: Str, target: Target, model: Model) -> Fault? {
-  claim (result is none) == is_due(target, model, scan)
-  claim if result is some(fault) { fault is :misplaced_cursor(_, _, _) }
+fn cursor_fault(view: View, walk: Walk, scan: Scan, model: Model) -> Fault? {
+  claim if result is some(fault) { fault.symptom() == :misplaced_cursor }
+  claim if result is none
+      and is_record_of(view.snapshot, walk)
+      and leaves_among(view.snapshot, walk.visits) == all_leaves(view.snapshot) {
+    is_due(view.snapshot, scan, model)
+  }
 
-  bound = model.scans.get(scan) else panic("the model has every open scan")
+  bound = model.scans.get(scan.name) else panic("the model has every open scan")
   expected: Target = if model.upcoming(bound) is some(key) { :key(key) } else { :end }
-  if target == expected { none } else { :misplaced_cursor(scan, target, expected) }
+  target = view.target(scan)
+  if target != expected { return :misplaced_cursor(scan.name, target, expected) }
+
+  // A leaf that has been cut out of the tree may still have the right key, but not those after it.
+  place = try scan.place
+  if walk.is_reached[place.page] { none } else { :stranded_cursor(scan.name, place.page) }
 }
 
 fn link_fault(view: View, walk: Walk, leaves: [Visit]) -> Fault? {
+  claim if result is some(fault) { fault.symptom() == :broken_link }
+  claim if result is none {
+    walk.dead_ends.is_empty() and every at, leaf in leaves {
+      page_at(view.snapshot, leaf.id) is some(page) and page.next == leaves.get(at + 1)?.id
+    }
+  }
+
   if walk.dead_ends.first() is some(page) { return :dead_end(page) }
   for at, leaf in leaves {
     next = view.page(leaf.id).next

@@ -68,6 +68,14 @@ test faults_with_cursor {
   none                       => ["has scan a at the end instead of key 30"]
 }
 
+test "a cursor that's left on a stale copy of its key is misplaced" {
+  var view = sound_view()
+  view.snapshot.pages.push(Page { id: 4, keys: [30] })
+  view.scans[0].place = Place { page: 4, slot: 0 }
+  expect faults_in(view)
+    == ["keeps a page that nothing links to", "has scan a in p4, which isn't under the root"]
+}
+
 test "a scan that's open, but missing from the view, is a fault" {
   expect faults_in(View { ..sound_view(), scans: [] }) == ["has no cursor for scan a"]
 }

@@ -25,6 +25,7 @@ pub type Fault =
   | stray_key(Int)
   | hidden_key(key: Int, leaf: PageId)
   | misplaced_cursor(scan: Text, target: Target, expected: Target)
+  | stranded_cursor(scan: Text, leaf: PageId)
   | lost_scan(Text)
   | underfull_page(PageId)
   | needless_merge
@@ -38,7 +39,7 @@ pub fn Fault.symptom(self) -> Symptom {
     :lost_key(_) => :lost_key
     :stray_key(_) => :stray_key
     :hidden_key(_, _) => :hidden_key
-    :misplaced_cursor(_, _, _) | :lost_scan(_) => :misplaced_cursor
+    :misplaced_cursor(_, _, _) | :stranded_cursor(_, _) | :lost_scan(_) => :misplaced_cursor
     :underfull_page(_) => :underfull_page
     :needless_merge => :needless_merge
     :uneven_depth => :uneven_depth
@@ -59,6 +60,7 @@ pub Fault is Shown {
       :hidden_key(key, leaf) => "has key {key} in p{leaf}, where a search doesn't look"
       :misplaced_cursor(scan, target, expected) =>
         "has scan {scan} at {target} instead of {expected}"
+      :stranded_cursor(scan, leaf) => "has scan {scan} in p{leaf}, which isn't under the root"
       :lost_scan(scan) => "has no cursor for scan {scan}"
       :underfull_page(page) => "leaves p{page} less than half full"
       :needless_merge => "merges pages when a sibling could lend"

@@ -1,6 +1,7 @@
 // A copy of a tree's pages and scans, to judge or draw. Nothing here assumes that the tree is
 // sound.
 import ./btree { Page, PageId, Place, Snapshot }
+import ./meaning { all_leaves, is_intact, is_intact_below, is_leaf_at, leaves_below, page_at }
 
 pub data Scan { name: Text, place: Place? }
 pub data View { snapshot: Snapshot, scans: List<Scan> = [] }
@@ -23,8 +24,8 @@ pub Target is Shown {
 pub data Visit { id: PageId, depth: Int, low: Int?, high: Int? }
 
 // `visits` has each parent before its children, and those from left to right. A dead end is a link
-// to a page that's free, or that was already reached by another.
-pub data Walk { visits: List<Visit> = [], dead_ends: List<PageId> = [] }
+// to a page that's free, or that was already reached by another. `is_reached` is indexed by id.
+pub data Walk { visits: List<Visit> = [], dead_ends: List<PageId> = [], is_reached: List<Bool> }
 
 pub fn View.is_in_use(self, id: PageId) -> Bool { @snapshot.pages.get(id) is some(some(_)) }
 
@@ -40,22 +41,68 @@ pub fn View.target(self, scan: Scan) -> Target {
   :key(@page(place.page).keys.get(place.slot) else return :nowhere)
 }
 
-pub fn View.walk(self) -> Walk {
-  var walk = Walk {}, is_reached = List.filled(@snapshot.pages.size, false)
-  var waiting: List<Visit> = [Visit { id: @snapshot.root, depth: 0, low: none, high: none }]
-  while waiting.pop() is some(visit) {
-    if not @is_in_use(visit.id) or is_reached[visit.id] {
-      walk.dead_ends.push(visit.id)
-      continue
-    }
+pub spec fn leaves_among(tree: Snapshot, visits: [Visit]) -> [PageId] {
+  visits.filter(visit => is_leaf_at(tree, visit.id)).map(visit => visit.id)
+}
 
-    is_reached[visit.id] = true
-    walk.visits.push(visit)
-    page = @page(visit.id)
-    for slot in reverse 0..page.children.size { waiting.push(visit.child(page, slot)) }
+// Whether each visit is to a page that's in use, and `is_reached` marks only those pages.
+pub spec fn is_record_of(tree: Snapshot, walk: Walk) -> Bool {
+  walk.is_reached.size == tree.pages.size
+    and walk.is_reached.count(is_reached => is_reached) == walk.visits.size
+    and (every visit in walk.visits { page_at(tree, visit.id) is not none })
+    and every id, is_reached in walk.is_reached {
+      if is_reached {
+        any visit in walk.visits { visit.id == id }
+      }
+    }
+}
+
+pub fn View.walk(self) -> Walk {
+  claim is_record_of(@snapshot, result)
+
+  // Unless it meets a dead end, it finds every leaf, in order.
+  claim if result.dead_ends.is_empty() {
+    is_intact(@snapshot) and leaves_among(@snapshot, result.visits) == all_leaves(@snapshot)
   }
 
+  var walk = Walk { is_reached: List.filled(@snapshot.pages.size, false) }
+  @walk_below(edit walk, Visit { id: @snapshot.root, depth: 0, low: none, high: none })
   walk
+}
+
+fn View.walk_below(self, edit walk: Walk, visit: Visit) {
+  proved require is_record_of(@snapshot, walk) and 0 <= visit.depth <= walk.visits.size
+  claim is_record_of(@snapshot, walk) and walk.visits.size >= old walk.visits.size
+  spec levels = @snapshot.pages.size - visit.depth
+  claim if walk.dead_ends.is_empty() {
+    old walk.dead_ends.is_empty()
+      and is_intact_below(@snapshot, visit.id, levels)
+      and leaves_among(@snapshot, walk.visits)
+        == leaves_among(@snapshot, old walk.visits) + leaves_below(@snapshot, visit.id, levels)
+  }
+
+  if not @is_in_use(visit.id) or walk.is_reached[visit.id] {
+    walk.dead_ends.push(visit.id)
+    return
+  }
+
+  walk.is_reached[visit.id] = true
+  walk.visits.push(visit)
+  prove levels > 0
+  page = @page(visit.id)
+  spec so_far = leaves_among(@snapshot, walk.visits)
+  for slot in 0..page.children.size {
+    invariant is_record_of(@snapshot, walk) and walk.visits.size > old walk.visits.size
+    invariant if walk.dead_ends.is_empty() {
+      old walk.dead_ends.is_empty()
+        and (every child in page.children[..slot] { is_intact_below(@snapshot, child, levels - 1) })
+        and leaves_among(@snapshot, walk.visits)
+          == so_far
+            + page.children[..slot].flat_map(child => leaves_below(@snapshot, child, levels - 1))
+    }
+
+    @walk_below(edit walk, visit.child(page, slot))
+  }
 }
 
 fn Visit.child(self, branch: Page, slot: Size) -> Visit {

@@ -1,0 +1,56 @@
+// What a tree's pages mean, in the terms of course/btree.h. Only claims use this, and it calls none
+// of the code that they judge.
+//
+// A damaged tree may have a loop, so a descent is limited to `levels`. No sound tree has more
+// levels than pages.
+import ./btree { Page, PageId, Place, Snapshot }
+
+pub spec fn page_at(tree: Snapshot, id: Int) -> Page? { tree.pages.get(id) else none }
+
+pub spec fn keys_at(tree: Snapshot, id: Int) -> [Int] {
+  if page_at(tree, id) is some(page) { page.keys } else { [] }
+}
+
+pub spec fn is_leaf_at(tree: Snapshot, id: Int) -> Bool {
+  page_at(tree, id) is some(page) and page.children.size == 0
+}
+
+// Whether every way down from the page ends at a leaf, and not at a free page or in a loop.
+pub spec fn is_intact_below(tree: Snapshot, id: PageId, levels: Int) -> Bool {
+  decreases levels
+
+  levels > 0
+    and page_at(tree, id) is some(page)
+    and every child in page.children { is_intact_below(tree, child, levels - 1) }
+}
+
+pub spec fn is_intact(tree: Snapshot) -> Bool { is_intact_below(tree, tree.root, tree.pages.size) }
+
+pub spec fn leaves_below(tree: Snapshot, id: PageId, levels: Int) -> [PageId] {
+  decreases levels
+
+  page = page_at(tree, id) else return []
+  if levels <= 0 { return [] }
+  if page.children.size == 0 { return [id] }
+  page.children.flat_map(child => leaves_below(tree, child, levels - 1))
+}
+
+// The leaves that hang from the root, from left to right.
+pub spec fn all_leaves(tree: Snapshot) -> [PageId] {
+  leaves_below(tree, tree.root, tree.pages.size)
+}
+
+pub spec fn all_keys(tree: Snapshot) -> [Int] { all_leaves(tree).flat_map(id => keys_at(tree, id)) }
+
+// Whether each leaf links to the one on its right, and the last to nothing.
+pub spec fn is_chained(tree: Snapshot) -> Bool {
+  leaves = all_leaves(tree)
+  every at, id in leaves {
+    page_at(tree, id) is some(leaf) and leaf.next == leaves.get(at + 1)
+  }
+}
+
+// The key that a cursor is on, if it's on a record of a leaf.
+pub spec fn key_at(tree: Snapshot, place: Place) -> Int? {
+  if is_leaf_at(tree, place.page) { keys_at(tree, place.page).get(place.slot) } else { none }
+}
