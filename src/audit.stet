@@ -2,19 +2,26 @@
 // their mistakes.
 import ./btree { Capacity, Page, Snapshot }
 import ./fault { Fault }
-import ./meaning { all_keys, all_leaves, is_chained, is_intact, key_at, keys_at, page_at }
+import ./meaning {
+  all_keys, all_leaves, finds, is_chained, is_intact, is_leaf_at, key_at, keys_at, page_at,
+}
 import ./model { Model }
-import ./view { Scan, Target, View, Visit, Walk, is_record_of, leaves_among }
+import ./view { Scan, Target, View, Visit, Walk, is_on_route, is_walk_of, leaves_among }
 
 // Whether someone who only searches and scans would find just what the model has.
 pub spec fn agrees(view: View, model: Model) -> Bool {
-  is_intact(view.snapshot)
-    and all_keys(view.snapshot) == model.keys
-    and is_chained(view.snapshot)
+  has_keys(view.snapshot, model.keys)
     and (every scan in view.scans { is_due(view.snapshot, scan, model) })
     and every name, _ in model.scans {
       any scan in view.scans { scan.name == name }
     }
+}
+
+spec fn has_keys(tree: Snapshot, keys: [Int]) -> Bool {
+  is_intact(tree)
+    and all_keys(tree) == keys
+    and is_chained(tree)
+    and every key in keys { finds(tree, key) }
 }
 
 // Whether the scan is on the key that's next for it, in one of the tree's own leaves.
@@ -29,21 +36,34 @@ spec fn is_due(tree: Snapshot, scan: Scan, model: Model) -> Bool {
 
 // Returns the worst fault in the pages, if they have any, and then one for each misplaced cursor.
 pub fn audit(view: View, model: Model, capacity: Capacity) -> List<Fault> {
-  // A lost key, a broken link or a misplaced cursor is never passed off as harmless.
+  // A lost or hidden key, a broken link or a misplaced cursor is never passed off as harmless.
   claim agrees(view, model) or result.any(fault => fault.symptom().is_visible)
 
   walk = view.walk()
-  leaves = leaves_of(view, walk)
-  in_pages = key_fault(keys_in(view, leaves), model.keys)
-    else link_fault(view, walk, leaves)
-    else search_fault(view, leaves)
-    else balance_fault(view, walk, leaves, capacity)
-
   var faults = List<Fault>()
-  if in_pages is some(fault) { faults.push(fault) }
-  faults
-    + view.scans.filter_map(scan => cursor_fault(view, walk, scan, model))
-    + lost_scans(view, model)
+  if page_fault(view, walk, model.keys, capacity) is some(fault) { faults.push(fault) }
+  misplaced = view.scans.filter_map(scan => cursor_fault(view, walk, scan, model))
+  prove every fault in misplaced { fault.symptom().is_visible }
+  prove if misplaced.is_empty() and walk.dead_ends.is_empty() {
+    every scan in view.scans { is_due(view.snapshot, scan, model) }
+  }
+
+  faults + misplaced + lost_scans(view, model)
+}
+
+fn page_fault(view: View, walk: Walk, keys: [Int], capacity: Capacity) -> Fault? {
+  proved require is_walk_of(view.snapshot, walk)
+  claim has_keys(view.snapshot, keys) or (result is some(fault) and fault.symptom().is_visible)
+  claim if not walk.dead_ends.is_empty() { result is some(fault) and fault.symptom().is_visible }
+
+  leaves = leaves_of(view, walk)
+  visible = key_fault(keys_in(view, leaves), keys)
+    else link_fault(view, walk, leaves)
+    else search_fault(view, walk, leaves)
+
+  if visible is some(fault) { return fault }
+  proof searches_find_all(view.snapshot, leaves)
+  balance_fault(view, walk, leaves, capacity)
 }
 
 // The model says which scans are open, so one can't go unjudged by being left out of the view.
@@ -88,9 +108,7 @@ fn key_fault(held: [Int], expected: [Int]) -> Fault? {
 
 fn cursor_fault(view: View, walk: Walk, scan: Scan, model: Model) -> Fault? {
   claim if result is some(fault) { fault.symptom() == :misplaced_cursor }
-  claim if result is none
-      and is_record_of(view.snapshot, walk)
-      and leaves_among(view.snapshot, walk.visits) == all_leaves(view.snapshot) {
+  claim if result is none and is_walk_of(view.snapshot, walk) and walk.dead_ends.is_empty() {
     is_due(view.snapshot, scan, model)
   }
 
@@ -122,14 +140,39 @@ fn link_fault(view: View, walk: Walk, leaves: [Visit]) -> Fault? {
   none
 }
 
-fn search_fault(view: View, leaves: [Visit]) -> Fault? {
+fn search_fault(view: View, walk: Walk, leaves: [Visit]) -> Fault? {
+  claim if result is some(fault) { fault.symptom() == :hidden_key }
+  claim if result is none {
+    walk.disordered.is_empty() and every leaf in leaves {
+      every key in keys_at(view.snapshot, leaf.id) { leaf.is_searched_for(key) }
+    }
+  }
+
   for leaf in leaves {
     for key in view.page(leaf.id).keys {
       if not leaf.is_searched_for(key) { return :hidden_key(key, leaf.id) }
     }
   }
 
-  none
+  // With an empty leaf between them, two separators can be swapped and every range look right.
+  :disordered_branch(try walk.disordered.first())
+}
+
+proof fn searches_find_all(tree: Snapshot, leaves: [Visit]) {
+  require every leaf in leaves {
+    is_leaf_at(tree, leaf.id)
+      and leaf.depth < tree.pages.size
+      and is_on_route(tree, leaf)
+      and every key in keys_at(tree, leaf.id) { leaf.is_searched_for(key) }
+  }
+
+  claim every key in leaves.map(leaf => leaf.id).flat_map(id => keys_at(tree, id)) {
+    finds(tree, key)
+  }
+
+  prove every leaf in leaves {
+    every key in keys_at(tree, leaf.id) { finds(tree, key) }
+  }
 }
 
 fn balance_fault(view: View, walk: Walk, leaves: [Visit], capacity: Capacity) -> Fault? {

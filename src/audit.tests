@@ -46,6 +46,16 @@ test "a separator may be any key between its neighbors, but no other" {
     == ["has key 50 in p3, where a search doesn't look"]
 }
 
+test "separators that are out of order can hide a key behind an empty leaf" {
+  // A binary search for 30 compares it with 15 first, and so ends in p3.
+  var view = sound_view()
+  view.snapshot.pages[2] = Page { id: 2, keys: [45, 15], children: [1, 0, 3] }
+  view.snapshot.pages[1] = Page { id: 1, keys: [10, 20, 30, 40], next: 0 }
+  view.snapshot.pages[0] = Page { id: 0, keys: [], next: 3 }
+  view.scans[0].place = Place { page: 1, slot: 2 }
+  expect faults_in(view) == ["has the separators of p2 out of order"]
+}
+
 test "broken links are found, even if they form a loop" {
   expect faults_with([Page { id: 0, keys: [10, 20], next: 3 }]) == ["links p0 to p3 instead of p1"]
   expect faults_with([Page { id: 3, keys: [50, 60, 70], next: 0 }])

@@ -24,6 +24,7 @@ pub type Fault =
   | lost_key(Int)
   | stray_key(Int)
   | hidden_key(key: Int, leaf: PageId)
+  | disordered_branch(PageId)
   | misplaced_cursor(scan: Text, target: Target, expected: Target)
   | stranded_cursor(scan: Text, leaf: PageId)
   | lost_scan(Text)
@@ -38,7 +39,7 @@ pub fn Fault.symptom(self) -> Symptom {
     :dead_end(_) | :wrong_next(_, _, _) => :broken_link
     :lost_key(_) => :lost_key
     :stray_key(_) => :stray_key
-    :hidden_key(_, _) => :hidden_key
+    :hidden_key(_, _) | :disordered_branch(_) => :hidden_key
     :misplaced_cursor(_, _, _) | :stranded_cursor(_, _) | :lost_scan(_) => :misplaced_cursor
     :underfull_page(_) => :underfull_page
     :needless_merge => :needless_merge
@@ -58,6 +59,7 @@ pub Fault is Shown {
       :lost_key(key) => "has lost key {key}"
       :stray_key(key) => "has key {key} where it shouldn't"
       :hidden_key(key, leaf) => "has key {key} in p{leaf}, where a search doesn't look"
+      :disordered_branch(page) => "has the separators of p{page} out of order"
       :misplaced_cursor(scan, target, expected) =>
         "has scan {scan} at {target} instead of {expected}"
       :stranded_cursor(scan, leaf) => "has scan {scan} in p{leaf}, which isn't under the root"

@@ -50,6 +50,32 @@ pub spec fn is_chained(tree: Snapshot) -> Bool {
   }
 }
 
+// The child that holds the key's range. A branch whose separators are out of order has no such
+// child, since it would depend on how they were searched.
+pub spec fn slot_for(branch: Page, key: Int) -> Int? {
+  slot = branch.keys.find_where(separator => key < separator) else branch.keys.size
+  if branch.keys.is_sorted() and slot < branch.children.size { slot } else { none }
+}
+
+pub spec fn leaf_below(tree: Snapshot, id: PageId, key: Int, levels: Int) -> PageId? {
+  decreases levels
+
+  page = page_at(tree, id) else return none
+  if levels <= 0 { return none }
+  if page.children.size == 0 { return id }
+  slot = slot_for(page, key) else return none
+  leaf_below(tree, page.children[slot], key, levels - 1)
+}
+
+// Where a search for the key ends.
+pub spec fn leaf_for(tree: Snapshot, key: Int) -> PageId? {
+  leaf_below(tree, tree.root, key, tree.pages.size)
+}
+
+pub spec fn finds(tree: Snapshot, key: Int) -> Bool {
+  leaf_for(tree, key) is some(leaf) and keys_at(tree, leaf).has(key)
+}
+
 // The key that a cursor is on, if it's on a record of a leaf.
 pub spec fn key_at(tree: Snapshot, place: Place) -> Int? {
   if is_leaf_at(tree, place.page) { keys_at(tree, place.page).get(place.slot) } else { none }

@@ -1,7 +1,10 @@
 // A copy of a tree's pages and scans, to judge or draw. Nothing here assumes that the tree is
 // sound.
 import ./btree { Page, PageId, Place, Snapshot }
-import ./meaning { all_leaves, is_intact, is_intact_below, is_leaf_at, leaves_below, page_at }
+import ./meaning {
+  all_leaves, is_intact, is_intact_below, is_leaf_at, leaf_below, leaf_for, leaves_below, page_at,
+  slot_for,
+}
 
 pub data Scan { name: Text, place: Place? }
 pub data View { snapshot: Snapshot, scans: List<Scan> = [] }
@@ -24,8 +27,14 @@ pub Target is Shown {
 pub data Visit { id: PageId, depth: Int, low: Int?, high: Int? }
 
 // `visits` has each parent before its children, and those from left to right. A dead end is a link
-// to a page that's free, or that was already reached by another. `is_reached` is indexed by id.
-pub data Walk { visits: List<Visit> = [], dead_ends: List<PageId> = [], is_reached: List<Bool> }
+// to a page that's free, or that was already reached by another. `disordered` has the branches
+// whose separators are out of order, and `is_reached` is indexed by id.
+pub data Walk {
+  visits: List<Visit> = [],
+  dead_ends: List<PageId> = [],
+  disordered: List<PageId> = [],
+  is_reached: List<Bool>,
+}
 
 pub fn View.is_in_use(self, id: PageId) -> Bool { @snapshot.pages.get(id) is some(some(_)) }
 
@@ -46,10 +55,12 @@ pub spec fn leaves_among(tree: Snapshot, visits: [Visit]) -> [PageId] {
 }
 
 // Whether each visit is to a page that's in use, and `is_reached` marks only those pages.
-pub spec fn is_record_of(tree: Snapshot, walk: Walk) -> Bool {
+spec fn is_record_of(tree: Snapshot, walk: Walk) -> Bool {
   walk.is_reached.size == tree.pages.size
     and walk.is_reached.count(is_reached => is_reached) == walk.visits.size
-    and (every visit in walk.visits { page_at(tree, visit.id) is not none })
+    and (every visit in walk.visits {
+      page_at(tree, visit.id) is not none and 0 <= visit.depth < tree.pages.size
+    })
     and every id, is_reached in walk.is_reached {
       if is_reached {
         any visit in walk.visits { visit.id == id }
@@ -57,13 +68,30 @@ pub spec fn is_record_of(tree: Snapshot, walk: Walk) -> Bool {
     }
 }
 
-pub fn View.walk(self) -> Walk {
-  claim is_record_of(@snapshot, result)
-
-  // Unless it meets a dead end, it finds every leaf, in order.
-  claim if result.dead_ends.is_empty() {
-    is_intact(@snapshot) and leaves_among(@snapshot, result.visits) == all_leaves(@snapshot)
+// Whether a search for any key in the visit's range passes through its page.
+pub spec fn is_on_route(tree: Snapshot, visit: Visit) -> Bool {
+  every key: Int {
+    if visit.is_searched_for(key) {
+      leaf_for(tree, key) == leaf_below(tree, visit.id, key, tree.pages.size - visit.depth)
+    }
   }
+}
+
+spec fn has_true_ranges(tree: Snapshot, walk: Walk) -> Bool {
+  not walk.disordered.is_empty() or every visit in walk.visits { is_on_route(tree, visit) }
+}
+
+// What the audit relies on. A walk that meets no dead end has found every leaf, in order.
+pub spec fn is_walk_of(tree: Snapshot, walk: Walk) -> Bool {
+  is_record_of(tree, walk)
+    and has_true_ranges(tree, walk)
+    and if walk.dead_ends.is_empty() {
+      is_intact(tree) and leaves_among(tree, walk.visits) == all_leaves(tree)
+    }
+}
+
+pub fn View.walk(self) -> Walk {
+  claim is_walk_of(@snapshot, result)
 
   var walk = Walk { is_reached: List.filled(@snapshot.pages.size, false) }
   @walk_below(edit walk, Visit { id: @snapshot.root, depth: 0, low: none, high: none })
@@ -72,7 +100,11 @@ pub fn View.walk(self) -> Walk {
 
 fn View.walk_below(self, edit walk: Walk, visit: Visit) {
   proved require is_record_of(@snapshot, walk) and 0 <= visit.depth <= walk.visits.size
+  proved require has_true_ranges(@snapshot, walk)
+  proved require if walk.disordered.is_empty() { is_on_route(@snapshot, visit) }
+
   claim is_record_of(@snapshot, walk) and walk.visits.size >= old walk.visits.size
+  claim has_true_ranges(@snapshot, walk) and walk.disordered.size >= old walk.disordered.size
   spec levels = @snapshot.pages.size - visit.depth
   claim if walk.dead_ends.is_empty() {
     old walk.dead_ends.is_empty()
@@ -90,9 +122,12 @@ fn View.walk_below(self, edit walk: Walk, visit: Visit) {
   walk.visits.push(visit)
   prove levels > 0
   page = @page(visit.id)
+  if not page.is_leaf() and not page.keys.is_sorted() { walk.disordered.push(visit.id) }
   spec so_far = leaves_among(@snapshot, walk.visits)
   for slot in 0..page.children.size {
     invariant is_record_of(@snapshot, walk) and walk.visits.size > old walk.visits.size
+    invariant has_true_ranges(@snapshot, walk) and walk.disordered.size >= old walk.disordered.size
+    invariant if walk.disordered.is_empty() { page.is_leaf() or page.keys.is_sorted() }
     invariant if walk.dead_ends.is_empty() {
       old walk.dead_ends.is_empty()
         and (every child in page.children[..slot] { is_intact_below(@snapshot, child, levels - 1) })
@@ -106,6 +141,15 @@ fn View.walk_below(self, edit walk: Walk, visit: Visit) {
 }
 
 fn Visit.child(self, branch: Page, slot: Size) -> Visit {
+  require slot <= branch.keys.size
+
+  claim result.id == branch.children[slot] and result.depth == @depth + 1
+  claim every key: Int {
+    if branch.keys.is_sorted() and result.is_searched_for(key) {
+      @is_searched_for(key) and slot_for(branch, key) == slot
+    }
+  }
+
   Visit {
     id: branch.children[slot],
     depth: @depth + 1,
