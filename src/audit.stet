@@ -3,7 +3,9 @@
 import ./btree { Capacity, Page, Snapshot }
 import ./fault { Fault }
 import ./meaning {
-  all_keys, all_leaves, finds, is_chained, is_intact, is_leaf_at, key_at, keys_at, page_at,
+  all_keys, all_leaves, finds, forced_frees, has_no_short_page, is_short, leaf_below, leaf_for,
+  merged_needlessly, merges_below, must_shrink, is_chained, is_intact, is_leaf_at, key_at, keys_at,
+  page_at,
 }
 import ./model { Model }
 import ./view { Scan, Target, View, Visit, Walk, is_on_route, is_walk_of, leaves_among }
@@ -39,6 +41,8 @@ pub fn audit(view: View, model: Model, capacity: Capacity) -> List<Fault> {
   // A lost or hidden key, a broken link or a misplaced cursor is never passed off as harmless.
   claim agrees(view, model) or result.any(fault => fault.symptom().is_visible)
 
+  claim has_no_short_page(view.snapshot, capacity) or not result.is_empty()
+
   walk = view.walk()
   var faults = List<Fault>()
   if page_fault(view, walk, model.keys, capacity) is some(fault) { faults.push(fault) }
@@ -54,6 +58,7 @@ pub fn audit(view: View, model: Model, capacity: Capacity) -> List<Fault> {
 fn page_fault(view: View, walk: Walk, keys: [Int], capacity: Capacity) -> Fault? {
   proved require is_walk_of(view.snapshot, walk)
   claim has_keys(view.snapshot, keys) or (result is some(fault) and fault.symptom().is_visible)
+  claim has_no_short_page(view.snapshot, capacity) or result is not none
   claim if not walk.dead_ends.is_empty() { result is some(fault) and fault.symptom().is_visible }
 
   leaves = leaves_of(view, walk)
@@ -176,6 +181,9 @@ proof fn searches_find_all(tree: Snapshot, leaves: [Visit]) {
 }
 
 fn balance_fault(view: View, walk: Walk, leaves: [Visit], capacity: Capacity) -> Fault? {
+  proved require is_walk_of(view.snapshot, walk)
+  claim has_no_short_page(view.snapshot, capacity) or result is not none
+
   for visit in walk.visits {
     if visit.depth > 0 and not is_half_full(view.page(visit.id), capacity) {
       return :underfull_page(visit.id)
@@ -183,7 +191,11 @@ fn balance_fault(view: View, walk: Walk, leaves: [Visit], capacity: Capacity) ->
   }
 
   if leaves.any(leaf => leaf.depth != leaves[0].depth) { return :uneven_depth }
-  if walk.visits.size < view.page_count() { :leaked_page } else { none }
+  for id, page in view.snapshot.pages {
+    if page is not none and not walk.is_reached[id] { return :leaked_page }
+  }
+
+  none
 }
 
 // Whether the page is at least half full, or would be after lending `lent` entries.
@@ -198,15 +210,34 @@ fn is_half_full(page: Page, capacity: Capacity, lent: Int = 0) -> Bool {
 // Each merge frees a page, so a deletion that frees more pages than it had to has merged
 // needlessly. `before` has to be sound.
 pub fn merge_fault(before: View, after: View, deleted: Int, capacity: Capacity) -> Fault? {
+  claim if leaf_for(before.snapshot, deleted) is not none {
+    (result is not none) == merged_needlessly(before.snapshot, after.snapshot, deleted, capacity)
+  }
+
   freed = before.page_count() - after.page_count()
   if freed > pages_to_free(before, deleted, capacity) { :needless_merge } else { none }
 }
 
 fn pages_to_free(view: View, deleted: Int, capacity: Capacity) -> Int {
+  spec tree = view.snapshot
+  claim if leaf_for(tree, deleted) is not none { result == forced_frees(tree, deleted, capacity) }
+
   var id = view.snapshot.root, merges = 0, levels = 0
   while not view.page(id).is_leaf() {
+    // The last `merges` branches on the way have to shrink if this page does, and no others.
+    invariant 0 <= merges <= levels
+    invariant if leaf_for(tree, deleted) is not none {
+      left = tree.pages.size - levels
+      shrinks = must_shrink(tree, id, deleted, capacity, left)
+      leaf_below(tree, id, deleted, left) is not none
+        and must_shrink(tree, tree.root, deleted, capacity, tree.pages.size)
+          == (shrinks and merges == levels)
+        and merges_below(tree, tree.root, deleted, capacity, tree.pages.size)
+          == merges_below(tree, id, deleted, capacity, left) + if shrinks { merges } else { 0 }
+    }
+
     branch = view.page(id)
-    slot = branch.keys.count(separator => separator <= deleted)
+    slot = branch.keys.find_where(separator => deleted < separator) else branch.keys.size
     family = branch.children[max(slot - 1, 0)..min(slot + 2, branch.children.size)]
 
     // Merges start at the leaf, and stop below the first family that has an entry to spare.

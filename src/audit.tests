@@ -114,3 +114,19 @@ test "merges may climb to the root, and free that too" {
   expect pages_to_free(view, 1, 2) == 3
   expect pages_to_free(view, 3, 2) == 0
 }
+
+test "a merge of two branches is needless if one of them, or a sibling, has a child to spare" {
+  // In both, the leaves [1] and [2] have to merge. The root's second child has 2 leaves, or 3.
+  tight = View { snapshot: tree_of(2, [1, 2, 3, 4, 5]).snapshot() }
+  roomy = View { snapshot: tree_of(2, [1, 2, 3, 4, 5, 6]).snapshot() }
+  expect pages_to_free(roomy, 1, 2) == 1
+  expect pages_to_free(roomy, 3, 2) == 1
+
+  var after = copy roomy
+  for freed in [1, 5] { after.snapshot.pages[freed] = none }
+  expect merge_fault(roomy, after, 1, 2) == :needless_merge
+
+  after = copy tight
+  for freed in [1, 5, 6] { after.snapshot.pages[freed] = none }
+  expect merge_fault(tight, after, 1, 2) is none
+}

@@ -3,6 +3,7 @@ import ./audit
 import ./btree { Capacity }
 import ./deletion { Action }
 import ./fault { Fault }
+import ./meaning { has_no_short_page, merged_needlessly }
 import ./model { Answer, Model }
 import ./shape
 import ./subject { Setup, Side, Subject }
@@ -30,6 +31,7 @@ pub type Comparison {
   replacement: Watched,
   has_fault: Bool = false,
 }
+  claim @original.subject.side == :original and @replacement.subject.side == :replacement
 
 pub fn Comparison.new(setup: Setup, model: Model = Model.new()) -> Comparison {
   Comparison {
@@ -44,6 +46,29 @@ pub fn Comparison.apply(edit self, operation: Operation) -> Outcome {
   // Unless the verdict is a visible difference, both trees have the model's keys and scans.
   claim result.verdict.is_visible()
     or (audit.agrees(@original.view, @model) and audit.agrees(@replacement.view, @model))
+
+  // And both have given the model's answer.
+  claim result.verdict.is_visible()
+    or every Subject.apply(_, _) returned response { response.answer == result.answer }
+
+  // A page that's less than half full is always a fault, and so is a needless merge.
+  claim result.verdict is :faulty(_)
+    or (has_no_short_page(@original.view.snapshot, @setup.capacity)
+      and has_no_short_page(@replacement.view.snapshot, @setup.capacity))
+  claim if operation is :delete(key) and result.verdict is not :faulty(_) and not old @has_fault {
+    not merged_needlessly(
+      old @original.view.snapshot,
+      @original.view.snapshot,
+      key,
+      @setup.capacity,
+    )
+      and not merged_needlessly(
+        old @replacement.view.snapshot,
+        @replacement.view.snapshot,
+        key,
+        @setup.capacity,
+      )
+  }
 
   @recover()
   answer = @model.apply(operation)
@@ -86,6 +111,14 @@ fn Watched.apply(
   capacity: Capacity,
 ) -> (List<Action>, List<Finding>) {
   claim audit.agrees(@view, model) or result.1.any(finding => finding.fault.symptom().is_visible)
+  claim (every Subject.apply(_, _) returned response { response.answer == expected })
+    or result.1.any(finding => finding.fault.symptom().is_visible)
+  claim has_no_short_page(@view.snapshot, capacity) or not result.1.is_empty()
+  claim if operation is :delete(key) and result.1.is_empty() {
+    not merged_needlessly(old @view.snapshot, @view.snapshot, key, capacity)
+  }
+
+  claim @subject.side == old @subject.side
 
   response = @subject.apply(operation)
   before = replace(edit @view, @subject.view())

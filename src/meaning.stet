@@ -80,3 +80,73 @@ pub spec fn finds(tree: Snapshot, key: Int) -> Bool {
 pub spec fn key_at(tree: Snapshot, place: Place) -> Int? {
   if is_leaf_at(tree, place.page) { keys_at(tree, place.page).get(place.slot) } else { none }
 }
+
+// A branch has room for one more child than it has for keys.
+pub spec fn room(page: Page, capacity: Int) -> Int {
+  if page.children.size == 0 { capacity } else { capacity + 1 }
+}
+
+pub spec fn entries(page: Page) -> Int {
+  if page.children.size == 0 { page.keys.size } else { page.children.size }
+}
+
+// Whether the page would still be half full with one entry fewer.
+pub spec fn can_lend(sibling: Page?, capacity: Int) -> Bool {
+  sibling is some(page) and room(page, capacity) <= 2 * (entries(page) - 1)
+}
+
+pub spec fn is_short(page: Page, capacity: Int) -> Bool { 2 * entries(page) < room(page, capacity) }
+
+// Whether every page except the root is at least half full.
+pub spec fn has_no_short_page(tree: Snapshot, capacity: Int) -> Bool {
+  every id in 0..tree.pages.size {
+    id == tree.root or not (page_at(tree, id) is some(page) and is_short(page, capacity))
+  }
+}
+
+pub spec fn child_at(tree: Snapshot, branch: Page, slot: Int) -> Page? {
+  if branch.children.get(slot) is some(id) { page_at(tree, id) } else { none }
+}
+
+// Whether deleting the key has to take an entry from the page. A branch loses one when its child
+// does, and neither that child nor a sibling beside it has one to spare.
+pub spec fn must_shrink(tree: Snapshot, id: PageId, key: Int, capacity: Int, levels: Int) -> Bool {
+  decreases levels
+
+  page = page_at(tree, id) else return false
+  if levels <= 0 { return false }
+  if page.children.size == 0 { return page.keys.has(key) }
+  slot = slot_for(page, key) else return false
+  must_shrink(tree, page.children[slot], key, capacity, levels - 1)
+    and not can_lend(child_at(tree, page, slot), capacity)
+    and not can_lend(child_at(tree, page, slot - 1), capacity)
+    and not can_lend(child_at(tree, page, slot + 1), capacity)
+}
+
+// Each branch that has to shrink does so by a merge of two children.
+pub spec fn merges_below(tree: Snapshot, id: PageId, key: Int, capacity: Int, levels: Int) -> Int {
+  decreases levels
+
+  page = page_at(tree, id) else return 0
+  if levels <= 0 { return 0 }
+  slot = slot_for(page, key) else return 0
+  here = if must_shrink(tree, id, key, capacity, levels) { 1 } else { 0 }
+  here + merges_below(tree, page.children[slot], key, capacity, levels - 1)
+}
+
+// How many pages a deletion frees if it merges only when borrowing is impossible: one for each
+// merge, and the root if that's left with one child.
+pub spec fn forced_frees(tree: Snapshot, key: Int, capacity: Int) -> Int {
+  loses_root = must_shrink(tree, tree.root, key, capacity, tree.pages.size)
+    and page_at(tree, tree.root) is some(root)
+    and root.children.size == 2
+  merges_below(tree, tree.root, key, capacity, tree.pages.size) + if loses_root { 1 } else { 0 }
+}
+
+pub spec fn pages_in_use(tree: Snapshot) -> Int { tree.pages.count(page => page is not none) }
+
+// This says nothing of a tree in which a search for the key doesn't reach a leaf.
+pub spec fn merged_needlessly(before: Snapshot, after: Snapshot, key: Int, capacity: Int) -> Bool {
+  leaf_for(before, key) is not none
+    and pages_in_use(before) - pages_in_use(after) > forced_frees(before, key, capacity)
+}

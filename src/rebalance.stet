@@ -1,6 +1,7 @@
 // How the new deletion refills a page that's less than half full. This only computes pages, and
 // deletion.stet reads and writes them.
 import ./btree { Capacity, Page, PageId, Place }
+import ./meaning { can_lend, entries, room }
 
 // Two neighboring pages, with their parent's key for the right one.
 pub data Pair { left: Page, separator: Int, right: Page }
@@ -13,22 +14,8 @@ pub type Outcome = borrowed(Pair) | merged(Page)
 // `before` is the short page and the sibling that it chose, and `parent` is their updated parent.
 pub data Refill { before: Pair, after: Outcome, parent: Page }
 
-// A branch has room for one more child than it has for keys.
-spec fn room(page: Page, capacity: Int) -> Int {
-  if page.children.size == 0 { capacity } else { capacity + 1 }
-}
-
-spec fn entries(page: Page) -> Int {
-  if page.children.size == 0 { page.keys.size } else { page.children.size }
-}
-
 spec fn is_half_full(page: Page, capacity: Int) -> Bool {
   room(page, capacity) <= 2 * entries(page) and entries(page) <= room(page, capacity)
-}
-
-// Whether the page would still be half full with one entry fewer.
-spec fn can_lend(sibling: Page?, capacity: Int) -> Bool {
-  sibling is some(page) and room(page, capacity) <= 2 * (entries(page) - 1)
 }
 
 // Whether the two are both leaves, or both branches with a child on each side of every key.

@@ -59,7 +59,9 @@ spec fn is_record_of(tree: Snapshot, walk: Walk) -> Bool {
   walk.is_reached.size == tree.pages.size
     and walk.is_reached.count(is_reached => is_reached) == walk.visits.size
     and (every visit in walk.visits {
-      page_at(tree, visit.id) is not none and 0 <= visit.depth < tree.pages.size
+      page_at(tree, visit.id) is not none
+        and 0 <= visit.depth < tree.pages.size
+        and (visit.depth > 0 or visit.id == tree.root)
     })
     and every id, is_reached in walk.is_reached {
       if is_reached {
@@ -100,6 +102,7 @@ pub fn View.walk(self) -> Walk {
 
 fn View.walk_below(self, edit walk: Walk, visit: Visit) {
   proved require is_record_of(@snapshot, walk) and 0 <= visit.depth <= walk.visits.size
+  proved require visit.depth > 0 or visit.id == @snapshot.root
   proved require has_true_ranges(@snapshot, walk)
   proved require if walk.disordered.is_empty() { is_on_route(@snapshot, visit) }
 
