@@ -62,6 +62,48 @@ spec fn keeps_all(outcome: Outcome, before: Pair) -> Bool {
   }
 }
 
+// Whether the pair are the parent's children on each side of its key at `gap`.
+spec fn hangs_from(pair: Pair, parent: Page, gap: Int) -> Bool {
+  parent.children.get(gap) == pair.left.id
+    and parent.keys.get(gap) == pair.separator
+    and parent.children.get(gap + 1) == pair.right.id
+}
+
+// Whether the page and its siblings are the parent's children at and beside `slot`.
+spec fn is_related(family: Family) -> Bool {
+  children = family.parent.children
+  children.size == family.parent.keys.size + 1
+    and children.get(family.slot) == family.page.id
+    and children.get(family.slot - 1) == family.left?.id
+    and children.get(family.slot + 1) == family.right?.id
+}
+
+// Whether the new parent has the outcome where `parent` had the pair, and is otherwise the same.
+spec fn is_relinked(refill: Refill, parent: Page, gap: Int) -> Bool {
+  hangs_from(refill.before, parent, gap)
+    and refill.parent.id == parent.id
+    and refill.parent.next == parent.next
+    and match refill.after {
+      :merged(page) => refill.parent.keys == parent.keys.without(gap)
+        and refill.parent.children
+          == parent.children[..gap] + [page.id] + parent.children[gap + 2..]
+      :borrowed(pair) => refill.parent.keys == parent.keys.with_item_at(gap, pair.separator)
+        and refill.parent.children == parent.children
+    }
+}
+
+spec fn is_ascending(keys: [Int]) -> Bool {
+  every i in 0..keys.size {
+    every j in i + 1..keys.size { keys[i] < keys[j] }
+  }
+}
+
+// Whether a search that follows the separator goes to the right page for each of their keys.
+spec fn is_divided(pair: Pair) -> Bool {
+  (every key in pair.left.keys { key < pair.separator })
+    and every key in pair.right.keys { pair.separator <= key }
+}
+
 spec fn key_in(page: Page, place: Place) -> Int? {
   if place.page == page.id { page.keys.get(place.slot) } else { none }
 }
@@ -143,6 +185,19 @@ pub fn Family.refill(self, capacity: Capacity) -> Refill {
       :merged(page) => is_half_full(page, capacity)
       :borrowed(pair) => is_half_full(pair.left, capacity) and is_half_full(pair.right, capacity)
     }
+  }
+
+  // The parent gets the new separator, or loses the old one and the freed page. Its other keys and
+  // children stay as they were.
+  claim if is_related(self) {
+    is_relinked(result, @parent, @slot) or is_relinked(result, @parent, @slot - 1)
+  }
+
+  // A borrow hides no key. Its separator is one of the pair's keys, so it's in the parent's order.
+  claim if is_one_short(self, capacity) and result.after is :borrowed(pair) {
+    are_alike(pair.left, pair.right)
+      and keys_of(result.before).has(pair.separator)
+      and if is_ascending(keys_of(result.before)) { is_divided(pair) }
   }
 
   (pair, gap) = @fullest_pair()
