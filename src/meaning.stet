@@ -15,6 +15,12 @@ pub spec fn is_leaf_at(tree: Snapshot, id: Int) -> Bool {
   page_at(tree, id) is some(page) and page.children.size == 0
 }
 
+pub spec fn is_ascending(keys: [Int]) -> Bool {
+  every i in 0..keys.size {
+    every j in i + 1..keys.size { keys[i] < keys[j] }
+  }
+}
+
 // Whether every way down from the page ends at a leaf, and not at a free page or in a loop.
 pub spec fn is_intact_below(tree: Snapshot, id: PageId, levels: Int) -> Bool {
   decreases levels

@@ -1,7 +1,7 @@
 // How the new deletion refills a page that's less than half full. This only computes pages, and
 // deletion.stet reads and writes them.
 import ./btree { Capacity, Page, PageId, Place }
-import ./meaning { can_lend, entries, room }
+import ./meaning { can_lend, entries, is_ascending, room }
 
 // Two neighboring pages, with their parent's key for the right one.
 pub data Pair { left: Page, separator: Int, right: Page }
@@ -90,12 +90,6 @@ spec fn is_relinked(refill: Refill, parent: Page, gap: Int) -> Bool {
       :borrowed(pair) => refill.parent.keys == parent.keys.with_item_at(gap, pair.separator)
         and refill.parent.children == parent.children
     }
-}
-
-spec fn is_ascending(keys: [Int]) -> Bool {
-  every i in 0..keys.size {
-    every j in i + 1..keys.size { keys[i] < keys[j] }
-  }
 }
 
 // Whether a search that follows the separator goes to the right page for each of their keys.
