@@ -19,13 +19,13 @@ spec fn is_half_full(page: Page, capacity: Int) -> Bool {
 }
 
 // Whether the two are both leaves, or both branches with a child on each side of every key.
-spec fn are_alike(a: Page, b: Page) -> Bool {
+pub spec fn are_alike(a: Page, b: Page) -> Bool {
   (a.children.size == 0 and b.children.size == 0)
     or (a.children.size == a.keys.size + 1 and b.children.size == b.keys.size + 1)
 }
 
 // What a deletion leaves in a sound tree: a page that's one entry short, beside sound siblings.
-spec fn is_one_short(family: Family, capacity: Int) -> Bool {
+pub spec fn is_one_short(family: Family, capacity: Int) -> Bool {
   2 * entries(family.page) < room(family.page, capacity) <= 2 * (entries(family.page) + 1)
     and (if family.left is some(left) {
       are_alike(left, family.page) and is_half_full(left, capacity)
@@ -36,7 +36,7 @@ spec fn is_one_short(family: Family, capacity: Int) -> Bool {
 }
 
 // A pair's keys from left to right. Between branches, the separator is one of them.
-spec fn keys_of(pair: Pair) -> [Int] {
+pub spec fn keys_of(pair: Pair) -> [Int] {
   if pair.left.children.size == 0 {
     pair.left.keys + pair.right.keys
   } else {
@@ -44,10 +44,10 @@ spec fn keys_of(pair: Pair) -> [Int] {
   }
 }
 
-spec fn children_of(pair: Pair) -> [PageId] { pair.left.children + pair.right.children }
+pub spec fn children_of(pair: Pair) -> [PageId] { pair.left.children + pair.right.children }
 
 // Whether the outcome has the pair's keys and children in the same order, and its leaves' links.
-spec fn keeps_all(outcome: Outcome, before: Pair) -> Bool {
+pub spec fn keeps_all(outcome: Outcome, before: Pair) -> Bool {
   match outcome {
     :merged(page) => page.keys == keys_of(before)
       and page.children == children_of(before)
@@ -70,7 +70,7 @@ spec fn hangs_from(pair: Pair, parent: Page, gap: Int) -> Bool {
 }
 
 // Whether the page and its siblings are the parent's children at and beside `slot`.
-spec fn is_related(family: Family) -> Bool {
+pub spec fn is_related(family: Family) -> Bool {
   children = family.parent.children
   children.size == family.parent.keys.size + 1
     and children.get(family.slot) == family.page.id
@@ -79,7 +79,7 @@ spec fn is_related(family: Family) -> Bool {
 }
 
 // Whether the new parent has the outcome where `parent` had the pair, and is otherwise the same.
-spec fn is_relinked(refill: Refill, parent: Page, gap: Int) -> Bool {
+pub spec fn is_relinked(refill: Refill, parent: Page, gap: Int) -> Bool {
   hangs_from(refill.before, parent, gap)
     and refill.parent.id == parent.id
     and refill.parent.next == parent.next
@@ -93,7 +93,7 @@ spec fn is_relinked(refill: Refill, parent: Page, gap: Int) -> Bool {
 }
 
 // Whether a search that follows the separator goes to the right page for each of their keys.
-spec fn is_divided(pair: Pair) -> Bool {
+pub spec fn is_divided(pair: Pair) -> Bool {
   (every key in pair.left.keys { key < pair.separator })
     and every key in pair.right.keys { pair.separator <= key }
 }

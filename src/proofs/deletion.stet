@@ -1,0 +1,492 @@
+// Why each step of a deletion leaves the tree in order.
+part of deletion
+
+// The tree after a refill's pages are written, and any that it emptied is freed.
+spec fn refilled(tree: Snapshot, refill: Refill) -> Snapshot {
+  match refill.after {
+    :merged(page) => with_page(
+      with_page(with_page(tree, page.id, page), refill.parent.id, refill.parent),
+      refill.before.right.id,
+      none,
+    )
+    :borrowed(pair) => with_page(
+      with_page(with_page(tree, pair.left.id, pair.left), pair.right.id, pair.right),
+      refill.parent.id,
+      refill.parent,
+    )
+  }
+}
+
+// Only the border between the pair moves.
+spec fn respanned(spans: [Span], refill: Refill) -> [Span] {
+  left = refill.before.left.id
+  right = refill.before.right.id
+  if left >= spans.size or right >= spans.size { return spans }
+  match refill.after {
+    :merged(_) => spans.with_item_at(left, Span { ..spans[left], high: spans[right].high })
+    :borrowed(pair) => spans
+      .with_item_at(left, Span { ..spans[left], high: pair.separator })
+      .with_item_at(right, Span { ..spans[right], low: pair.separator })
+  }
+}
+
+// Whether the refill's pair are in the tree under `parent`, and it keeps what they have.
+spec fn applies_to(refill: Refill, tree: Snapshot, parent: Page, gap: Int) -> Bool {
+  page_at(tree, parent.id) == parent
+    and page_at(tree, refill.before.left.id) == refill.before.left
+    and page_at(tree, refill.before.right.id) == refill.before.right
+    and is_relinked(refill, parent, gap)
+    and keeps_all(refill.after, refill.before)
+    and if refill.after is :borrowed(pair) {
+      are_alike(pair.left, pair.right)
+        and (pair.left.children.size == 0) == (refill.before.left.children.size == 0)
+        and pair.left.keys.size > 0
+        and pair.right.keys.size > 0
+        and if is_ascending(keys_of(refill.before)) { is_divided(pair) }
+    }
+}
+
+// Whether the pair would fit the span if they were one page.
+spec fn fit_together(tree: Snapshot, spans: [Span], pair: Pair, span: Span) -> Bool {
+  is_ascending(keys_of(pair))
+    and (every key in keys_of(pair) { span.low <= key < span.high })
+    and every slot, child in children_of(pair) {
+      page_at(tree, child) is not none
+        and spans.get(child) is some(inner)
+        and is_share(inner, span, keys_of(pair), slot)
+    }
+}
+
+proof fn neighbors_join(tree: Snapshot, spans: [Span], pair: Pair, left: Span, right: Span) {
+  require fits(tree, spans, pair.left, left) and fits(tree, spans, pair.right, right)
+  require left.height == right.height and left.high == pair.separator == right.low
+  require every id in 0..spans.size {
+    if page_at(tree, id) is not none { spans[id].low < spans[id].high }
+  }
+
+  claim fit_together(tree, spans, pair, Span { ..left, high: right.high })
+
+  if left.height > 0 {
+    prove pair.right.keys.size == 0 or pair.separator < pair.right.keys[0] by {
+      prove pair.right.children.get(0) is some(child) and spans[child].low < spans[child].high
+    }
+  }
+}
+
+proof fn pair_divides(tree: Snapshot, spans: [Span], pair: Pair, span: Span) {
+  require fit_together(tree, spans, pair, span)
+    and is_divided(pair)
+    and are_alike(pair.left, pair.right)
+  require lowest <= span.low
+    and span.high <= beyond
+    and (span.height == 0) == (pair.left.children.size == 0)
+  require pair.left.keys.size > 0 and pair.right.keys.size > 0
+  claim span.low < pair.separator < span.high
+  claim has_contents(tree, spans, pair.left, Span { ..span, high: pair.separator })
+  claim has_contents(tree, spans, pair.right, Span { ..span, low: pair.separator })
+
+  offset = keys_of(pair).size - pair.right.keys.size
+  prove every at, key in pair.left.keys { keys_of(pair)[at] == key }
+  prove every at, key in pair.right.keys { keys_of(pair)[offset + at] == key }
+  prove every at, child in pair.left.children { children_of(pair)[at] == child }
+  prove every at, child in pair.right.children { children_of(pair)[offset + at] == child }
+}
+
+// The part of `fits` that leaves out a leaf's link.
+spec fn has_contents(tree: Snapshot, spans: [Span], page: Page, span: Span) -> Bool {
+  is_ascending(page.keys)
+    and (every key in page.keys { span.low <= key < span.high })
+    and every slot, child in page.children {
+      page_at(tree, child) is not none
+        and spans.get(child) is some(inner)
+        and is_share(inner, span, page.keys, slot)
+    }
+}
+
+spec fn are_neighbors(spans: [Span], pair: Pair, parent: Page) -> Bool {
+  spans.get(pair.left.id) is some(left)
+    and spans.get(pair.right.id) is some(right)
+    and spans.get(parent.id) is some(above)
+    and left.height == right.height == above.height - 1
+    and left.high == pair.separator == right.low
+    and above.low <= left.low < pair.separator < right.high <= above.high
+}
+
+proof fn pair_are_neighbors(tree: Snapshot, spans: [Span], refill: Refill, parent: Page, gap: Int) {
+  require is_ordered(tree, spans) and applies_to(refill, tree, parent, gap)
+  claim are_neighbors(spans, refill.before, parent)
+}
+
+proof fn child_is_inside(tree: Snapshot, spans: [Span], page: Page, span: Span, slot: Size) {
+  require fits(tree, spans, page, span) and slot < page.children.size
+  claim page_at(tree, page.children[slot]) is not none
+    and spans.get(page.children[slot]) is some(inner)
+    and inner.height == span.height - 1
+    and span.low <= inner.low
+    and inner.high <= span.high
+}
+
+proof fn others_fit(
+  tree: Snapshot,
+  spans: [Span],
+  refill: Refill,
+  parent: Page,
+  gap: Int,
+  page: Page,
+) {
+  require is_ordered(tree, spans)
+    and applies_to(refill, tree, parent, gap)
+    and page_at(tree, page.id) == page
+  require page.id != parent.id
+    and page.id != refill.before.left.id
+    and page.id != refill.before.right.id
+  claim fits(refilled(tree, refill), respanned(spans, refill), page, spans[page.id])
+
+  pair_are_neighbors(tree, spans, refill, parent, gap)
+  prove fits(tree, spans, page, spans[page.id])
+  prove every slot, child in page.children {
+    child != refill.before.left.id and child != refill.before.right.id
+  } by {
+    child_is_inside(tree, spans, page, spans[page.id], slot)
+    prove are_apart(spans[page.id], spans[parent.id])
+  }
+
+  prove are_apart(spans[page.id], spans[refill.before.left.id])
+}
+
+proof fn parent_fits(tree: Snapshot, spans: [Span], refill: Refill, parent: Page, gap: Int) {
+  require is_ordered(tree, spans) and applies_to(refill, tree, parent, gap)
+  claim fits(refilled(tree, refill), respanned(spans, refill), refill.parent, spans[parent.id])
+
+  pair_are_neighbors(tree, spans, refill, parent, gap)
+  pair_fits(tree, spans, refill, parent, gap)
+  prove fits(tree, spans, parent, spans[parent.id])
+  prove every slot, child in parent.children {
+    slot == gap
+      or slot == gap + 1
+      or (child != refill.before.left.id and child != refill.before.right.id)
+  }
+}
+
+proof fn pair_fits(tree: Snapshot, spans: [Span], refill: Refill, parent: Page, gap: Int) {
+  require is_ordered(tree, spans) and applies_to(refill, tree, parent, gap)
+  claim {
+    after = refilled(tree, refill)
+    moved = respanned(spans, refill)
+    match refill.after {
+      :merged(page) => fits(after, moved, page, moved[page.id])
+      :borrowed(pair) => fits(after, moved, pair.left, moved[pair.left.id])
+        and fits(after, moved, pair.right, moved[pair.right.id])
+    }
+  }
+
+  pair_are_neighbors(tree, spans, refill, parent, gap)
+  left = spans[refill.before.left.id]
+  right = spans[refill.before.right.id]
+  both = Span { ..left, high: right.high }
+  neighbors_join(tree, spans, refill.before, left, right)
+  if left.height == 0 { prove refill.before.left.next == refill.before.right.id }
+  prove fit_together(refilled(tree, refill), respanned(spans, refill), refill.before, both)
+  if refill.after is :borrowed(pair) {
+    pair_divides(refilled(tree, refill), respanned(spans, refill), pair, both)
+  }
+}
+
+proof fn refill_keeps_order(tree: Snapshot, spans: [Span], refill: Refill, parent: Page, gap: Int) {
+  require is_ordered(tree, spans) and applies_to(refill, tree, parent, gap)
+  claim is_ordered(refilled(tree, refill), respanned(spans, refill))
+
+  after = refilled(tree, refill)
+  moved = respanned(spans, refill)
+  pair_are_neighbors(tree, spans, refill, parent, gap)
+  pair_fits(tree, spans, refill, parent, gap)
+  parent_fits(tree, spans, refill, parent, gap)
+  prove tree.root != refill.before.left.id and tree.root != refill.before.right.id
+  prove every id in 0..spans.size {
+    if page_at(after, id) is some(page) { page.id == id and fits(after, moved, page, moved[id]) }
+  } by {
+    if page_at(after, id) is some(page)
+        and id != parent.id
+        and id != refill.before.left.id
+        and id != refill.before.right.id {
+      others_fit(tree, spans, refill, parent, gap, page)
+    }
+  }
+}
+
+proof fn refill_keeps_keys(tree: Snapshot, spans: [Span], refill: Refill, parent: Page, gap: Int) {
+  require is_ordered(tree, spans) and applies_to(refill, tree, parent, gap)
+  claim every key: Int { holds(refilled(tree, refill), key) == holds(tree, key) }
+
+  pair_are_neighbors(tree, spans, refill, parent, gap)
+}
+
+// Whether a search for the key takes these turns from the root, and comes to the page `id`.
+spec fn is_way(tree: Snapshot, key: Int, path: [Turn], id: PageId) -> Bool {
+  turn = path.last() else return id == tree.root
+  page_at(tree, turn.branch.id) == turn.branch
+    and slot_for(turn.branch, key) == turn.slot
+    and turn.branch.children.get(turn.slot) == id
+    and is_way(tree, key, path[..path.size - 1], turn.branch.id)
+}
+
+// Whether `now` is what's left of `before` when the deletion has climbed to `page`.
+spec fn is_midway(
+  before: Snapshot,
+  now: Snapshot,
+  capacity: Int,
+  key: Int,
+  path: [Turn],
+  page: Page,
+) -> Bool {
+  opaque
+  is_way(before, key, path, page.id)
+    and page_at(now, page.id) == page
+    and is_filled_around(now, capacity, page)
+    and holds_all_but(before, now, key)
+    and any spans: List<Span> {
+      is_ordered(now, spans) and is_untouched_above(before, now, spans, page.id)
+    }
+}
+
+// Only `page` may be short, and then by one entry unless it's the root.
+spec fn is_filled_around(tree: Snapshot, capacity: Int, page: Page) -> Bool {
+  has_no_overflow(tree, capacity)
+    and (page.id == tree.root or room(page, capacity) <= 2 * (entries(page) + 1))
+    and every id in 0..tree.pages.size {
+      if id != page.id and page_at(tree, id) is some(other) {
+        if id == tree.root { other.children.size != 1 } else { not is_short(other, capacity) }
+      }
+    }
+}
+
+spec fn holds_all_but(before: Snapshot, now: Snapshot, deleted: Int) -> Bool {
+  every key: Int { holds(now, key) == (holds(before, key) and key != deleted) }
+}
+
+// `plan` reads a page's parent and siblings from the tree as it was. This says that they still are.
+spec fn is_untouched_above(before: Snapshot, now: Snapshot, spans: [Span], id: PageId) -> Bool {
+  now.root == before.root
+    and before.pages.size == spans.size
+    and id < spans.size
+    and every other in 0..spans.size {
+      (other == id
+          or spans[other].height < spans[id].height
+          or page_at(now, other) == page_at(before, other))
+        and if page_at(before, other) is some(page) {
+          every child in page.children {
+            child < spans.size and spans[child].height == spans[other].height - 1
+          }
+        }
+    }
+}
+
+proof fn pages_are_tidy(tree: Snapshot, capacity: Int) {
+  require is_sound(tree, capacity)
+  claim every id in 0..tree.pages.size {
+    if page_at(tree, id) is some(page) {
+      page.id == id and page.keys.is_sorted() and are_alike(page, page)
+    }
+  }
+}
+
+proof fn way_stays_in_span(tree: Snapshot, spans: [Span], key: Int, path: [Turn], id: PageId) {
+  require is_ordered(tree, spans) and is_way(tree, key, path, id) and lowest <= key < beyond
+  claim spans.get(id) is some(span) and span.low <= key < span.high
+
+  if path.last() is some(turn) {
+    way_stays_in_span(tree, spans, key, path[..path.size - 1], turn.branch.id)
+  }
+}
+
+proof fn way_ends_at_key(tree: Snapshot, capacity: Int, key: Int, path: [Turn], leaf: Page) {
+  require is_sound(tree, capacity) and is_way(tree, key, path, leaf.id) and lowest <= key < beyond
+  require page_at(tree, leaf.id) == leaf and leaf.children.size == 0
+  claim finds(tree, key) == leaf.keys.has(key)
+
+  prove every spans: List<Span> {
+    if is_ordered(tree, spans) { finds(tree, key) == leaf.keys.has(key) }
+  } by {
+    nothing_is_hidden(tree, spans)
+    way_stays_in_span(tree, spans, key, path, leaf.id)
+  }
+}
+
+proof fn removal_keeps_order(tree: Snapshot, spans: [Span], leaf: Page, removed: Size, page: Page) {
+  require is_ordered(tree, spans) and page_at(tree, leaf.id) == leaf and leaf.children.size == 0
+  require removed < leaf.keys.size and page == Page { ..leaf, keys: leaf.keys.without(removed) }
+  claim is_ordered(with_page(tree, page.id, page), spans)
+  claim is_untouched_above(tree, with_page(tree, page.id, page), spans, page.id)
+  claim holds_all_but(tree, with_page(tree, page.id, page), leaf.keys[removed])
+
+  after = with_page(tree, page.id, page)
+  prove every id in 0..spans.size {
+    if page_at(after, id) is some(other) { fits(after, spans, other, spans[id]) }
+  }
+
+  prove every key: Int {
+    keys_at(after, page.id).has(key) == (leaf.keys.has(key) and key != leaf.keys[removed])
+  }
+
+  prove every id in 0..spans.size {
+    id == leaf.id or not is_leaf_at(tree, id) or not keys_at(tree, id).has(leaf.keys[removed])
+  }
+}
+
+proof fn removal_starts(
+  tree: Snapshot,
+  capacity: Int,
+  key: Int,
+  path: [Turn],
+  leaf: Page,
+  removed: Size,
+  page: Page,
+) {
+  require is_sound(tree, capacity) and is_way(tree, key, path, leaf.id)
+  require page_at(tree, leaf.id) == leaf and leaf.children.size == 0
+  require leaf.keys.get(removed) == key
+    and page == Page { ..leaf, keys: leaf.keys.without(removed) }
+  claim is_midway(tree, with_page(tree, page.id, page), capacity, key, path, page)
+
+  after = with_page(tree, page.id, page)
+  prove is_filled_around(after, capacity, page)
+  prove every spans: List<Span> {
+    if is_ordered(tree, spans) { is_midway(tree, after, capacity, key, path, page) }
+  } by {
+    removal_keeps_order(tree, spans, leaf, removed, page)
+  }
+}
+
+spec fn is_family_in(tree: Snapshot, turn: Turn, family: Family) -> Bool {
+  family.parent == turn.branch
+    and family.slot == turn.slot
+    and family.left == child_at(tree, turn.branch, turn.slot - 1)
+    and family.right == child_at(tree, turn.branch, turn.slot + 1)
+}
+
+proof fn family_is_current(
+  before: Snapshot,
+  now: Snapshot,
+  spans: [Span],
+  capacity: Int,
+  turn: Turn,
+  family: Family,
+) {
+  require is_ordered(now, spans) and is_untouched_above(before, now, spans, family.page.id)
+  require page_at(before, turn.branch.id) == turn.branch
+    and turn.branch.children.get(turn.slot) == family.page.id
+  require page_at(now, family.page.id) == family.page
+    and is_filled_around(now, capacity, family.page)
+  require is_family_in(before, turn, family) and is_short(family.page, capacity)
+  claim page_at(now, family.parent.id) == family.parent and is_family_in(now, turn, family)
+  claim is_related(family) and is_one_short(family, capacity)
+  claim family.page.id != now.root
+
+  prove page_at(now, family.parent.id) == family.parent
+  prove fits(now, spans, family.parent, spans[family.parent.id])
+  prove every slot, child in family.parent.children {
+    child != now.root and (slot == turn.slot or child != family.page.id)
+  }
+}
+
+proof fn refill_goes_on(
+  before: Snapshot,
+  now: Snapshot,
+  capacity: Capacity,
+  key: Int,
+  path: [Turn],
+  turn: Turn,
+  family: Family,
+  refill: Refill,
+) {
+  require is_midway(before, now, capacity, key, path + [turn], family.page)
+  require is_family_in(before, turn, family) and is_short(family.page, capacity)
+  require family.refill(capacity) returns _ and family.refill(capacity) == refill
+  claim is_midway(before, refilled(now, refill), capacity, key, path, refill.parent)
+
+  after = refilled(now, refill)
+  prove (path + [turn])[..path.size] == path
+  prove every spans: List<Span> {
+    if is_ordered(now, spans) and is_untouched_above(before, now, spans, family.page.id) {
+      is_midway(before, after, capacity, key, path, refill.parent)
+    }
+  } by {
+    family_is_current(before, now, spans, capacity, turn, family)
+    gap = if is_relinked(refill, family.parent, family.slot) {
+      family.slot
+    } else {
+      family.slot - 1
+    }
+
+    prove applies_to(refill, now, family.parent, gap)
+    pair_are_neighbors(now, spans, refill, family.parent, gap)
+    refill_keeps_order(now, spans, refill, family.parent, gap)
+    refill_keeps_keys(now, spans, refill, family.parent, gap)
+    prove page_at(after, refill.parent.id) == refill.parent
+    prove is_filled_around(after, capacity, refill.parent)
+    prove is_untouched_above(before, after, respanned(spans, refill), refill.parent.id)
+    prove holds_all_but(before, after, key)
+    prove is_way(before, key, path, refill.parent.id)
+  }
+}
+
+// The tree after a root that has one child has given way to it.
+spec fn finished(tree: Snapshot, page: Page) -> Snapshot {
+  if page.children is [only] {
+    Snapshot { ..with_page(tree, page.id, none), root: only }
+  } else {
+    tree
+  }
+}
+
+proof fn new_root_keeps_order(tree: Snapshot, spans: [Span], root: Page) {
+  require is_ordered(tree, spans) and page_at(tree, tree.root) == root and root.children.size == 1
+  claim is_ordered(finished(tree, root), spans)
+
+  after = finished(tree, root)
+  prove fits(tree, spans, root, spans[tree.root])
+  prove every id in 0..spans.size {
+    if page_at(after, id) is some(page) {
+      spans[id].height < spans[tree.root].height and fits(after, spans, page, spans[id])
+    }
+  } by {
+    if page_at(after, id) is some(page) {
+      prove fits(tree, spans, page, spans[id])
+      prove are_apart(spans[id], spans[tree.root])
+    }
+  }
+}
+
+proof fn deletion_ends(
+  before: Snapshot,
+  now: Snapshot,
+  capacity: Capacity,
+  key: Int,
+  path: [Turn],
+  page: Page,
+) {
+  require is_sound(before, capacity) and is_midway(before, now, capacity, key, path, page)
+  require path.size == 0 or not (are_alike(page, page) and is_short(page, capacity))
+  claim is_sound(finished(now, page), capacity) and loses_only(before, finished(now, page), key)
+
+  after = finished(now, page)
+  prove every spans: List<Span> {
+    if is_ordered(before, spans) {
+      every other: Int { finds(before, other) == holds(before, other) }
+    }
+  } by {
+    nothing_is_hidden(before, spans)
+  }
+
+  prove every spans: List<Span> {
+    if is_ordered(now, spans) { is_sound(after, capacity) and loses_only(before, after, key) }
+  } by {
+    prove are_alike(page, page)
+    prove page.id == now.root or not is_short(page, capacity)
+    if page.children.size == 1 { new_root_keeps_order(now, spans, page) }
+    prove is_ordered(after, spans)
+    prove is_filled(after, capacity)
+    nothing_is_hidden(after, spans)
+    prove every other: Int { holds(after, other) == holds(now, other) }
+  }
+}
