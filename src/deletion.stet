@@ -4,8 +4,8 @@ part proofs/deletion
 
 import ./btree { Capacity, Cursor, Page, PageId, Place, Snapshot, Tree }
 import ./meaning {
-  child_at, entries, finds, has_no_short_page, is_ascending, is_leaf_at, is_short, keys_at, page_at,
-  room, slot_for,
+  child_at, entries, finds, has_no_short_page, is_ascending, is_leaf_at, is_short, key_at, keys_at,
+  page_at, room, slot_for,
 }
 import ./rebalance {
   Family, Pair, Refill, are_alike, children_of, is_divided, is_one_short, is_related, is_relinked,
@@ -13,7 +13,7 @@ import ./rebalance {
 }
 import ./soundness {
   Span, are_apart, beyond, fits, has_no_overflow, holds, is_filled, is_ordered, is_share, is_sound,
-  lowest, nothing_is_hidden,
+  is_tree, lowest, nothing_is_hidden,
 }
 
 pub type Action =
@@ -27,6 +27,10 @@ pub data Step { action: Action, pages: List<Page> = [], cursors: List<Cursor> = 
 
 // A branch on the way to a leaf, and which of its children leads there.
 data Turn { branch: Page, slot: Size }
+
+// A plan that's being worked out from the leaf upward. `path` leads to `page`, and that and
+// `cursors` are as the steps so far leave them.
+data Draft { path: List<Turn>, page: Page, cursors: List<Cursor>, steps: List<Step> = [] }
 
 spec fn with_page(tree: Snapshot, id: PageId, page: Page?) -> Snapshot {
   claim result.root == tree.root and result.pages.size == tree.pages.size
@@ -62,11 +66,23 @@ spec fn carried_out(tree: Snapshot, steps: [Step]) -> Snapshot {
   after_step(carried_out(tree, steps[..steps.size - 1]), step)
 }
 
-// Whether the tree is sound, and is the one that the C has shown in each call so far.
-spec fn starts_from(tree: Snapshot, capacity: Int) -> Bool {
-  is_sound(tree, capacity)
-    and (every Tree.root(_) returned id { id == tree.root })
+// The pages and cursors that a deletion starts from, and the key to delete.
+spec data Start { tree: Snapshot, capacity: Capacity, cursors: List<Cursor>, key: Int }
+
+// Whether this is the tree that the C has shown in each call so far.
+spec fn is_shown(tree: Snapshot) -> Bool {
+  (every Tree.root(_) returned id { id == tree.root })
     and every Tree.read_page(_, id) returned page { page_at(tree, id) == page }
+}
+
+// What the proof assumes: the tree is sound, and the C tells the truth about it and its cursors.
+spec fn starts_from(start: Start, capacity: Int, key: Int) -> Bool {
+  start.capacity == capacity
+    and start.key == key
+    and is_sound(start.tree, capacity)
+    and is_shown(start.tree)
+    and has_distinct_ids(start.cursors)
+    and every Tree.cursors(_) returned listed { listed == start.cursors }
 }
 
 // Whether a search finds every key that it found before, except `deleted`, and no other.
@@ -74,100 +90,151 @@ spec fn loses_only(before: Snapshot, after: Snapshot, deleted: Int) -> Bool {
   every key: Int { finds(after, key) == (finds(before, key) and key != deleted) }
 }
 
+spec fn moved(cursor: Cursor, moves: [Cursor]) -> Cursor {
+  moves.last_where(other => other.id == cursor.id) else cursor
+}
+
+// The cursor once the steps are carried out.
+spec fn cursor_after(cursor: Cursor, steps: [Step]) -> Cursor {
+  step = steps.last() else return cursor
+  moved(cursor_after(cursor, steps[..steps.size - 1]), step.cursors)
+}
+
+spec fn has_distinct_ids(cursors: [Cursor]) -> Bool {
+  every b in 0..cursors.size {
+    every a in 0..b { cursors[a].id != cursors[b].id }
+  }
+}
+
+// Whether a cursor that was on a key is now on the smallest surviving one from there on, or at the
+// end if there's none. One that was at the end stays there.
+spec fn keeps_its_turn(
+  before: Snapshot,
+  after: Snapshot,
+  deleted: Int,
+  from: Place?,
+  to: Place?,
+) -> Bool {
+  start = from else return to is none
+  due = key_at(before, start) else return true
+  match to {
+    some(place) => key_at(after, place) is some(key)
+      and is_left_from(before, deleted, due, key)
+      and every other: Int {
+        if is_left_from(before, deleted, due, other) { key <= other }
+      }
+    none => every other: Int { not is_left_from(before, deleted, due, other) }
+  }
+}
+
+spec fn is_left_from(before: Snapshot, deleted: Int, due: Int, key: Int) -> Bool {
+  finds(before, key) and key != deleted and key >= due
+}
+
+// The rules that a deletion has to keep.
+spec fn is_deletion(steps: [Step], start: Start) -> Bool {
+  after = carried_out(start.tree, steps)
+  is_sound(after, start.capacity)
+    and loses_only(start.tree, after, start.key)
+    and every cursor in start.cursors {
+      keeps_its_turn(start.tree, after, start.key, cursor.place, cursor_after(cursor, steps).place)
+    }
+}
+
 // Returns no steps if the key isn't in the tree.
 pub fn plan(tree: Tree, capacity: Capacity, key: Int) -> List<Step> {
-  claim every before: Snapshot {
-    if starts_from(before, capacity) {
-      after = carried_out(before, result)
-      result.is_empty() == not finds(before, key)
-        and is_sound(after, capacity)
-        and loses_only(before, after, key)
+  claim every start: Start {
+    if starts_from(start, capacity, key) {
+      result.is_empty() == not finds(start.tree, key) and is_deletion(result, start)
+    }
+  }
+
+  (path, leaf) = descend(tree, key)
+  proof no_steps_will_do()
+  removed = leaf.keys.find(key) else return []
+  var draft = Draft { path, page: leaf, cursors: tree.cursors() }
+  draft.remove(removed)
+
+  while draft.page.keys.size < min_keys(draft.page, capacity) and draft.path.last() is some(turn) {
+    invariant every start: Start {
+      if starts_from(start, capacity, key) { is_on_track(draft, start) }
+    }
+
+    draft.refill(read_family(tree, turn, draft.page), capacity)
+  }
+
+  draft.finish()
+}
+
+// Returns the way to the leaf that the key belongs in, and that leaf.
+fn descend(tree: Tree, key: Int) -> (List<Turn>, Page) {
+  claim result.1.is_leaf()
+  claim every shown: Snapshot {
+    if is_shown(shown) and is_tree(shown) {
+      leads_to(shown, key, result.0, result.1) and finds(shown, key) == result.1.keys.has(key)
     }
   }
 
   var path = List<Turn>(), page = tree.read_page(tree.root())
   while not page.is_leaf() {
-    invariant every before: Snapshot {
-      if starts_from(before, capacity) {
-        page_at(before, page.id) == page and is_way(before, key, path, page.id)
-      }
+    invariant every shown: Snapshot {
+      if is_shown(shown) and is_tree(shown) { leads_to(shown, key, path, page) }
     }
 
     slot = page.keys.partition_point(separator => separator <= key)
     child = tree.read_page(page.children[slot])
-    prove every before: Snapshot {
-      if starts_from(before, capacity) {
-        slot_for(page, key) == slot and child.id == page.children[slot]
-      }
-    } by {
-      pages_are_tidy(before, capacity)
-    }
-
+    proof pages_are_tidy()
     path.push(Turn { branch: page, slot })
     page = child
   }
 
-  prove every before: Snapshot {
-    if starts_from(before, capacity) { finds(before, key) == page.keys.has(key) }
-  } by {
-    way_ends_at_key(before, capacity, key, path, page)
+  proof way_ends_at_key(key, path, page)
+  (path, page)
+}
+
+fn Draft.remove(edit self, removed: Size) {
+  claim @steps.size > 0
+  claim every start: Start {
+    if is_ready(old self, removed, start) { is_on_track(self, start) }
   }
 
-  removed = page.keys.find(key) else return []
-  var cursors = tree.cursors()
-  moved = move_cursors(edit cursors, place => follow_removal(place, page, removed))
-  spec leaf = page
-  page.keys.remove(removed)
-  var steps: List<Step> = [Step { action: :remove(page.id), pages: [page], cursors: moved }]
-  prove every before: Snapshot {
-    if starts_from(before, capacity) {
-      is_midway(before, carried_out(before, steps), capacity, key, path, page)
+  cursors = move_cursors(edit @cursors, place => follow_removal(place, @page, removed))
+  @page.keys.remove(removed)
+  @steps.push(Step { action: :remove(@page.id), pages: [@page], cursors })
+  proof removal_is_on_track(old self, self, removed)
+}
+
+// Refills `page`, and climbs to its parent.
+fn Draft.refill(edit self, family: Family, capacity: Capacity) {
+  claim @steps.size > 0
+  claim every start: Start {
+    if is_on_track(old self, start)
+        and start.capacity == capacity
+        and needs(old self, family, start) {
+      is_on_track(self, start)
     }
-  } by {
-    removal_starts(before, capacity, key, path, leaf, removed, page)
-    prove carried_out(before, steps) == with_page(before, page.id, page)
   }
 
-  while page.keys.size < min_keys(page, capacity) and path.pop() is some(turn) {
-    invariant every before: Snapshot {
-      if starts_from(before, capacity) {
-        is_midway(before, carried_out(before, steps), capacity, key, path, page)
-      }
-    }
+  refill = family.refill(capacity)
+  @steps.push(step_for(refill, @page, move_cursors(edit @cursors, place => refill.follow(place))))
+  spec done = refill
+  @page = refill.parent
+  _ = @path.pop()
+  proof refill_is_on_track(old self, self, family, done, capacity)
+}
 
-    family = read_family(tree, turn, page)
-    refill = family.refill(capacity)
-    spec earlier = steps
-    steps.push(step_for(refill, page, move_cursors(edit cursors, place => refill.follow(place))))
-    prove every before: Snapshot {
-      if starts_from(before, capacity) {
-        is_midway(before, carried_out(before, steps), capacity, key, path, refill.parent)
-      }
-    } by {
-      now = carried_out(before, earlier)
-      refill_goes_on(before, now, capacity, key, path, turn, family, refill)
-      prove carried_out(before, steps) == refilled(now, refill)
+fn Draft.finish(take self) -> List<Step> {
+  claim result.size >= old @steps.size
+  claim every start: Start {
+    if is_on_track(old self, start) and not needs_refill(old self, start.capacity) {
+      is_deletion(result, start)
     }
-
-    page = refill.parent
   }
 
   // Any other branch with only one child would have been refilled.
-  spec earlier = steps
-  if page.children is [only] { steps.push(Step { action: :replace_root(only, page.id) }) }
-
-  prove every before: Snapshot {
-    if starts_from(before, capacity) {
-      is_sound(carried_out(before, steps), capacity)
-        and loses_only(before, carried_out(before, steps), key)
-    }
-  } by {
-    now = carried_out(before, earlier)
-    deletion_ends(before, now, capacity, key, path, page)
-    prove carried_out(before, steps) == finished(now, page)
-  }
-
-  steps
+  if @page.children is [only] { @steps.push(Step { action: :replace_root(only, @page.id) }) }
+  proof finish_is_deletion(old self, @steps)
+  @steps
 }
 
 fn read_family(tree: Tree, turn: Turn, page: Page) -> Family {
@@ -204,16 +271,36 @@ fn follow_removal(place: Place, leaf: Page, removed: Size) -> Place? {
 
 // Returns the cursors that moved.
 fn move_cursors(edit cursors: [Cursor], follow: fn(Place) -> Place?) -> List<Cursor> {
-  var moved = List<Cursor>()
-  for edit cursor in cursors {
+  claim cursors.size == old cursors.size
+  claim every at, cursor in old cursors {
+    cursors[at].id == cursor.id
+      and cursors[at].place == if cursor.place is some(place) { follow(place) } else { none }
+  }
+
+  claim if has_distinct_ids(old cursors) {
+    every at, cursor in old cursors { moved(cursor, result) == cursors[at] }
+  }
+
+  var moves = List<Cursor>()
+  for at, edit cursor in cursors {
+    invariant cursors.size == old cursors.size and cursors[at..] == (old cursors)[at..]
+    invariant every done, was in (old cursors)[..at] {
+      cursors[done].id == was.id
+        and cursors[done].place == if was.place is some(place) { follow(place) } else { none }
+    }
+
+    invariant if has_distinct_ids(old cursors) {
+      every other, was in old cursors { moved(was, moves) == cursors[other] }
+    }
+
     place = follow(cursor.place else continue)
     if place != cursor.place {
       cursor.place = place
-      moved.push(cursor)
+      moves.push(cursor)
     }
   }
 
-  moved
+  moves
 }
 
 fn step_for(refill: Refill, short: Page, cursors: [Cursor]) -> Step {

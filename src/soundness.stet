@@ -18,7 +18,11 @@ pub const beyond: i128 = 1 << 63
 // Whether the pages form a B+ tree, every one but the root is at least half full, and none
 // overflows.
 pub spec fn is_sound(tree: Snapshot, capacity: Int) -> Bool {
-  (any spans: List<Span> { is_ordered(tree, spans) }) and is_filled(tree, capacity)
+  is_tree(tree) and is_filled(tree, capacity)
+}
+
+pub spec fn is_tree(tree: Snapshot) -> Bool {
+  any spans: List<Span> { is_ordered(tree, spans) }
 }
 
 pub spec fn is_filled(tree: Snapshot, capacity: Int) -> Bool {

@@ -281,11 +281,16 @@ spec fn is_untouched_above(before: Snapshot, now: Snapshot, spans: [Span], id: P
     }
 }
 
-proof fn pages_are_tidy(tree: Snapshot, capacity: Int) {
-  require is_sound(tree, capacity)
-  claim every id in 0..tree.pages.size {
-    if page_at(tree, id) is some(page) {
-      page.id == id and page.keys.is_sorted() and are_alike(page, page)
+spec fn leads_to(tree: Snapshot, key: Int, path: [Turn], page: Page) -> Bool {
+  page_at(tree, page.id) == page and is_way(tree, key, path, page.id)
+}
+
+proof fn pages_are_tidy() {
+  claim every tree: Snapshot {
+    every id in 0..tree.pages.size {
+      if is_tree(tree) and page_at(tree, id) is some(page) {
+        page.id == id and page.keys.is_sorted() and are_alike(page, page)
+      }
     }
   }
 }
@@ -299,13 +304,18 @@ proof fn way_stays_in_span(tree: Snapshot, spans: [Span], key: Int, path: [Turn]
   }
 }
 
-proof fn way_ends_at_key(tree: Snapshot, capacity: Int, key: Int, path: [Turn], leaf: Page) {
-  require is_sound(tree, capacity) and is_way(tree, key, path, leaf.id) and lowest <= key < beyond
-  require page_at(tree, leaf.id) == leaf and leaf.children.size == 0
-  claim finds(tree, key) == leaf.keys.has(key)
+proof fn way_ends_at_key(key: Int, path: [Turn], leaf: Page) {
+  require lowest <= key < beyond and leaf.children.size == 0
+  claim every tree: Snapshot {
+    if is_tree(tree) and leads_to(tree, key, path, leaf) { finds(tree, key) == leaf.keys.has(key) }
+  }
 
-  prove every spans: List<Span> {
-    if is_ordered(tree, spans) { finds(tree, key) == leaf.keys.has(key) }
+  prove every tree: Snapshot {
+    every spans: List<Span> {
+      if is_ordered(tree, spans) and leads_to(tree, key, path, leaf) {
+        finds(tree, key) == leaf.keys.has(key)
+      }
+    }
   } by {
     nothing_is_hidden(tree, spans)
     way_stays_in_span(tree, spans, key, path, leaf.id)
@@ -403,12 +413,13 @@ proof fn refill_goes_on(
   require is_family_in(before, turn, family) and is_short(family.page, capacity)
   require family.refill(capacity) returns _ and family.refill(capacity) == refill
   claim is_midway(before, refilled(now, refill), capacity, key, path, refill.parent)
+  claim keeps_records(now, refill)
 
   after = refilled(now, refill)
   prove (path + [turn])[..path.size] == path
   prove every spans: List<Span> {
     if is_ordered(now, spans) and is_untouched_above(before, now, spans, family.page.id) {
-      is_midway(before, after, capacity, key, path, refill.parent)
+      is_midway(before, after, capacity, key, path, refill.parent) and keeps_records(now, refill)
     }
   } by {
     family_is_current(before, now, spans, capacity, turn, family)
@@ -422,6 +433,7 @@ proof fn refill_goes_on(
     pair_are_neighbors(now, spans, refill, family.parent, gap)
     refill_keeps_order(now, spans, refill, family.parent, gap)
     refill_keeps_keys(now, spans, refill, family.parent, gap)
+    prove keeps_records(now, refill)
     prove page_at(after, refill.parent.id) == refill.parent
     prove is_filled_around(after, capacity, refill.parent)
     prove is_untouched_above(before, after, respanned(spans, refill), refill.parent.id)
@@ -488,5 +500,386 @@ proof fn deletion_ends(
     prove is_filled(after, capacity)
     nothing_is_hidden(after, spans)
     prove every other: Int { holds(after, other) == holds(now, other) }
+  }
+}
+
+// Whether the draft has each cursor where its steps put it.
+spec fn are_tracked(open: [Cursor], steps: [Step], cursors: [Cursor]) -> Bool {
+  cursors.size == open.size
+    and has_distinct_ids(cursors)
+    and every at, cursor in open { cursor_after(cursor, steps) == cursors[at] }
+}
+
+spec fn keep_their_turns(
+  before: Snapshot,
+  now: Snapshot,
+  key: Int,
+  open: [Cursor],
+  cursors: [Cursor],
+) -> Bool {
+  cursors.size == open.size and every at, cursor in open {
+    keeps_its_turn(before, now, key, cursor.place, cursors[at].place)
+  }
+}
+
+proof fn leaves_are_found(tree: Snapshot, capacity: Int) {
+  require is_sound(tree, capacity)
+  claim every key: Int { finds(tree, key) == holds(tree, key) }
+  claim every place: Place {
+    if key_at(tree, place) is some(key) { finds(tree, key) }
+  }
+
+  prove every spans: List<Span> {
+    if is_ordered(tree, spans) {
+      every key: Int { finds(tree, key) == holds(tree, key) }
+    }
+  } by {
+    nothing_is_hidden(tree, spans)
+  }
+}
+
+// The key after a leaf's last one is the first in the leaf that it links to.
+proof fn next_leaf_follows(
+  tree: Snapshot,
+  spans: [Span],
+  capacity: Capacity,
+  leaf: Page,
+  removed: Size,
+) {
+  require is_ordered(tree, spans)
+    and is_filled(tree, capacity)
+    and page_at(tree, leaf.id) == leaf
+    and leaf.children.size == 0
+    and removed < leaf.keys.size
+  claim if leaf.next is some(next) {
+    next != leaf.id
+      and key_at(tree, Place { page: next, slot: 0 }) is some(first)
+      and first > leaf.keys[removed]
+  }
+
+  claim every key: Int {
+    if holds(tree, key) and key > leaf.keys[removed] and not leaf.keys.has(key) {
+      leaf.next is some(next)
+        and key_at(tree, Place { page: next, slot: 0 }) is some(first)
+        and first <= key
+    }
+  }
+
+  prove fits(tree, spans, leaf, spans[leaf.id])
+  prove every key: Int {
+    if holds(tree, key) and key > leaf.keys[removed] and not leaf.keys.has(key) {
+      key >= spans[leaf.id].high
+    }
+  }
+
+  if leaf.next is some(next) {
+    prove next != tree.root
+    prove keys_at(tree, next).size > 0
+  }
+}
+
+proof fn removal_keeps_turn(
+  tree: Snapshot,
+  spans: [Span],
+  capacity: Capacity,
+  leaf: Page,
+  removed: Size,
+  page: Page,
+  place: Place,
+) {
+  require is_ordered(tree, spans)
+    and is_filled(tree, capacity)
+    and page_at(tree, leaf.id) == leaf
+    and leaf.children.size == 0
+  require removed < leaf.keys.size and page == Page { ..leaf, keys: leaf.keys.without(removed) }
+  claim keeps_its_turn(
+    tree,
+    with_page(tree, page.id, page),
+    leaf.keys[removed],
+    place,
+    follow_removal(place, leaf, removed),
+  )
+
+  nothing_is_hidden(tree, spans)
+  prove fits(tree, spans, leaf, spans[leaf.id])
+  if key_at(tree, place) is some(due) {
+    prove finds(tree, due)
+    if place.page == leaf.id and place.slot == removed {
+      next_leaf_follows(tree, spans, capacity, leaf, removed)
+      if leaf.keys.get(removed + 1) is some(key) {
+        prove holds(tree, key)
+        prove if leaf.next is some(next)
+            and key_at(tree, Place { page: next, slot: 0 }) is some(first) {
+          key < first
+        }
+      } else if leaf.next is some(next)
+          and key_at(tree, Place { page: next, slot: 0 }) is some(first) {
+        prove holds(tree, first)
+      }
+    } else {
+      prove due != leaf.keys[removed]
+    }
+  }
+}
+
+proof fn removal_keeps_turns(
+  tree: Snapshot,
+  capacity: Capacity,
+  leaf: Page,
+  removed: Size,
+  page: Page,
+  open: [Cursor],
+  cursors: [Cursor],
+) {
+  require is_sound(tree, capacity) and page_at(tree, leaf.id) == leaf and leaf.children.size == 0
+  require removed < leaf.keys.size and page == Page { ..leaf, keys: leaf.keys.without(removed) }
+  require cursors.size == open.size and every at, cursor in open {
+    cursors[at].place
+      == if cursor.place is some(place) { follow_removal(place, leaf, removed) } else { none }
+  }
+
+  claim keep_their_turns(tree, with_page(tree, page.id, page), leaf.keys[removed], open, cursors)
+
+  after = with_page(tree, page.id, page)
+  prove every spans: List<Span> {
+    if is_ordered(tree, spans) {
+      keep_their_turns(tree, after, leaf.keys[removed], open, cursors)
+    }
+  } by {
+    prove every at, cursor in open {
+      keeps_its_turn(tree, after, leaf.keys[removed], cursor.place, cursors[at].place)
+    } by {
+      if cursor.place is some(place) {
+        removal_keeps_turn(tree, spans, capacity, leaf, removed, page, place)
+      }
+    }
+  }
+}
+
+// Whether `follow` takes each record's place to where the refill has put that record.
+spec fn keeps_records(tree: Snapshot, refill: Refill) -> Bool {
+  every place: Place {
+    if key_at(tree, place) is some(key) {
+      if refill.follow(place) returns to { key_at(refilled(tree, refill), to) == key }
+    }
+  }
+}
+
+proof fn refill_keeps_turns(
+  before: Snapshot,
+  now: Snapshot,
+  key: Int,
+  refill: Refill,
+  open: [Cursor],
+  unmoved: [Cursor],
+  cursors: [Cursor],
+) {
+  require keep_their_turns(before, now, key, open, unmoved) and keeps_records(now, refill)
+  require cursors.size == unmoved.size and every at, cursor in unmoved {
+    if cursor.place is some(place) {
+      refill.follow(place) returns _ and cursors[at].place == refill.follow(place)
+    } else {
+      cursors[at].place is none
+    }
+  }
+
+  claim keep_their_turns(before, refilled(now, refill), key, open, cursors)
+}
+
+proof fn no_steps_will_do() {
+  claim every start: Start {
+    if is_sound(start.tree, start.capacity) and not finds(start.tree, start.key) {
+      is_deletion([], start)
+    }
+  }
+
+  prove every start: Start {
+    if is_sound(start.tree, start.capacity) and not finds(start.tree, start.key) {
+      is_deletion([], start)
+    }
+  } by {
+    leaves_are_found(start.tree, start.capacity)
+  }
+}
+
+// Whether the draft is at the key's leaf, and has changed nothing yet.
+spec fn is_ready(draft: Draft, removed: Size, start: Start) -> Bool {
+  is_sound(start.tree, start.capacity)
+    and has_distinct_ids(start.cursors)
+    and leads_to(start.tree, start.key, draft.path, draft.page)
+    and draft.page.children.size == 0
+    and draft.page.keys.get(removed) == start.key
+    and draft.steps.size == 0
+    and draft.cursors == start.cursors
+}
+
+// What's true after each step.
+spec fn is_on_track(draft: Draft, start: Start) -> Bool {
+  opaque
+  now = carried_out(start.tree, draft.steps)
+  is_sound(start.tree, start.capacity)
+    and is_midway(start.tree, now, start.capacity, start.key, draft.path, draft.page)
+    and are_tracked(start.cursors, draft.steps, draft.cursors)
+    and keep_their_turns(start.tree, now, start.key, start.cursors, draft.cursors)
+}
+
+spec fn needs_refill(draft: Draft, capacity: Capacity) -> Bool {
+  draft.path.size > 0 and draft.page.keys.size < min_keys(draft.page, capacity)
+}
+
+spec fn needs(draft: Draft, family: Family, start: Start) -> Bool {
+  needs_refill(draft, start.capacity)
+    and family.page == draft.page
+    and draft.path.last() is some(turn)
+    and is_family_in(start.tree, turn, family)
+}
+
+// Whether `draft` is `earlier` with one more step, which moves its cursors.
+spec fn adds_step(earlier: Draft, draft: Draft) -> Bool {
+  draft.steps.last() is some(step)
+    and draft.steps == earlier.steps + [step]
+    and draft.cursors.size == earlier.cursors.size
+    and every at, cursor in earlier.cursors {
+      draft.cursors[at].id == cursor.id
+        and if has_distinct_ids(earlier.cursors) {
+          moved(cursor, step.cursors) == draft.cursors[at]
+        }
+    }
+}
+
+proof fn step_is_tracked(open: [Cursor], earlier: Draft, draft: Draft) {
+  require adds_step(earlier, draft) and are_tracked(open, earlier.steps, earlier.cursors)
+  claim are_tracked(open, draft.steps, draft.cursors)
+}
+
+proof fn removal_is_on_track(earlier: Draft, draft: Draft, removed: Size) {
+  require adds_step(earlier, draft)
+    and draft.path == earlier.path
+    and removed < earlier.page.keys.size
+  require draft.page == Page { ..earlier.page, keys: earlier.page.keys.without(removed) }
+  require draft.steps.last() is some(step)
+    and step.action is :remove(_)
+    and step.pages == [draft.page]
+  require every at, cursor in earlier.cursors {
+    draft.cursors[at].place
+      == if cursor.place is some(place) {
+        follow_removal(place, earlier.page, removed)
+      } else {
+        none
+      }
+  }
+
+  claim every start: Start {
+    if is_ready(earlier, removed, start) { is_on_track(draft, start) }
+  }
+
+  prove every start: Start {
+    if is_ready(earlier, removed, start) { is_on_track(draft, start) }
+  } by {
+    prove carried_out(start.tree, draft.steps) == with_page(start.tree, draft.page.id, draft.page)
+    removal_starts(
+      start.tree, start.capacity, start.key, draft.path, earlier.page, removed, draft.page,
+    )
+    removal_keeps_turns(
+      start.tree, start.capacity, earlier.page, removed, draft.page, earlier.cursors, draft.cursors,
+    )
+    step_is_tracked(start.cursors, earlier, draft)
+  }
+}
+
+proof fn midway_page_is_whole(
+  before: Snapshot,
+  now: Snapshot,
+  capacity: Int,
+  key: Int,
+  path: [Turn],
+  page: Page,
+) {
+  require is_midway(before, now, capacity, key, path, page)
+  claim are_alike(page, page)
+}
+
+proof fn refill_is_on_track(
+  earlier: Draft,
+  draft: Draft,
+  family: Family,
+  refill: Refill,
+  capacity: Capacity,
+) {
+  require adds_step(earlier, draft) and draft.page == refill.parent
+  require if earlier.path.last() is some(turn) { earlier.path == draft.path + [turn] }
+  require family.refill(capacity) returns _ and family.refill(capacity) == refill
+  require draft.steps.last() is some(step)
+    and every tree: Snapshot { after_step(tree, step) == refilled(tree, refill) }
+  require every at, cursor in earlier.cursors {
+    if cursor.place is some(place) {
+      refill.follow(place) returns _ and draft.cursors[at].place == refill.follow(place)
+    } else {
+      draft.cursors[at].place is none
+    }
+  }
+
+  claim every start: Start {
+    if is_on_track(earlier, start)
+        and start.capacity == capacity
+        and needs(earlier, family, start) {
+      is_on_track(draft, start)
+    }
+  }
+
+  prove every start: Start {
+    if is_on_track(earlier, start)
+        and start.capacity == capacity
+        and needs(earlier, family, start) {
+      is_on_track(draft, start)
+    }
+  } by {
+    now = carried_out(start.tree, earlier.steps)
+    prove carried_out(start.tree, draft.steps) == refilled(now, refill)
+    midway_page_is_whole(start.tree, now, start.capacity, start.key, earlier.path, earlier.page)
+    refill_goes_on(
+      start.tree,
+      now,
+      start.capacity,
+      start.key,
+      draft.path,
+      earlier.path[draft.path.size],
+      family,
+      refill,
+    )
+    refill_keeps_turns(
+      start.tree, now, start.key, refill, start.cursors, earlier.cursors, draft.cursors,
+    )
+    step_is_tracked(start.cursors, earlier, draft)
+  }
+}
+
+proof fn finish_is_deletion(draft: Draft, steps: [Step]) {
+  require steps
+    == if draft.page.children is [only] {
+      draft.steps + [Step { action: :replace_root(only, draft.page.id) }]
+    } else {
+      draft.steps
+    }
+
+  claim every start: Start {
+    if is_on_track(draft, start) and not needs_refill(draft, start.capacity) {
+      is_deletion(steps, start)
+    }
+  }
+
+  prove every start: Start {
+    if is_on_track(draft, start) and not needs_refill(draft, start.capacity) {
+      is_deletion(steps, start)
+    }
+  } by {
+    now = carried_out(start.tree, draft.steps)
+    after = finished(now, draft.page)
+    prove carried_out(start.tree, steps) == after
+    deletion_ends(start.tree, now, start.capacity, start.key, draft.path, draft.page)
+    prove page_at(now, draft.page.id) == draft.page
+    prove every place: Place { key_at(after, place) == key_at(now, place) }
+    prove every at, cursor in start.cursors { cursor_after(cursor, steps) == draft.cursors[at] }
+    prove keep_their_turns(start.tree, after, start.key, start.cursors, draft.cursors)
   }
 }
