@@ -4,8 +4,9 @@ part proofs/deletion
 
 import ./btree { Capacity, Cursor, Page, PageId, Place, Snapshot, Tree }
 import ./meaning {
-  child_at, entries, finds, has_no_short_page, is_ascending, is_leaf_at, is_short, key_at, keys_at,
-  page_at, room, slot_for,
+  can_lend, child_at, forced_frees, merged_needlessly, merges_below, must_shrink, pages_in_use,
+  entries, finds, has_no_short_page, is_ascending, is_leaf_at, is_short, key_at, keys_at, page_at,
+  room, slot_for,
 }
 import ./rebalance {
   Family, Pair, Refill, are_alike, children_of, is_divided, is_one_short, is_related, is_relinked,
@@ -34,6 +35,7 @@ data Draft { path: List<Turn>, page: Page, cursors: List<Cursor>, steps: List<St
 
 spec fn with_page(tree: Snapshot, id: PageId, page: Page?) -> Snapshot {
   claim result.root == tree.root and result.pages.size == tree.pages.size
+  claim pages_in_use(result) >= pages_in_use(tree) - if page is none { 1 } else { 0 }
   claim every other: Int {
     page_at(result, other)
       == if other == id and id < tree.pages.size { page } else { page_at(tree, other) }
@@ -136,6 +138,7 @@ spec fn is_deletion(steps: [Step], start: Start) -> Bool {
   after = carried_out(start.tree, steps)
   is_sound(after, start.capacity)
     and loses_only(start.tree, after, start.key)
+    and not merged_needlessly(start.tree, after, start.key, start.capacity)
     and every cursor in start.cursors {
       keeps_its_turn(start.tree, after, start.key, cursor.place, cursor_after(cursor, steps).place)
     }

@@ -131,6 +131,7 @@ pub spec fn must_shrink(tree: Snapshot, id: PageId, key: Int, capacity: Int, lev
 
 // Each branch that has to shrink does so by a merge of two children.
 pub spec fn merges_below(tree: Snapshot, id: PageId, key: Int, capacity: Int, levels: Int) -> Int {
+  claim result >= 0
   decreases levels
 
   page = page_at(tree, id) else return 0

@@ -414,12 +414,17 @@ proof fn refill_goes_on(
   require family.refill(capacity) returns _ and family.refill(capacity) == refill
   claim is_midway(before, refilled(now, refill), capacity, key, path, refill.parent)
   claim keeps_records(now, refill)
+  claim is_one_short(family, capacity) and is_related(family) and family.page.id != before.root
 
   after = refilled(now, refill)
   prove (path + [turn])[..path.size] == path
   prove every spans: List<Span> {
     if is_ordered(now, spans) and is_untouched_above(before, now, spans, family.page.id) {
-      is_midway(before, after, capacity, key, path, refill.parent) and keeps_records(now, refill)
+      is_midway(before, after, capacity, key, path, refill.parent)
+        and keeps_records(now, refill)
+        and is_one_short(family, capacity)
+        and is_related(family)
+        and family.page.id != before.root
     }
   } by {
     family_is_current(before, now, spans, capacity, turn, family)
@@ -686,6 +691,79 @@ proof fn refill_keeps_turns(
   claim keep_their_turns(before, refilled(now, refill), key, open, cursors)
 }
 
+// Whether each page that's been freed was a merge that had to be, and `page`, which is `depth`
+// levels down, has lost an entry only if it had to.
+spec fn has_merged_no_more(start: Start, now: Snapshot, depth: Int, page: Page) -> Bool {
+  levels = start.tree.pages.size - depth
+  levels > 0
+    and pages_in_use(start.tree) - pages_in_use(now)
+      <= merges_below(start.tree, page.id, start.key, start.capacity, levels)
+    and page_at(start.tree, page.id) is some(was)
+    and (was.children.size == 0) == (page.children.size == 0)
+    and (entries(page) == entries(was)
+      or (entries(page) == entries(was) - 1
+        and must_shrink(start.tree, page.id, start.key, start.capacity, levels)))
+}
+
+proof fn way_is_short(tree: Snapshot, spans: [Span], key: Int, path: [Turn], id: PageId) {
+  require is_ordered(tree, spans) and is_way(tree, key, path, id)
+  claim spans.get(id) is some(span) and span.height + path.size == spans[tree.root].height
+
+  if path.last() is some(turn) {
+    way_is_short(tree, spans, key, path[..path.size - 1], turn.branch.id)
+  }
+}
+
+proof fn removal_forces_no_merge(start: Start, path: [Turn], leaf: Page, page: Page) {
+  require is_tree(start.tree)
+    and leads_to(start.tree, start.key, path, leaf)
+    and leaf.keys.has(start.key)
+  require page.id == leaf.id
+    and page.children.size == leaf.children.size == 0
+    and page.keys.size == leaf.keys.size - 1
+  claim has_merged_no_more(start, with_page(start.tree, page.id, page), path.size, page)
+
+  prove every spans: List<Span> {
+    if is_ordered(start.tree, spans) { path.size < start.tree.pages.size }
+  } by {
+    way_is_short(start.tree, spans, start.key, path, leaf.id)
+  }
+}
+
+proof fn merge_is_forced(
+  start: Start,
+  now: Snapshot,
+  path: [Turn],
+  turn: Turn,
+  family: Family,
+  refill: Refill,
+) {
+  require is_filled(start.tree, start.capacity)
+    and is_way(start.tree, start.key, path + [turn], family.page.id)
+  require has_merged_no_more(start, now, path.size + 1, family.page)
+  require is_family_in(start.tree, turn, family)
+    and is_one_short(family, start.capacity)
+    and is_related(family)
+    and family.page.id != start.tree.root
+  require family.refill(start.capacity) returns _ and family.refill(start.capacity) == refill
+  claim has_merged_no_more(start, refilled(now, refill), path.size, refill.parent)
+
+  levels = start.tree.pages.size - path.size
+  prove must_shrink(start.tree, family.page.id, start.key, start.capacity, levels - 1)
+  prove (refill.after is :merged(_))
+    == must_shrink(start.tree, turn.branch.id, start.key, start.capacity, levels)
+}
+
+proof fn merges_add_up(start: Start, path: [Turn], id: PageId) {
+  require is_way(start.tree, start.key, path, id) and path.size < start.tree.pages.size
+
+  spec size = start.tree.pages.size
+  claim merges_below(start.tree, id, start.key, start.capacity, size - path.size)
+    <= merges_below(start.tree, start.tree.root, start.key, start.capacity, size)
+
+  if path.last() is some(turn) { merges_add_up(start, path[..path.size - 1], turn.branch.id) }
+}
+
 proof fn no_steps_will_do() {
   claim every start: Start {
     if is_sound(start.tree, start.capacity) and not finds(start.tree, start.key) {
@@ -719,6 +797,7 @@ spec fn is_on_track(draft: Draft, start: Start) -> Bool {
   now = carried_out(start.tree, draft.steps)
   is_sound(start.tree, start.capacity)
     and is_midway(start.tree, now, start.capacity, start.key, draft.path, draft.page)
+    and has_merged_no_more(start, now, draft.path.size, draft.page)
     and are_tracked(start.cursors, draft.steps, draft.cursors)
     and keep_their_turns(start.tree, now, start.key, start.cursors, draft.cursors)
 }
@@ -780,6 +859,7 @@ proof fn removal_is_on_track(earlier: Draft, draft: Draft, removed: Size) {
     removal_starts(
       start.tree, start.capacity, start.key, draft.path, earlier.page, removed, draft.page,
     )
+    removal_forces_no_merge(start, draft.path, earlier.page, draft.page)
     removal_keeps_turns(
       start.tree, start.capacity, earlier.page, removed, draft.page, earlier.cursors, draft.cursors,
     )
@@ -847,6 +927,7 @@ proof fn refill_is_on_track(
       family,
       refill,
     )
+    merge_is_forced(start, now, draft.path, earlier.path[draft.path.size], family, refill)
     refill_keeps_turns(
       start.tree, now, start.key, refill, start.cursors, earlier.cursors, draft.cursors,
     )
@@ -876,8 +957,12 @@ proof fn finish_is_deletion(draft: Draft, steps: [Step]) {
     now = carried_out(start.tree, draft.steps)
     after = finished(now, draft.page)
     prove carried_out(start.tree, steps) == after
+    merges_add_up(start, draft.path, draft.page.id)
     deletion_ends(start.tree, now, start.capacity, start.key, draft.path, draft.page)
     prove page_at(now, draft.page.id) == draft.page
+    prove if draft.page.children.size == 1 { draft.path.size == 0 }
+    prove pages_in_use(start.tree) - pages_in_use(after)
+      <= forced_frees(start.tree, start.key, start.capacity)
     prove every place: Place { key_at(after, place) == key_at(now, place) }
     prove every at, cursor in start.cursors { cursor_after(cursor, steps) == draft.cursors[at] }
     prove keep_their_turns(start.tree, after, start.key, start.cursors, draft.cursors)
