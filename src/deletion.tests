@@ -1,4 +1,5 @@
-import ./helpers { SmallCapacity, SmallKey, expect_scans_survive, outline, tree_of }
+import ./btree { Bound }
+import ./helpers { SmallCapacity, SmallKey, churn, expect_scans_survive, outline, tree_of }
 
 fn delete(edit tree: Tree, capacity: Capacity, key: Int) -> List<Action> {
   steps = plan(tree, capacity, key)
@@ -39,4 +40,32 @@ test "a scan survives the new deletion" (capacity: SmallCapacity, deleted: List<
     deleted,
     (edit tree, key) => delete(edit tree, capacity, key) != [],
   )
+}
+
+// The proof of `plan` takes all of this for granted.
+test "the C shows its pages truly, and a plan's steps change them as the proof says" (
+  capacity: SmallCapacity,
+  seed: u32,
+) {
+  var tree = Tree.create(capacity)
+  for operation in churn(seed, 120, key_count: 20) {
+    if operation is :insert(key) { _ = tree.insert(key) }
+    if operation is :open(_, some(key)) { _ = tree.open_cursor(Bound { key, is_inclusive: true }) }
+    :delete(key) = operation else continue
+
+    before = tree.snapshot()
+    open = tree.cursors()
+    expect tree.root() == before.root
+    for id, page in before.pages {
+      if page is not none { expect tree.read_page(id) == page }
+    }
+
+    steps = plan(tree, capacity, key)
+    carry_out(edit tree, steps)
+    after = tree.snapshot()
+    cursors = tree.cursors()
+    claim has_distinct_ids(open) and after == carried_out(before, steps)
+    claim cursors.size == open.size
+      and every at, cursor in open { cursors[at] == cursor_after(cursor, steps) }
+  }
 }
