@@ -1,4 +1,4 @@
-import ./helpers { SmallCapacity, churn }
+import ./helpers { SmallCapacity, churn, outline_of }
 
 fn verdicts(text: Str) -> List<Verdict> {
   parsed = workload.parse(text)
@@ -25,6 +25,17 @@ test "both trees keep every rule as they grow and drain" (capacity: SmallCapacit
 test "both trees keep every rule when they're deep, or their pages are large" {
   capacity: Capacity = each(2, 3, 4, 7, 8, 33)
   expect_no_fault(capacity, churn(capacity, 1200, key_count: 200))
+}
+
+test "the trees are called the same just when they'd be written out the same" {
+  capacity: Capacity = each(2, 3, 4, 5)
+  var comparison = Comparison(Setup { capacity })
+  for operation in churn(capacity, 500, key_count: 40) {
+    verdict = comparison.apply(operation).verdict
+    [original, replacement] = Side.all.map(side => outline_of(comparison.view(side).snapshot))
+      else panic("there are two sides")
+    expect (verdict == :same) == (original == replacement)
+  }
 }
 
 test "the smallest and largest keys are like any others" {

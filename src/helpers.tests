@@ -14,10 +14,9 @@ pub fn tree_of(capacity: Capacity, keys: [Int]) -> Tree {
 }
 
 // Writes a tree on one line, such as "([1 2] 3 [3 4 5])".
-pub fn outline(tree: Tree) -> Text {
-  snapshot = tree.snapshot()
-  outline_below(snapshot, snapshot.root)
-}
+pub fn outline(tree: Tree) -> Text { outline_of(tree.snapshot()) }
+
+pub fn outline_of(snapshot: Snapshot) -> Text { outline_below(snapshot, snapshot.root) }
 
 fn outline_below(snapshot: Snapshot, id: PageId) -> Text {
   page = snapshot.pages[id] else return "free"
