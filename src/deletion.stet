@@ -186,7 +186,6 @@ fn descend(tree: Tree, key: Int) -> (List<Turn>, Page) {
 
     slot = page.keys.partition_point(separator => separator <= key)
     child = tree.read_page(page.children[slot])
-    proof pages_are_tidy()
     path.push(Turn { branch: page, slot })
     page = child
   }
@@ -285,17 +284,7 @@ fn move_cursors(edit cursors: [Cursor], follow: fn(Place) -> Place?) -> List<Cur
   }
 
   var moves = List<Cursor>()
-  for at, edit cursor in cursors {
-    invariant cursors.size == old cursors.size and cursors[at..] == (old cursors)[at..]
-    invariant every done, was in (old cursors)[..at] {
-      cursors[done].id == was.id
-        and cursors[done].place == if was.place is some(place) { follow(place) } else { none }
-    }
-
-    invariant if has_distinct_ids(old cursors) {
-      every other, was in old cursors { moved(was, moves) == cursors[other] }
-    }
-
+  for edit cursor in cursors {
     place = follow(cursor.place else continue)
     if place != cursor.place {
       cursor.place = place

@@ -127,7 +127,6 @@ proof fn search_ends_in_span(tree: Snapshot, spans: [Span], id: PageId, key: Int
   decreases levels
 
   if page_at(tree, id) is some(page) and page.children.size > 0 {
-    prove slot_for(page, key) is not none
     if slot_for(page, key) is some(slot) {
       search_ends_in_span(tree, spans, page.children[slot], key, levels - 1)
     }

@@ -128,9 +128,6 @@ fn View.walk_below(self, edit walk: Walk, visit: Visit) {
   if not page.is_leaf() and not page.keys.is_sorted() { walk.disordered.push(visit.id) }
   spec so_far = leaves_among(@snapshot, walk.visits)
   for slot in 0..page.children.size {
-    invariant is_record_of(@snapshot, walk) and walk.visits.size > old walk.visits.size
-    invariant has_true_ranges(@snapshot, walk) and walk.disordered.size >= old walk.disordered.size
-    invariant if walk.disordered.is_empty() { page.is_leaf() or page.keys.is_sorted() }
     invariant if walk.dead_ends.is_empty() {
       old walk.dead_ends.is_empty()
         and (every child in page.children[..slot] { is_intact_below(@snapshot, child, levels - 1) })

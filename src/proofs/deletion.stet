@@ -65,12 +65,6 @@ proof fn neighbors_join(tree: Snapshot, spans: [Span], pair: Pair, left: Span, r
   }
 
   claim fit_together(tree, spans, pair, Span { ..left, high: right.high })
-
-  if left.height > 0 {
-    prove pair.right.keys.size == 0 or pair.separator < pair.right.keys[0] by {
-      prove pair.right.children.get(0) is some(child) and spans[child].low < spans[child].high
-    }
-  }
 }
 
 proof fn pair_divides(tree: Snapshot, spans: [Span], pair: Pair, span: Span) {
@@ -84,12 +78,6 @@ proof fn pair_divides(tree: Snapshot, spans: [Span], pair: Pair, span: Span) {
   claim span.low < pair.separator < span.high
   claim has_contents(tree, spans, pair.left, Span { ..span, high: pair.separator })
   claim has_contents(tree, spans, pair.right, Span { ..span, low: pair.separator })
-
-  offset = keys_of(pair).size - pair.right.keys.size
-  prove every at, key in pair.left.keys { keys_of(pair)[at] == key }
-  prove every at, key in pair.right.keys { keys_of(pair)[offset + at] == key }
-  prove every at, child in pair.left.children { children_of(pair)[at] == child }
-  prove every at, child in pair.right.children { children_of(pair)[offset + at] == child }
 }
 
 // The part of `fits` that leaves out a leaf's link.
@@ -148,7 +136,6 @@ proof fn others_fit(
     child != refill.before.left.id and child != refill.before.right.id
   } by {
     child_is_inside(tree, spans, page, spans[page.id], slot)
-    prove are_apart(spans[page.id], spans[parent.id])
   }
 
   prove are_apart(spans[page.id], spans[refill.before.left.id])
@@ -285,16 +272,6 @@ spec fn leads_to(tree: Snapshot, key: Int, path: [Turn], page: Page) -> Bool {
   page_at(tree, page.id) == page and is_way(tree, key, path, page.id)
 }
 
-proof fn pages_are_tidy() {
-  claim every tree: Snapshot {
-    every id in 0..tree.pages.size {
-      if is_tree(tree) and page_at(tree, id) is some(page) {
-        page.id == id and page.keys.is_sorted() and are_alike(page, page)
-      }
-    }
-  }
-}
-
 proof fn way_stays_in_span(tree: Snapshot, spans: [Span], key: Int, path: [Turn], id: PageId) {
   require is_ordered(tree, spans) and is_way(tree, key, path, id) and lowest <= key < beyond
   claim spans.get(id) is some(span) and span.low <= key < span.high
@@ -359,7 +336,6 @@ proof fn removal_starts(
   claim is_midway(tree, with_page(tree, page.id, page), capacity, key, path, page)
 
   after = with_page(tree, page.id, page)
-  prove is_filled_around(after, capacity, page)
   prove every spans: List<Span> {
     if is_ordered(tree, spans) { is_midway(tree, after, capacity, key, path, page) }
   } by {
@@ -392,11 +368,7 @@ proof fn family_is_current(
   claim is_related(family) and is_one_short(family, capacity)
   claim family.page.id != now.root
 
-  prove page_at(now, family.parent.id) == family.parent
   prove fits(now, spans, family.parent, spans[family.parent.id])
-  prove every slot, child in family.parent.children {
-    child != now.root and (slot == turn.slot or child != family.page.id)
-  }
 }
 
 proof fn refill_goes_on(
@@ -459,19 +431,6 @@ spec fn finished(tree: Snapshot, page: Page) -> Snapshot {
 proof fn new_root_keeps_order(tree: Snapshot, spans: [Span], root: Page) {
   require is_ordered(tree, spans) and page_at(tree, tree.root) == root and root.children.size == 1
   claim is_ordered(finished(tree, root), spans)
-
-  after = finished(tree, root)
-  prove fits(tree, spans, root, spans[tree.root])
-  prove every id in 0..spans.size {
-    if page_at(after, id) is some(page) {
-      spans[id].height < spans[tree.root].height and fits(after, spans, page, spans[id])
-    }
-  } by {
-    if page_at(after, id) is some(page) {
-      prove fits(tree, spans, page, spans[id])
-      prove are_apart(spans[id], spans[tree.root])
-    }
-  }
 }
 
 proof fn deletion_ends(
@@ -568,18 +527,6 @@ proof fn next_leaf_follows(
         and key_at(tree, Place { page: next, slot: 0 }) is some(first)
         and first <= key
     }
-  }
-
-  prove fits(tree, spans, leaf, spans[leaf.id])
-  prove every key: Int {
-    if holds(tree, key) and key > leaf.keys[removed] and not leaf.keys.has(key) {
-      key >= spans[leaf.id].high
-    }
-  }
-
-  if leaf.next is some(next) {
-    prove next != tree.root
-    prove keys_at(tree, next).size > 0
   }
 }
 
@@ -747,11 +694,6 @@ proof fn merge_is_forced(
     and family.page.id != start.tree.root
   require family.refill(start.capacity) returns _ and family.refill(start.capacity) == refill
   claim has_merged_no_more(start, refilled(now, refill), path.size, refill.parent)
-
-  levels = start.tree.pages.size - path.size
-  prove must_shrink(start.tree, family.page.id, start.key, start.capacity, levels - 1)
-  prove (refill.after is :merged(_))
-    == must_shrink(start.tree, turn.branch.id, start.key, start.capacity, levels)
 }
 
 proof fn merges_add_up(start: Start, path: [Turn], id: PageId) {
@@ -965,6 +907,5 @@ proof fn finish_is_deletion(draft: Draft, steps: [Step]) {
       <= forced_frees(start.tree, start.key, start.capacity)
     prove every place: Place { key_at(after, place) == key_at(now, place) }
     prove every at, cursor in start.cursors { cursor_after(cursor, steps) == draft.cursors[at] }
-    prove keep_their_turns(start.tree, after, start.key, start.cursors, draft.cursors)
   }
 }
