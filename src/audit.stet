@@ -3,9 +3,8 @@
 import ./btree { Capacity, Page, Snapshot }
 import ./fault { Fault }
 import ./meaning {
-  all_keys, all_leaves, finds, forced_frees, has_no_short_page, is_short, leaf_below, leaf_for,
-  merged_needlessly, merges_below, must_shrink, is_chained, is_intact, is_leaf_at, key_at, keys_at,
-  page_at,
+  all_keys, all_leaves, finds, forced_frees, has_no_short_page, is_chained, is_intact, is_leaf_at,
+  key_at, keys_at, leaf_below, leaf_for, merged_needlessly, merges_below, must_shrink, page_at,
 }
 import ./model { Model }
 import ./view { Scan, Target, View, Visit, Walk, is_on_route, is_walk_of, leaves_among }

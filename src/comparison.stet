@@ -48,6 +48,10 @@ pub fn Comparison.apply(edit self, operation: Operation) -> Outcome {
     or (audit.agrees(@original.view, @model) and audit.agrees(@replacement.view, @model))
 
   // And both have given the model's answer.
+  claim any Model.apply(_, applied) returned answer {
+    applied == operation and answer == result.answer
+  }
+
   claim result.verdict.is_visible()
     or every Subject.apply(_, _) returned response { response.answer == result.answer }
 

@@ -1,4 +1,6 @@
-// Why each step of a deletion leaves the tree in order.
+// Why `plan` keeps the rules. The lemmas come in five groups: one refill keeps the tree in order,
+// so does the whole climb, the cursors keep their turns, no merge is needless, and last,
+// `is_on_track` joins those up for each stage of a Draft.
 part of deletion
 
 // The tree after a refill's pages are written, and any that it emptied is freed.
@@ -467,13 +469,6 @@ proof fn deletion_ends(
   }
 }
 
-// Whether the draft has each cursor where its steps put it.
-spec fn are_tracked(open: [Cursor], steps: [Step], cursors: [Cursor]) -> Bool {
-  cursors.size == open.size
-    and has_distinct_ids(cursors)
-    and every at, cursor in open { cursor_after(cursor, steps) == cursors[at] }
-}
-
 spec fn keep_their_turns(
   before: Snapshot,
   now: Snapshot,
@@ -733,6 +728,13 @@ spec fn is_ready(draft: Draft, removed: Size, start: Start) -> Bool {
     and draft.cursors == start.cursors
 }
 
+// Whether the draft has each cursor where its steps put it.
+spec fn are_tracked(open: [Cursor], steps: [Step], cursors: [Cursor]) -> Bool {
+  cursors.size == open.size
+    and has_distinct_ids(cursors)
+    and every at, cursor in open { cursor_after(cursor, steps) == cursors[at] }
+}
+
 // What's true after each step.
 spec fn is_on_track(draft: Draft, start: Start) -> Bool {
   opaque
@@ -748,7 +750,7 @@ spec fn needs_refill(draft: Draft, capacity: Capacity) -> Bool {
   draft.path.size > 0 and draft.page.keys.size < min_keys(draft.page, capacity)
 }
 
-spec fn needs(draft: Draft, family: Family, start: Start) -> Bool {
+spec fn is_next_family(draft: Draft, family: Family, start: Start) -> Bool {
   needs_refill(draft, start.capacity)
     and family.page == draft.page
     and draft.path.last() is some(turn)
@@ -844,7 +846,7 @@ proof fn refill_is_on_track(
   claim every start: Start {
     if is_on_track(earlier, start)
         and start.capacity == capacity
-        and needs(earlier, family, start) {
+        and is_next_family(earlier, family, start) {
       is_on_track(draft, start)
     }
   }
@@ -852,7 +854,7 @@ proof fn refill_is_on_track(
   prove every start: Start {
     if is_on_track(earlier, start)
         and start.capacity == capacity
-        and needs(earlier, family, start) {
+        and is_next_family(earlier, family, start) {
       is_on_track(draft, start)
     }
   } by {
