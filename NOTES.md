@@ -28,6 +28,8 @@
 - Page numbers are no part of a tree's shape. A separator may be a key that has been deleted.
 - A workload is refused before any of it runs if a line is wrong, or uses a scan that isn't open.
 - A cursor is misplaced as soon as it's on the wrong record, whether or not the scan is read again.
+  So is one that's on the right key in a leaf that isn't under the root, or that's missing.
+- A branch whose separators are out of order counts as a key that a search misses.
 - For each operation and tree, the report names the worst fault in the pages, and every misplaced cursor.
 - After a fault, both trees are rebuilt by inserting the right keys in order, and their scans are put
   back, so that later faults are found too. Their shapes start the same again.

@@ -66,27 +66,53 @@ Every page is checked after every operation, so the time grows with both. With p
 inserting and deleting 1,000 keys takes half a second, and 5,000 keys about 15 seconds.
 
 ## What's proved, and what isn't
-**Proved**
-- When a page is one entry short and its siblings are sound, the new deletion merges exactly when
-  neither sibling can lend. The resulting pages are at least half full, don't overflow, and have the
-  same keys and children in the same order.
-- The place that it works out for a cursor, after a removal, a borrow or a merge, has the same key.
-  If that key was the one removed, it's the next key in the leaf, or the start of the next leaf.
-- A scan of the sorted list is always due to return the smallest key that's ahead of it.
-- An operation is labeled visible unless the keys in both trees' leaves are exactly the list's, and
-  each scan is on the key that's due. Copying the pages out of C and walking them are only tested.
-- An operation on the old tree makes no page call that writes, and one on the new tree never calls
-  the C deletion.
+Each proof is about the calls that return. None rules out a panic.
 
-**Checked after every operation, in both trees:** the keys, the answers, the cursors, the links, that
-every page but the root is half full, and that no merge was needless.
+**Proved of the new deletion,** for a tree of any size. If the tree is sound, the steps that it plans:
+- leave a tree in which a search finds the same keys, less the one that was deleted. There are no
+  steps just when that key wasn't there.
+- leave it sound: the keys are in order, the leaves are linked and at one depth, no page leaks or
+  overflows, and every page but the root is at least half full.
+- merge only when neither sibling can lend, among leaves and among branches.
+- keep each cursor on its key, or move it to the next one if its own was deleted.
 
-**Only tested:** all of the C, the new deletion's path through the tree and its changes to a parent,
-the list's insertions and deletions, the other checks, reading a workload, the diagrams, and that an
-example needs every one of its operations.
+That assumes that the C reports its pages and cursors truly. It stops at the plan, so it doesn't
+cover writing the steps to the C tree, or a `--mistake`.
+
+**Proved of the sorted list** that both trees are judged against:
+- An insertion adds just its key, a deletion removes just its key, and each answer says whether the
+  key was there.
+- A scan returns the smallest key that's ahead of it, and then has only larger keys ahead. Nothing
+  else moves it.
+
+**Proved of the judging,** on the copy of the pages and cursors that's taken after each operation:
+- An operation is visible unless both trees gave the list's answer, their leaves hold exactly its
+  keys, a search finds each of those, each leaf links to the next, and every open scan is on the key
+  that's due, in a leaf that's under the root.
+- A page that's under half full is always a fault. So is a deletion from a sound tree that frees more
+  pages than it had to, which is how a needless merge is found.
+
+These proofs stop at the verdict. That a right tree is never blamed is only tested, and so is
+printing the verdict.
+
+**Also proved:** an operation on the old tree makes no page call that writes, and one on the new
+tree never calls the C deletion.
+
+**Checked after every operation, in both trees,** whatever the C does: all that the judging covers,
+and that no page leaks and the leaves are at one depth.
+
+**Only tested:**
+- All of the C and its glue, including that it builds sound trees, that its copies of pages and
+  cursors are true, and that a plan's steps change it as the proof says.
+- Rebuilding the trees after a fault, and telling "same" from "structural".
+- The checks for a leaked page and for leaves at different depths.
+- Reading a workload, the report, the exit code and the diagrams.
+- That each example shows its fault as it's printed, and needs every one of its operations.
 
 ## Where things are
 - course/ is the C module. btree.h is its interface, and src/btree.stet and src/btree.c connect it.
 - src/deletion.stet and src/rebalance.stet are the new deletion, and src/mistake.stet spoils it.
 - src/comparison.stet runs both trees, and src/audit.stet judges them against src/model.stet.
 - src/report.stet, src/diagram.stet and src/reduce.stet make the report.
+- src/meaning.stet, src/soundness.stet and src/deletion_rules.stet define what the claims say, and
+  src/proofs/ has the deletion's proof.
