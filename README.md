@@ -82,8 +82,8 @@ cover writing the steps to the C tree, or a `--mistake`.
 **Proved of the sorted list** that both trees are judged against:
 - An insertion adds just its key, a deletion removes just its key, and each answer says whether the
   key was there.
-- A scan returns the smallest key that's ahead of it, and then has only larger keys ahead. Nothing
-  else moves it.
+- A scan returns the smallest key that's ahead of it, and then has only larger keys ahead. No
+  operation on a key or on another scan changes how far it has come.
 
 **Proved of the judging,** on the copy of the pages and cursors that's taken after each operation:
 - An operation is visible unless both trees gave the list's answer, their leaves hold exactly its
