@@ -32,3 +32,12 @@ test "no mistake crashes the comparison, or is blamed on the old tree" (
 ) {
   expect findings(mistake, capacity, seed, size: 200).all(finding => finding.side == :replacement)
 }
+
+test "a leaf that's left empty is visible if a scan would run into it" {
+  // The leaves are [1], [2] and [3 4]. No leaf links to the first, so no scan is led there.
+  deleted = each(1, 2)
+  var comparison = Comparison(Setup { capacity: 2, mistake: :no_refill })
+  for key in 1..=4 { _ = comparison.apply(:insert(key)) }
+  verdict = comparison.apply(:delete(deleted)).verdict
+  expect verdict is :faulty(_) and verdict.is_visible() == (deleted == 2)
+}
