@@ -4,7 +4,8 @@ import ./btree { Capacity, Page, Snapshot }
 import ./fault { Fault }
 import ./meaning {
   all_keys, all_leaves, finds, forced_frees, has_no_short_page, is_chained, is_intact, is_leaf_at,
-  key_at, keys_at, leaf_below, leaf_for, merged_needlessly, merges_below, must_shrink, page_at,
+  is_scannable, key_at, keys_at, leaf_below, leaf_for, merged_needlessly, merges_below, must_shrink,
+  page_at,
 }
 import ./model { Model }
 import ./view { Scan, Target, View, Visit, Walk, is_on_route, is_walk_of, leaves_among }
@@ -22,6 +23,7 @@ spec fn has_keys(tree: Snapshot, keys: [Int]) -> Bool {
   is_intact(tree)
     and all_keys(tree) == keys
     and is_chained(tree)
+    and is_scannable(tree)
     and every key in keys { finds(tree, key) }
 }
 

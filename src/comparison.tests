@@ -1,4 +1,5 @@
 import ./helpers { SmallCapacity, churn, outline_of }
+import ./mistake { Mistake }
 
 fn verdicts(text: Str) -> List<Verdict> {
   parsed = workload.parse(text)
@@ -35,6 +36,28 @@ test "the trees are called the same just when they'd be written out the same" {
     [original, replacement] = Side.all.map(side => outline_of(comparison.view(side).snapshot))
       else panic("there are two sides")
     expect (verdict == :same) == (original == replacement)
+  }
+}
+
+// Asks the C itself, so that this doesn't depend on what the audit takes a search or a scan to do.
+fn expect_usable(edit subject: Subject, keys: [Int]) {
+  _ = subject.apply(:open("probe", none))
+  for key in keys {
+    expect subject.apply(:next("probe")).answer == :key(key)
+    expect subject.apply(:find(key)).answer == :found
+  }
+
+  expect subject.apply(:next("probe")).answer == :end
+  _ = subject.apply(:close("probe"))
+}
+
+test "unless a difference is visible, a search and a new scan both get every key" {
+  setup = Setup { capacity: each(2, 3, 4, 5), mistake: each(Mistake.all) }
+  var comparison = Comparison(setup)
+  for operation in churn(setup.capacity, 250, key_count: 20) {
+    if not comparison.apply(operation).verdict.is_visible() {
+      expect_usable(edit comparison.replacement.subject, comparison.model.keys)
+    }
   }
 }
 

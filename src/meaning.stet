@@ -56,6 +56,15 @@ pub spec fn is_chained(tree: Snapshot) -> Bool {
   }
 }
 
+// Whether a scan that leaves a leaf always lands on a key, or at the end. It goes on at slot 0.
+pub spec fn is_scannable(tree: Snapshot) -> Bool {
+  every id in all_leaves(tree) {
+    if page_at(tree, id) is some(leaf) and leaf.next is some(page) {
+      key_at(tree, Place { page, slot: 0 }) is not none
+    }
+  }
+}
+
 // The child that holds the key's range. A branch whose separators are out of order has no such
 // child, since it would depend on how they were searched.
 pub spec fn slot_for(branch: Page, key: Int) -> Int? {
