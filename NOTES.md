@@ -30,6 +30,7 @@
 - A cursor is misplaced as soon as it's on the wrong record, whether or not the scan is read again.
   So is one that's on the right key in a leaf that isn't under the root, or that's missing.
 - A branch whose separators are out of order counts as a key that a search misses.
+- An empty leaf that another links to is visible, whether or not a scan has reached it yet.
 - For each operation and tree, the report names the worst fault in the pages, and every misplaced cursor.
 - After a fault, both trees are rebuilt by inserting the right keys in order, and their scans are put
   back, so that later faults are found too. Their shapes start the same again.

@@ -66,6 +66,7 @@ fn page_fault(view: View, walk: Walk, keys: [Int], capacity: Capacity) -> Fault?
   visible = key_fault(keys_in(view, leaves), keys)
     else link_fault(view, walk, leaves)
     else search_fault(view, walk, leaves)
+    else scan_fault(view, leaves)
 
   if visible is some(fault) { return fault }
   proof searches_find_all(view.snapshot, leaves)
@@ -162,6 +163,21 @@ fn search_fault(view: View, walk: Walk, leaves: [Visit]) -> Fault? {
 
   // With an empty leaf between them, two separators can be swapped and every range look right.
   :disordered_branch(try walk.disordered.first())
+}
+
+// The C doesn't skip an empty leaf, so a scan stops at any that it's led to. No link leads to the
+// first.
+fn scan_fault(view: View, leaves: [Visit]) -> Fault? {
+  claim if result is some(fault) { fault.symptom() == :blocked_scan }
+  claim if result is none {
+    every at in 1..leaves.size { keys_at(view.snapshot, leaves[at].id).size > 0 }
+  }
+
+  for at, leaf in leaves {
+    if at > 0 and view.page(leaf.id).keys.is_empty() { return :empty_leaf(leaf.id) }
+  }
+
+  none
 }
 
 proof fn searches_find_all(tree: Snapshot, leaves: [Visit]) {

@@ -10,6 +10,7 @@ pub table Symptom  | is_visible: Bool | title: Str {
   lost_key         | true             | "a lost key"
   stray_key        | true             | "a stray key"
   hidden_key       | true             | "a key that a search misses"
+  blocked_scan     | true             | "an empty leaf that stops a scan"
   misplaced_cursor | true             | "a misplaced cursor"
   underfull_page   | false            | "a page that's less than half full"
   needless_merge   | false            | "a merge where a sibling could lend"
@@ -25,6 +26,7 @@ pub type Fault =
   | stray_key(Int)
   | hidden_key(key: Int, leaf: PageId)
   | disordered_branch(PageId)
+  | empty_leaf(PageId)
   | misplaced_cursor(scan: Text, target: Target, expected: Target)
   | stranded_cursor(scan: Text, leaf: PageId)
   | lost_scan(Text)
@@ -40,6 +42,7 @@ pub fn Fault.symptom(self) -> Symptom {
     :lost_key(_) => :lost_key
     :stray_key(_) => :stray_key
     :hidden_key(_, _) | :disordered_branch(_) => :hidden_key
+    :empty_leaf(_) => :blocked_scan
     :misplaced_cursor(_, _, _) | :stranded_cursor(_, _) | :lost_scan(_) => :misplaced_cursor
     :underfull_page(_) => :underfull_page
     :needless_merge => :needless_merge
@@ -60,6 +63,7 @@ pub Fault is Shown {
       :stray_key(key) => "has key {key} where it shouldn't"
       :hidden_key(key, leaf) => "has key {key} in p{leaf}, where a search doesn't look"
       :disordered_branch(page) => "has the separators of p{page} out of order"
+      :empty_leaf(leaf) => "leaves p{leaf} empty, and a scan can't get past it"
       :misplaced_cursor(scan, target, expected) =>
         "has scan {scan} at {target} instead of {expected}"
       :stranded_cursor(scan, leaf) => "has scan {scan} in p{leaf}, which isn't under the root"
