@@ -54,5 +54,14 @@ test "two insertions are dropped together when neither can go alone" {
   )
 }
 
+test "a fault under a scan that has been read almost to the end has a small example" {
+  keys = List.filled_by(20, i => "{i + 1}").join(" ")
+  expect_good_example(
+    Setup { capacity: 4, mistake: :stale_cursor },
+    operations_in("insert {keys}\nopen a\n{"next a\n".repeat(16)}delete 20 19 18"),
+    Goal { side: :replacement, symptom: :misplaced_cursor },
+  )
+}
+
 expect renumbered([:insert(50), :insert(-3), :open("a", 7), :next("a"), :delete(50)])
   == [:insert(3), :insert(1), :open("a", 2), :next("a"), :delete(3)]
