@@ -1,3 +1,4 @@
+import random
 import ./helpers { churn }
 
 // Returns how many operations it takes to show each goal, in the order that they first show.
@@ -31,6 +32,32 @@ test "each symptom's example is small, shows it as it's written, and needs every
   lengths = first_faults(setup, operations)
   expect not lengths.is_empty()
   for goal, length in lengths { expect_good_example(setup, operations[..length], goal) }
+}
+
+// Fills a tree, reads a scan part of the way through it, and then drains it from the top, with
+// the scan read now and then.
+fn read_and_drain(seed: Int, key_count: Size, reads: Size) -> List<Operation> {
+  var rng = random.new(seed), keys = List.filled_by(key_count, key => key)
+  rng.shuffle(edit keys)
+  var operations = keys.map(key => Operation.insert(key))
+  operations.push(:open("a", none))
+  operations.grow_by(reads, :next("a"))
+  for key in reverse 0..key_count {
+    operations.push(:delete(key))
+    if rng.below(8) == 0 { operations.push(:next("a")) }
+  }
+
+  operations
+}
+
+test "an example is small wherever the fault is, and however far a scan was read to get there" {
+  set_time_limit(120s)
+  setup = Setup { capacity: each(2, 3, 4, 9), mistake: each(Mistake.all) }
+  reads: Size = each(8, 16, 24, 29)
+  operations = read_and_drain(reads, key_count: 32, reads)
+  for goal, length in first_faults(setup, operations) {
+    expect_good_example(setup, operations[..length], goal)
+  }
 }
 
 fn operations_in(text: Str) -> List<Operation> {
