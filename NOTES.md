@@ -35,6 +35,7 @@
 - After a fault, both trees are rebuilt by inserting the right keys in order, and their scans are put
   back, so that later faults are found too. Their shapes start the same again.
 - There's one example for each symptom in each tree, made from its first occurrence. It shows the same
-  symptom, but may have smaller pages, renumbered keys and deletions that the workload didn't have.
+  symptom, but may have smaller pages, renumbered keys, deletions that the workload didn't have, and
+  a scan that's opened at a key which the workload reached by reading.
 - A diagram folds a long run of lines that match in both trees, and never a line that differs.
 - If the C code crashes or aborts, the command stops with a panic, and doesn't label that.

@@ -3,6 +3,7 @@ import ./btree { Capacity }
 import ./comparison { Comparison, Finding }
 import ./fault { Symptom }
 import ./mistake { Mistake }
+import ./model { Model }
 import ./subject { Setup, Side }
 import ./workload { Operation, track_scans }
 
@@ -89,7 +90,8 @@ fn Search.try_operations(edit self, operations: [Operation]) -> Bool {
 // Tries just the keys near the last one, in a window that widens. A fault is usually local, and a
 // small tree is far quicker to replay than a large one with a few operations dropped.
 fn Search.zoom_in(edit self) {
-  Example { capacity, operations } = copy @best
+  capacity = @best.capacity
+  operations = with_scans_opened_late(@best.operations)
   keys = distinct_keys(operations)
   last = operations.filter_map(operation => operation.key()).last() else return
   center = keys.partition_point(key => key < last)
@@ -106,6 +108,24 @@ fn Search.zoom_in(edit self) {
     if capacities.any(small => @try_example(small, candidate)) or width >= keys.size { return }
     width *= 2
   }
+}
+
+// Opens each scan just before the last operation, at the place that it had come to. A scan that
+// gets there by reading needs every key on the way, and a read for each.
+fn with_scans_opened_late(operations: [Operation]) -> List<Operation> {
+  earlier = operations[..operations.size - 1]
+  var model = Model.new()
+  for operation in earlier { _ = model.apply(operation) }
+
+  keys = distinct_keys(operations)
+  openings = model.scans.map((scan, bound) => {
+    from = keys.first_where(key => key > bound.key or (key == bound.key and bound.is_inclusive))
+    Operation.open(scan, from else Int.max_value())
+  })
+
+  earlier.filter(operation => operation is :insert(_) | :delete(_) | :find(_))
+    + openings
+    + operations.last_items(1)
 }
 
 // Keeps the operations on scans and on the window's keys. Fewer keys fall into different pages, so

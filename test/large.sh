@@ -27,3 +27,15 @@ code=0
 workload 64 2000 | "$PROGRAM" --mistake stale-separator --draw off > out || code=$?
 test $code = 1
 grep -qx '    insert 1 2 3 4 5' out
+
+# So does one under a scan that has been read almost to the end.
+awk 'BEGIN {
+  for (i = 1; i <= 1000; i++) print "insert", i
+  print "open a"
+  for (i = 1; i <= 996; i++) print "next a"
+  print "delete 1000 999 998"
+}' > far
+code=0
+"$PROGRAM" far --mistake stale-cursor --draw off > out || code=$?
+test $code = 1
+grep -qx '    insert 1 2 3 4 5' out

@@ -83,27 +83,25 @@ line  operation       answer         difference
 Example: a misplaced cursor, first seen in the new tree at line 16
 
     capacity 4
-    insert 1 2 3 4 5
-    open roll
-    next roll
-    next roll
-    delete 1
+    insert 1 2 3 5 6
+    open late 4
+    delete 2
 
-  Before delete 1:
+  Before delete 2:
 
        old tree                           new tree
        p2 <3>                             p2 <3>
        ├─ p0 [1 2] → p1                   ├─ p0 [1 2] → p1
-       └─ p1 [roll▸3 4 5]                 └─ p1 [roll▸3 4 5]
-       scan roll at key 3 (p1, slot 0)    scan roll at key 3 (p1, slot 0)
+       └─ p1 [3 late▸5 6]                 └─ p1 [3 late▸5 6]
+       scan late at key 5 (p1, slot 1)    scan late at key 5 (p1, slot 1)
 
-  After delete 1:
+  After delete 2:
     in the new tree, p0 borrows 1 key from p1
 
        old tree                           new tree
-       p2 <4>                             p2 <4>
-    *  ├─ p0 [2 roll▸3] → p1              ├─ p0 [2 3] → p1
-    *  └─ p1 [4 5]                        └─ p1 [roll▸4 5]
-    *  scan roll at key 3 (p0, slot 1)    scan roll at key 4 (p1, slot 0)
+       p2 <5>                             p2 <5>
+       ├─ p0 [1 3] → p1                   ├─ p0 [1 3] → p1
+    *  └─ p1 [late▸5 6]                   └─ p1 [5 late▸6]
+    *  scan late at key 5 (p1, slot 0)    scan late at key 6 (p1, slot 1)
 
-  visible: the new tree has scan roll at key 4 instead of key 3
+  visible: the new tree has scan late at key 6 instead of key 5
