@@ -37,6 +37,27 @@ test "cursors and damage are drawn" {
     """
 }
 
+test "a leaf that links to the wrong one is starred, and isn't folded away" {
+  sound = view_of(4, List.filled_by(400, i => i))
+  var damaged = copy sound
+  for edit slot in damaged.snapshot.pages {
+    if edit slot is some(page) and page.keys == [200, 201] { page.next = 0 }
+  }
+
+  expect draw(sound, damaged)
+    .lines()
+    .any(line => line.starts_with("*") and line.contains("[200 201]"))
+}
+
+test "a branch isn't matched with one on another level that has the same separators" {
+  // The root p6 <3> is over p2 <2> and p5 <4>. A stale separator can repeat the one below it.
+  sound = view_of(2, [1, 2, 3, 4, 5])
+  var damaged = copy sound
+  damaged.snapshot.pages[6] = Page { id: 6, keys: [2], children: [2, 5] }
+  starred = draw(sound, damaged).lines().filter(line => line.starts_with("*"))
+  expect starred.map(line => line.words().list().join(" ")) == ["* p6 <3> p6 <2>"]
+}
+
 test "a long run of matching pages is shortened, and no difference is" {
   keys = List.filled_by(400, i => 2 * i)
   drawn = draw(view_of(4, keys), view_of(4, keys + [401]))
