@@ -58,6 +58,22 @@ test "a branch isn't matched with one on another level that has the same separat
   expect starred.map(line => line.words().list().join(" ")) == ["* p6 <3> p6 <2>"]
 }
 
+test "whichever link or separator is changed, just that page is starred, beside its twin" {
+  sound = view_of(2, [1, 2, 3, 4, 5, 6, 7, 8, 9])
+  id: PageId = each(0..16)
+  other: PageId? = if each(false, true) { each(0..16) } else { none }
+  if not sound.is_in_use(id) { return }
+
+  var page = copy sound.page(id)
+  if page.is_leaf() { page.next = other } else { page.keys[0] = other else -1 }
+  var damaged = copy sound
+  damaged.snapshot.pages[id] = page
+
+  starred = draw(sound, damaged).lines().filter(line => line.starts_with("*"))
+  own_lines = starred.map(line => line.count("p{id} [") + line.count("p{id} <"))
+  expect own_lines == if damaged == sound { [] } else { [2] }
+}
+
 test "a long run of matching pages is shortened, and no difference is" {
   keys = List.filled_by(400, i => 2 * i)
   drawn = draw(view_of(4, keys), view_of(4, keys + [401]))
