@@ -37,5 +37,7 @@
 - There's one example for each symptom in each tree, made from its first occurrence. It shows the same
   symptom, but may have smaller pages, renumbered keys, deletions that the workload didn't have, and
   a scan that's opened at a key which the workload reached by reading.
+- Two pages match in a diagram if they have the same keys, cursors and height, and their links are
+  right, or wrong in the same way.
 - A diagram folds a long run of lines that match in both trees, and never a line that differs.
 - If the C code crashes or aborts, the command stops with a panic, and doesn't label that.

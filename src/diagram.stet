@@ -8,8 +8,16 @@ import ./view { Scan, View }
 // Matching lines are kept if they're this close to a difference, or to an end of the diagram.
 const context = 6
 
-// Two lines match if they have the same `content`, which leaves out page numbers.
+// Two lines match if they have the same `content`. That has a page's keys and height, and no page
+// number, unless a link leads somewhere other than to the leaf that's drawn next.
 data Line { lead: Text = "", text: Text, content: Text }
+
+// One tree's lines so far. `next_leaf` has the leaf that's drawn after each one.
+data Outline {
+  next_leaf: Map<PageId, PageId> = Map(),
+  lines: List<Line> = [],
+  drawn: Set<PageId> = Set(),
+}
 
 data Row { original: Text, replacement: Text, differs: Bool }
 
@@ -63,36 +71,37 @@ fn shortened(run: [Row]) -> List<Row> {
 }
 
 fn page_lines(view: View) -> List<Line> {
-  var found = List<Line>(), drawn = Set<PageId>()
-  add_subtree(edit found, edit drawn, view, view.snapshot.root, "", "")
-  found
+  leaves = view.walk().visits.map(visit => visit.id).filter(id => view.page(id).is_leaf())
+  var outline = Outline {}
+  for at in 1..leaves.size { outline.next_leaf[leaves[at - 1]] = leaves[at] }
+  _ = outline.add_subtree(view, view.snapshot.root, "", "")
+  outline.lines
 }
 
 // `lead` goes before the page's own line, and `indent` before the lines of the pages below it.
-fn add_subtree(
-  edit found: List<Line>,
-  edit drawn: Set<PageId>,
-  view: View,
-  id: PageId,
-  lead: Str,
-  indent: Str,
-) {
-  if not view.is_in_use(id) or not drawn.add(id) {
+// Returns how many levels the page is above the leaves.
+fn Outline.add_subtree(edit self, view: View, id: PageId, lead: Str, indent: Str) -> Int {
+  if not view.is_in_use(id) or not @drawn.add(id) {
     note = if view.is_in_use(id) { "(again)" } else { "(free)" }
-    found.push(Line { lead, text: "p{id} {note}", content: note })
-    return
+    @lines.push(Line { lead, text: "p{id} {note}", content: note })
+    return 0
   }
 
   page = view.page(id)
-  line = page_line(view, page)
-  found.push(Line { ..line, lead, text: "p{id} {line.text}" })
+  line = page_line(view, page, @next_leaf.get(id))
+  at = @lines.size
+  @lines.push(Line { ..line, lead, text: "p{id} {line.text}" })
+  var height = 0
   for slot, child in page.children {
     (twig, trunk) = if slot == page.children.size - 1 { ("└─ ", "   ") } else { ("├─ ", "│  ") }
-    add_subtree(edit found, edit drawn, view, child, indent + twig, indent + trunk)
+    height = max(height, @add_subtree(view, child, indent + twig, indent + trunk) + 1)
   }
+
+  @lines[at].content.add(" at height {height}")
+  height
 }
 
-fn page_line(view: View, page: Page) -> Line {
+fn page_line(view: View, page: Page, next_leaf: PageId?) -> Line {
   var cells = List<Text>()
   for slot, key in page.keys {
     here = view.scans.filter(scan => scan.place == Place { page: page.id, slot })
@@ -100,9 +109,15 @@ fn page_line(view: View, page: Page) -> Line {
   }
 
   keys = if page.is_leaf() { "[{cells.join(" ")}]" } else { "<{cells.join(" ")}>" }
-  next = page.next else return Line { text: keys, content: keys }
-  note = if view.is_in_use(next) { "" } else { " (free)" }
-  Line { text: "{keys} → p{next}{note}", content: keys + note }
+  link = match page.next {
+    some(next) => if view.is_in_use(next) { " → p{next}" } else { " → p{next} (free)" }
+    none => ""
+  }
+
+  Line {
+    text: keys + link,
+    content: if page.next == next_leaf { keys } else { "{keys} wrongly linked{link}" },
+  }
 }
 
 fn scan_lines(view: View) -> List<Line> {
