@@ -101,6 +101,21 @@ test "a tree with the right keys can still be out of balance" {
   expect faults_in(uneven, capacity: 4) == ["leaves p4 less than half full"]
 }
 
+test "a page that's over its capacity is a fault" {
+  var view = sound_view()
+  view.snapshot.pages[1] = Page { id: 1, keys: [30, 40, 50, 60, 70] }
+  view.snapshot.pages[2] = Page { id: 2, keys: [30], children: [0, 1] }
+  view.snapshot.pages[3] = none
+  expect faults_in(view) == ["has too many keys in p1"]
+}
+
+test "a root that's left with one child is a fault" {
+  var view = sound_view()
+  view.snapshot.pages.push(Page { id: 4, keys: [], children: [2] })
+  view.snapshot.root = 4
+  expect faults_in(view) == ["keeps a root that has only one child"]
+}
+
 test "a merge is needless if the page, or a sibling beside it, has a key to spare" {
   before = sound_view()
   var after = copy before
