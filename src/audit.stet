@@ -3,11 +3,11 @@
 import ./btree { Capacity, Page, Snapshot }
 import ./fault { Fault }
 import ./meaning {
-  all_keys, all_leaves, finds, forced_frees, has_no_short_page, is_chained, is_intact, is_leaf_at,
-  is_scannable, key_at, keys_at, leaf_below, leaf_for, merged_needlessly, merges_below, must_shrink,
-  page_at,
+  all_keys, all_leaves, finds, forced_frees, is_chained, is_intact, is_leaf_at, is_scannable,
+  key_at, keys_at, leaf_below, leaf_for, merged_needlessly, merges_below, must_shrink, page_at,
 }
 import ./model { Model }
+import ./soundness { is_filled }
 import ./view { Scan, Target, View, Visit, Walk, is_on_route, is_walk_of, leaves_among }
 
 // Whether someone who only searches and scans would find just what the model has.
@@ -42,7 +42,8 @@ pub fn audit(view: View, model: Model, capacity: Capacity) -> List<Fault> {
   // A lost or hidden key, a broken link or a misplaced cursor is never passed off as harmless.
   claim agrees(view, model) or result.any(fault => fault.symptom().is_visible)
 
-  claim has_no_short_page(view.snapshot, capacity) or not result.is_empty()
+  // Nor is a page of a size that the deletions don't expect.
+  claim is_filled(view.snapshot, capacity) or not result.is_empty()
 
   walk = view.walk()
   var faults = List<Fault>()
@@ -59,7 +60,7 @@ pub fn audit(view: View, model: Model, capacity: Capacity) -> List<Fault> {
 fn page_fault(view: View, walk: Walk, keys: [Int], capacity: Capacity) -> Fault? {
   proved require is_walk_of(view.snapshot, walk)
   claim has_keys(view.snapshot, keys) or (result is some(fault) and fault.symptom().is_visible)
-  claim has_no_short_page(view.snapshot, capacity) or result is not none
+  claim is_filled(view.snapshot, capacity) or result is not none
   claim if not walk.dead_ends.is_empty() { result is some(fault) and fault.symptom().is_visible }
 
   leaves = leaves_of(view, walk)
@@ -198,8 +199,8 @@ proof fn searches_find_all(tree: Snapshot, leaves: [Visit]) {
 }
 
 fn balance_fault(view: View, walk: Walk, leaves: [Visit], capacity: Capacity) -> Fault? {
-  proved require is_walk_of(view.snapshot, walk)
-  claim has_no_short_page(view.snapshot, capacity) or result is not none
+  proved require is_walk_of(view.snapshot, walk) and walk.dead_ends.is_empty()
+  claim is_filled(view.snapshot, capacity) or result is not none
 
   for visit in walk.visits {
     if visit.depth > 0 and not is_half_full(view.page(visit.id), capacity) {

@@ -3,9 +3,10 @@ import ./audit
 import ./btree { Capacity }
 import ./deletion { Action }
 import ./fault { Fault }
-import ./meaning { has_no_short_page, merged_needlessly }
+import ./meaning { merged_needlessly }
 import ./model { Answer, Model }
 import ./shape
+import ./soundness { is_filled }
 import ./subject { Setup, Side, Subject }
 import ./view { View }
 import ./workload { Operation }
@@ -55,10 +56,11 @@ pub fn Comparison.apply(edit self, operation: Operation) -> Outcome {
   claim result.verdict.is_visible()
     or every Subject.apply(_, _) returned response { response.answer == result.answer }
 
-  // A page that's less than half full is always a fault, and so is a needless merge.
+  // A page that's less than half full or overfull is always a fault. So is a root with one child,
+  // and a needless merge.
   claim result.verdict is :faulty(_)
-    or (has_no_short_page(@original.view.snapshot, @setup.capacity)
-      and has_no_short_page(@replacement.view.snapshot, @setup.capacity))
+    or (is_filled(@original.view.snapshot, @setup.capacity)
+      and is_filled(@replacement.view.snapshot, @setup.capacity))
   claim if operation is :delete(key) and result.verdict is not :faulty(_) and not old @has_fault {
     not merged_needlessly(
       old @original.view.snapshot,
@@ -122,7 +124,7 @@ fn Watched.apply(
   claim audit.agrees(@view, model) or result.1.any(finding => finding.fault.symptom().is_visible)
   claim (every Subject.apply(_, _) returned response { response.answer == expected })
     or result.1.any(finding => finding.fault.symptom().is_visible)
-  claim has_no_short_page(@view.snapshot, capacity) or not result.1.is_empty()
+  claim is_filled(@view.snapshot, capacity) or not result.1.is_empty()
   claim if operation is :delete(key) and result.1.is_empty() {
     not merged_needlessly(old @view.snapshot, @view.snapshot, key, capacity)
   }
