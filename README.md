@@ -41,7 +41,7 @@ fault and at the end. `--draw always` and `--draw off` change that.
 |-|-|
 | same | The trees have the same shape, keys and scans. |
 | structural | Only their shapes differ, which no search or scan can notice. |
-| structural, against the rules | The keys and scans are right, but a page is under half full, a merge was needless, a page leaked or the leaves are at different depths. |
+| structural, against the rules | The keys and scans are right, but a page is under half full or overfull, the root has one child, a merge was needless, a page leaked or the leaves are at different depths. |
 | visible | A key is lost, extra or out of a search's reach, a link is broken, an empty leaf would stop a scan, a cursor is misplaced or an answer is wrong. |
 
 The last two are faults. Each tree is judged against a sorted list, so the report says which one is
@@ -89,8 +89,9 @@ cover writing the steps to the C tree, or a `--mistake`.
 - An operation is visible unless both trees gave the list's answer, their leaves hold exactly its
   keys, a search finds each of those, each leaf links to the next, no link leads to an empty leaf,
   and every open scan is on the key that's due, in a leaf that's under the root.
-- A page that's under half full is always a fault. So is a deletion from a sound tree that frees more
-  pages than it had to, which is how a needless merge is found.
+- A page that's under half full or overfull is always a fault, and so is a root with one child. So is
+  a deletion from a sound tree that frees more pages than it had to, which is how a needless merge is
+  found.
 
 These proofs stop at the verdict. That a right tree is never blamed is only tested, and so is
 printing the verdict.

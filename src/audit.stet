@@ -203,11 +203,15 @@ fn balance_fault(view: View, walk: Walk, leaves: [Visit], capacity: Capacity) ->
   claim is_filled(view.snapshot, capacity) or result is not none
 
   for visit in walk.visits {
-    if visit.depth > 0 and not is_half_full(view.page(visit.id), capacity) {
-      return :underfull_page(visit.id)
+    page = view.page(visit.id)
+    if visit.depth > 0 and not is_half_full(page, capacity) { return :underfull_page(visit.id) }
+    if page.keys.size > capacity or page.children.size > capacity + 1 {
+      return :overfull_page(visit.id)
     }
   }
 
+  // Its child would have no sibling to borrow from or merge with.
+  if view.page(view.snapshot.root).children.size == 1 { return :needless_root }
   if leaves.any(leaf => leaf.depth != leaves[0].depth) { return :uneven_depth }
   for id, page in view.snapshot.pages {
     if page is not none and not walk.is_reached[id] { return :leaked_page }

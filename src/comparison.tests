@@ -106,12 +106,15 @@ test "every open scan is judged and rebuilt, however many there are" {
 }
 
 test "a needless merge is found in either tree" {
-  // The trees keep two keys in a leaf, but are judged as if one were enough.
+  // The trees keep two keys in a leaf, but are judged as if one were enough. By that measure, the
+  // merged leaf is overfull too.
   var comparison = Comparison(Setup { capacity: 3 })
   for key in 1..=4 { _ = comparison.apply(:insert(key)) }
   comparison.setup.capacity = 2
   expect comparison.apply(:delete(1)).verdict == :faulty([
+    Finding { side: :original, fault: :overfull_page(0) },
     Finding { side: :original, fault: :needless_merge },
+    Finding { side: :replacement, fault: :overfull_page(0) },
     Finding { side: :replacement, fault: :needless_merge },
   ])
 }

@@ -13,6 +13,8 @@ pub table Symptom  | is_visible: Bool | title: Str {
   blocked_scan     | true             | "an empty leaf that stops a scan"
   misplaced_cursor | true             | "a misplaced cursor"
   underfull_page   | false            | "a page that's less than half full"
+  overfull_page    | false            | "a page with too many keys"
+  needless_root    | false            | "a root with only one child"
   needless_merge   | false            | "a merge where a sibling could lend"
   uneven_depth     | false            | "leaves at different depths"
   leaked_page      | false            | "a page that's never freed"
@@ -31,6 +33,8 @@ pub type Fault =
   | stranded_cursor(scan: Text, leaf: PageId)
   | lost_scan(Text)
   | underfull_page(PageId)
+  | overfull_page(PageId)
+  | needless_root
   | needless_merge
   | uneven_depth
   | leaked_page
@@ -45,6 +49,8 @@ pub fn Fault.symptom(self) -> Symptom {
     :empty_leaf(_) => :blocked_scan
     :misplaced_cursor(_, _, _) | :stranded_cursor(_, _) | :lost_scan(_) => :misplaced_cursor
     :underfull_page(_) => :underfull_page
+    :overfull_page(_) => :overfull_page
+    :needless_root => :needless_root
     :needless_merge => :needless_merge
     :uneven_depth => :uneven_depth
     :leaked_page => :leaked_page
@@ -69,6 +75,8 @@ pub Fault is Shown {
       :stranded_cursor(scan, leaf) => "has scan {scan} in p{leaf}, which isn't under the root"
       :lost_scan(scan) => "has no cursor for scan {scan}"
       :underfull_page(page) => "leaves p{page} less than half full"
+      :overfull_page(page) => "has too many keys in p{page}"
+      :needless_root => "keeps a root that has only one child"
       :needless_merge => "merges pages when a sibling could lend"
       :uneven_depth => "has leaves at different depths"
       :leaked_page => "keeps a page that nothing links to"

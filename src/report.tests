@@ -16,6 +16,8 @@ test "the faults that no planted mistake shows get their labels too" {
   expect described(:stray_key(7)) == "{visible} has key 7 where it shouldn't"
 
   harmless = "structural, against the rules: the old tree"
+  expect described(:overfull_page(1)) == "{harmless} has too many keys in p1"
+  expect described(:needless_root) == "{harmless} keeps a root that has only one child"
   expect described(:needless_merge) == "{harmless} merges pages when a sibling could lend"
   expect described(:uneven_depth) == "{harmless} has leaves at different depths"
   expect described(:leaked_page) == "{harmless} keeps a page that nothing links to"
