@@ -85,7 +85,9 @@ cover writing the steps to the C tree, or a `--mistake`.
 - A scan returns the smallest key that's ahead of it, and then has only larger keys ahead. No
   operation on a key or on another scan changes how far it has come.
 
-**Proved of the judging,** on the copy of the pages and cursors that's taken after each operation:
+**Proved of the judging,** on a copy of the pages and cursors:
+- Both trees are given each operation, and the copy is taken afresh after it. A rebuild leaves the
+  list as it was.
 - An operation is visible unless both trees gave the list's answer, their leaves hold exactly its
   keys, a search finds each of those, each leaf links to the next, no link leads to an empty leaf,
   and every open scan is on the key that's due, in a leaf that's under the root.

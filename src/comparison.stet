@@ -53,6 +53,7 @@ pub fn Comparison.apply(edit self, operation: Operation) -> Outcome {
     applied == operation and answer == result.answer
   }
 
+  claim every Watched.apply(_, applied, _, _, _) returned _ { applied == operation }
   claim result.verdict.is_visible()
     or every Subject.apply(_, _) returned response { response.answer == result.answer }
 
@@ -102,6 +103,9 @@ pub fn Comparison.apply(edit self, operation: Operation) -> Outcome {
 // Rebuilds both trees if the latest operation showed a fault. A damaged tree could crash the C
 // code, and its one fault would hide any later ones.
 pub fn Comparison.recover(edit self) {
+  // What the trees are judged against stays as it was.
+  claim identical(@model, old @model) and @setup == old @setup
+
   if @has_fault { self = Comparison(@setup, @model) }
 }
 
@@ -121,6 +125,11 @@ fn Watched.apply(
   model: Model,
   capacity: Capacity,
 ) -> (List<Action>, List<Finding>) {
+  // The view that's judged is taken afresh, once the tree has been given the operation.
+  claim any Subject.apply(_, applied) returned _ { applied == operation }
+  claim after Subject.apply(_, _) returned _ { Subject.view called }
+  claim last Subject.view returned latest and identical(latest, @view)
+
   claim audit.agrees(@view, model) or result.1.any(finding => finding.fault.symptom().is_visible)
   claim (every Subject.apply(_, _) returned response { response.answer == expected })
     or result.1.any(finding => finding.fault.symptom().is_visible)

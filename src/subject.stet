@@ -86,7 +86,8 @@ fn Subject.cursor_of(self, scan: Str) -> CursorId {
 }
 
 pub fn Subject.view(self) -> View {
-  // Every open scan is passed on.
+  // The pages are asked for each time, and every open scan is passed on.
+  claim last Tree.snapshot returned latest and identical(latest, result.snapshot)
   claim result.scans.map(scan => scan.name) == @cursors.keys()
 
   places = Map.of(@tree.cursors(), cursor => (cursor.id, cursor.place))
