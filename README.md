@@ -95,8 +95,9 @@ cover writing the steps to the C tree, or a `--mistake`.
   a deletion from a sound tree that frees more pages than it had to, which is how a needless merge is
   found.
 
-These proofs stop at the verdict. That a right tree is never blamed is only tested, and so is
-printing the verdict.
+A fault is never labeled "same" or "structural", and a run passes just when every operation was run
+and none was a fault in either tree. That a right tree is never blamed is only tested, and so is
+printing the labels.
 
 **Also proved:** an operation on the old tree makes no page call that writes, and one on the new
 tree never calls the C deletion.
@@ -109,8 +110,8 @@ and that no page leaks and the leaves are at one depth.
   cursors are true, and that a plan's steps change it as the proof says.
 - Rebuilding the trees after a fault, and telling "same" from "structural".
 - The checks for a leaked page and for leaves at different depths.
-- Reading a workload, the report, the exit code and the diagrams.
-- That each example shows its fault as it's printed, and needs every one of its operations.
+- Reading a workload, the report, the diagrams, and turning a pass or a failure into an exit code.
+- That each example is short, shows its fault as it's printed, and needs every one of its operations.
 
 ## Where things are
 - course/ is the C module. btree.h is its interface, and src/btree.stet and src/btree.c connect it.

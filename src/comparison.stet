@@ -79,6 +79,7 @@ pub fn Comparison.apply(edit self, operation: Operation) -> Outcome {
 
   // That also holds just after a rebuild, since nothing that's found in either tree is dropped.
   claim Watched.apply.calls.size == 2
+  claim if result.verdict is :faulty(findings) { not findings.is_empty() }
   claim result.verdict is :faulty(_)
     or every Watched.apply(_, _, _, _, _) returned found { found.1.is_empty() }
 

@@ -20,6 +20,9 @@ pub table Label | text: Str {
 fn label(verdict: Verdict) -> Label {
   claim (result == :visible) == verdict.is_visible()
 
+  // No fault is given a label that says it's harmless.
+  claim (result is :same | :structural) == (verdict is not :faulty(_))
+
   match verdict {
     :same => :same
     :structural(_) => :structural
@@ -34,6 +37,13 @@ pub fn write<E>(
   drawing: Drawing,
   print: fn(Str) fails E,
 ) -> Bool {
+  // It passes just when every operation was run, and none was a fault in either tree.
+  claim if succeeds {
+    result == every Comparison.apply(_, _) returned outcome { outcome.verdict is not :faulty(_) }
+  }
+
+  claim if succeeds and result { Comparison.apply.calls.size == workload.entries.size }
+
   setup = Setup { capacity: workload.capacity, mistake }
   print(heading(setup))
 
