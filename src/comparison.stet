@@ -44,6 +44,11 @@ pub fn Comparison.new(setup: Setup, model: Model = Model.new()) -> Comparison {
 }
 
 pub fn Comparison.apply(edit self, operation: Operation) -> Outcome {
+  // Each tree is given the operation.
+  claim every Watched.apply(_, applied, _, _, _) returned _ { applied == operation }
+  claim any Watched.apply(watched, _, _, _, _) returned _ { watched.subject.side == :original }
+  claim any Watched.apply(watched, _, _, _, _) returned _ { watched.subject.side == :replacement }
+
   // Unless the verdict is a visible difference, both trees have the model's keys and scans.
   claim result.verdict.is_visible()
     or (audit.agrees(@original.view, @model) and audit.agrees(@replacement.view, @model))
@@ -53,7 +58,6 @@ pub fn Comparison.apply(edit self, operation: Operation) -> Outcome {
     applied == operation and answer == result.answer
   }
 
-  claim every Watched.apply(_, applied, _, _, _) returned _ { applied == operation }
   claim result.verdict.is_visible()
     or every Subject.apply(_, _) returned response { response.answer == result.answer }
 
@@ -79,9 +83,10 @@ pub fn Comparison.apply(edit self, operation: Operation) -> Outcome {
 
   // That also holds just after a rebuild, since nothing that's found in either tree is dropped.
   claim Watched.apply.calls.size == 2
-  claim if result.verdict is :faulty(findings) { not findings.is_empty() }
   claim result.verdict is :faulty(_)
     or every Watched.apply(_, _, _, _, _) returned found { found.1.is_empty() }
+
+  claim if result.verdict is :faulty(findings) { not findings.is_empty() }
 
   @recover()
   answer = @model.apply(operation)
