@@ -9,6 +9,14 @@
   Here it does if the key is ahead of the scan, so that an answer never depends on a tree's shape.
 - **Who can lend?** Only the page directly to the left or right under the same parent, as in the
   textbooks. Borrowing is impossible when neither has more than the minimum.
+- **How large may a workload be?** Every page is checked after every operation, so twice the keys
+  take about four times as long. Checking only the pages that changed would be far quicker, but would
+  have to trust the C to say which those are.
+- **Should a crash in the C be labeled, and reduced to an example?** Now the report ends there with a
+  panic, and no summary. No workload is known to crash the C as it's shipped, but a changed copy of
+  it may crash.
+- **Does a carriage return alone end a line?** Here only LF and CR LF do. So a file with just CRs is
+  one line, and if it begins with a comment, it passes as an empty workload.
 
 ## Rules that must always hold
 1. Both trees hold exactly the same keys after every operation.
@@ -40,4 +48,4 @@
 - Two pages match in a diagram if they have the same keys, cursors and height, and their links are
   right, or wrong in the same way.
 - A diagram folds a long run of lines that match in both trees, and never a line that differs.
-- If the C code crashes or aborts, the command stops with a panic, and doesn't label that.
+- Rebuilt trees aren't judged until after the next operation, which is blamed for any fault in them.

@@ -45,7 +45,8 @@ fault and at the end. `--draw always` and `--draw off` change that.
 | visible | A key is lost, extra or out of a search's reach, a link is broken, an empty leaf would stop a scan, a cursor is misplaced or an answer is wrong. |
 
 The last two are faults. Each tree is judged against a sorted list, so the report says which one is
-wrong. The exit code is 1 if there's a fault, 2 for a bad workload or option, and otherwise 0.
+wrong. The exit code is 1 if there's a fault, 2 for a bad workload or option, and 0 if the run
+finds no fault. A crash in the C, or output that can't be written, gives 101, and a closed pipe 141.
 
 Both deletions are meant to be right, but they choose differently. The old one borrows a single key
 and prefers its left sibling. The new one evens out with its fuller sibling, and merges to the right.
