@@ -1,22 +1,9 @@
 # Notes
 
 ## Open questions about the spec
-- **Where do visible differences come from, if both trees keep the rules?** The spec asks for both.
-  As shipped, both deletions are right, so a workload shows only structural differences. To have
-  something to teach with, `--mistake` plants a well-known mistake in the new deletion. The rules
-  below hold for every run without it.
-- **Does a scan see a key that's inserted while it's open?** The spec only speaks of surviving keys.
-  Here it does if the key is ahead of the scan, so that an answer never depends on a tree's shape.
-- **Who can lend?** Only the page directly to the left or right under the same parent, as in the
-  textbooks. Borrowing is impossible when neither has more than the minimum.
-- **How large may a workload be?** Every page is checked after every operation, so twice the keys
-  take about four times as long. Checking only the pages that changed would be far quicker, but would
-  have to trust the C to say which those are.
-- **Should a crash in the C be labeled, and reduced to an example?** Now the report ends there with a
-  panic, and no summary. No workload is known to crash the C as it's shipped, but a changed copy of
-  it may crash.
-- **Does a carriage return alone end a line?** Here only LF and CR LF do. So a file with just CRs is
-  one line, and if it begins with a comment, it passes as an empty workload.
+- **Can a drawing be the same as a tree that has a broken link?** A drawing's leaves link left to
+  right, so here it can't: a tree with any fault in its pages is unlike every drawing that passes. A
+  misplaced cursor doesn't count, since a drawing has no scans.
 
 ## Rules that must always hold
 1. Both trees hold exactly the same keys after every operation.
@@ -25,14 +12,25 @@
 4. An open scan never skips or repeats a surviving key.
 5. A lost key or a misplaced cursor is never passed off as a harmless difference in shape.
 6. A classroom example, run as it's printed, shows the fault that it's an example of.
-7. The old tree is changed by the C code alone, and the new tree never uses the C deletion.
+7. Once it has its first pages, the old tree is changed by the C code alone. The new tree never uses
+   the C deletion.
+8. A drawing that loses or hides a key, or breaks a rule of shape, never passes, and a right one
+   never fails.
+9. Checks change nothing else. Every operation's row, diagram and example is as it would be without
+   them, apart from line numbers, and no student's drawing affects another's mark.
+
+Rules 1 to 4 are for runs without `--mistake`. All of them hold for a run that starts from a given tree.
 
 ## Other rules that a user would notice
+- As shipped, both deletions are right, so the two trees differ only in structure. Faults to teach
+  with come from `--mistake`.
 - A record is just its key. Inserting a key that's there, or deleting one that isn't, changes nothing.
 - A leaf is half full with half its capacity in keys, rounded up. A branch is measured by its
   children, of which it holds one more than the capacity.
-- A scan that has reached the end goes on if a larger key is inserted. It never goes back for a key
-  that's behind it, even one that was deleted and inserted again.
+- Only the page directly to the left or right, under the same parent, can lend. Borrowing is
+  impossible when neither has more than the minimum.
+- A scan sees a key that's inserted ahead of it, even once it has reached the end. It never goes back
+  for a key that's behind it, even one that was deleted and inserted again.
 - Page numbers are no part of a tree's shape. A separator may be a key that has been deleted.
 - A workload is refused before any of it runs if a line is wrong, or uses a scan that isn't open.
 - A cursor is misplaced as soon as it's on the wrong record, whether or not the scan is read again.
@@ -45,7 +43,23 @@
 - There's one example for each symptom in each tree, made from its first occurrence. It shows the same
   symptom, but may have smaller pages, renumbered keys, deletions that the workload didn't have, and
   a scan that's opened at a key which the workload reached by reading.
+- Examples stay short however large a given tree is, and contain no checks. One begins with a `tree`
+  line only if none of 10 operations or fewer was found without it.
 - Two pages match in a diagram if they have the same keys, cursors and height, and their links are
   right, or wrong in the same way.
 - A diagram folds a long run of lines that match in both trees, and never a line that differs.
 - Rebuilt trees aren't judged until after the next operation, which is blamed for any fault in them.
+- A check counts as something that `capacity` and `tree` have to come before.
+- A drawing's worst fault is the one that would be named for a tree with those pages. A needless
+  merge is named only if there's no other.
+- Inserting a key that's there, or deleting one that isn't, is no change of keys. So it doesn't alter
+  what a drawing's merges are judged from, and isn't the first key deleted.
+- A student may be checked many times. Each drawing gets its own mark, and the last before a deletion
+  is the one that counts for the merges after it.
+
+## Limits
+- A workload may be any size, but every page is checked after every operation, so twice the keys take
+  about four times as long. The C isn't trusted to say which pages changed.
+- A crash in the C ends the report with a panic. It gets no label, summary or example.
+- Only LF and CR LF end a line. So a file with just CRs is one line, and if it begins with a comment,
+  it passes as an empty workload.
