@@ -95,9 +95,11 @@ cover writing the steps to the C tree, or a `--mistake`.
 - A page that's under half full or overfull is always a fault, and so is a root with one child. So is
   a deletion from a sound tree that frees more pages than it had to, which is how a needless merge is
   found.
+- A cursor is never blamed if it's on the key that's due, in a leaf that's under the root, or at the
+  end when no key is due. That holds however damaged the rest of the tree is.
 
 A fault is never labeled "same" or "structural", and a run passes just when every operation was run
-and none was a fault in either tree. That a right tree is never blamed is only tested, and so is
+and none was a fault in either tree. That right pages are never blamed is only tested, and so is
 printing the labels.
 
 **Also proved:** an operation on the old tree makes no page call that writes, and one on the new

@@ -8,7 +8,9 @@ import ./meaning {
 }
 import ./model { Model }
 import ./soundness { is_filled }
-import ./view { Scan, Target, View, Visit, Walk, is_on_route, is_walk_of, leaves_among }
+import ./view {
+  Scan, Target, View, Visit, Walk, is_on_route, is_walk_of, leaves_among, reaches_every_leaf,
+}
 
 // Whether someone who only searches and scans would find just what the model has.
 pub spec fn agrees(view: View, model: Model) -> Bool {
@@ -37,6 +39,17 @@ spec fn is_due(tree: Snapshot, scan: Scan, model: Model) -> Bool {
   }
 }
 
+// Whether the fault, if it's about a cursor, names a scan that's missing or isn't where it's due.
+pub spec fn is_fair_to_cursors(fault: Fault, view: View, model: Model) -> Bool {
+  match fault {
+    :misplaced_cursor(name, _, _) | :stranded_cursor(name, _) => any scan in view.scans {
+      scan.name == name and not is_due(view.snapshot, scan, model)
+    }
+    :lost_scan(name) => every scan in view.scans { scan.name != name }
+    else => true
+  }
+}
+
 // Returns the worst fault in the pages, if they have any, and then one for each misplaced cursor.
 pub fn audit(view: View, model: Model, capacity: Capacity) -> List<Fault> {
   // A lost or hidden key, a broken link or a misplaced cursor is never passed off as harmless.
@@ -44,6 +57,9 @@ pub fn audit(view: View, model: Model, capacity: Capacity) -> List<Fault> {
 
   // Nor is a page of a size that the deletions don't expect.
   claim is_filled(view.snapshot, capacity) or not result.is_empty()
+
+  // A cursor on the key that's due, in a leaf that's under the root, is never blamed.
+  claim every fault in result { is_fair_to_cursors(fault, view, model) }
 
   walk = view.walk()
   var faults = List<Fault>()
@@ -62,6 +78,7 @@ fn page_fault(view: View, walk: Walk, keys: [Int], capacity: Capacity) -> Fault?
   claim has_keys(view.snapshot, keys) or (result is some(fault) and fault.symptom().is_visible)
   claim is_filled(view.snapshot, capacity) or result is not none
   claim if not walk.dead_ends.is_empty() { result is some(fault) and fault.symptom().is_visible }
+  claim if result is some(fault) { fault.symptom() != :misplaced_cursor }
 
   leaves = leaves_of(view, walk)
   visible = key_fault(keys_in(view, leaves), keys)
@@ -76,7 +93,10 @@ fn page_fault(view: View, walk: Walk, keys: [Int], capacity: Capacity) -> Fault?
 
 // The model says which scans are open, so one can't go unjudged by being left out of the view.
 fn lost_scans(view: View, model: Model) -> List<Fault> {
-  claim every fault in result { fault is :lost_scan(_) }
+  claim every fault in result {
+    fault is :lost_scan(name) and every scan in view.scans { scan.name != name }
+  }
+
   claim if result.is_empty() {
     every name, _ in model.scans {
       any scan in view.scans { scan.name == name }
@@ -118,6 +138,12 @@ fn cursor_fault(view: View, walk: Walk, scan: Scan, model: Model) -> Fault? {
   claim if result is some(fault) { fault.symptom() == :misplaced_cursor }
   claim if result is none and is_walk_of(view.snapshot, walk) and walk.dead_ends.is_empty() {
     is_due(view.snapshot, scan, model)
+  }
+
+  claim if result is some(fault) and reaches_every_leaf(view.snapshot, walk) {
+    not is_due(view.snapshot, scan, model)
+      and fault is :misplaced_cursor(name, _, _) | :stranded_cursor(name, _)
+      and name == scan.name
   }
 
   bound = model.scans.get(scan.name) else panic("the model has every open scan")
@@ -201,6 +227,7 @@ proof fn searches_find_all(tree: Snapshot, leaves: [Visit]) {
 fn balance_fault(view: View, walk: Walk, leaves: [Visit], capacity: Capacity) -> Fault? {
   proved require is_walk_of(view.snapshot, walk) and walk.dead_ends.is_empty()
   claim is_filled(view.snapshot, capacity) or result is not none
+  claim if result is some(fault) { not fault.symptom().is_visible }
 
   for visit in walk.visits {
     page = view.page(visit.id)

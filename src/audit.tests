@@ -86,6 +86,11 @@ test "a cursor that's left on a stale copy of its key is misplaced" {
     == ["keeps a page that nothing links to", "has scan a in p4, which isn't under the root"]
 }
 
+test "a cursor that's on its key isn't blamed for damage elsewhere in the tree" {
+  expect faults_with([Page { id: 2, keys: [5, 30, 50], children: [9, 0, 1, 3] }])
+    == ["links to p9, which is free or belongs elsewhere"]
+}
+
 test "a scan that's open, but missing from the view, is a fault" {
   expect faults_in(View { ..sound_view(), scans: [] }) == ["has no cursor for scan a"]
 }

@@ -88,6 +88,13 @@ pub fn Comparison.apply(edit self, operation: Operation) -> Outcome {
 
   claim if result.verdict is :faulty(findings) { not findings.is_empty() }
 
+  // A cursor that's where it's due is never blamed, in either tree.
+  claim if result.verdict is :faulty(findings) {
+    every finding in findings {
+      audit.is_fair_to_cursors(finding.fault, @view(finding.side), @model)
+    }
+  }
+
   @recover()
   answer = @model.apply(operation)
   (_, in_original) = @original.apply(operation, answer, @model, @setup.capacity)
@@ -142,6 +149,10 @@ fn Watched.apply(
   claim is_filled(@view.snapshot, capacity) or not result.1.is_empty()
   claim if operation is :delete(key) and result.1.is_empty() {
     not merged_needlessly(old @view.snapshot, @view.snapshot, key, capacity)
+  }
+
+  claim every finding in result.1 {
+    finding.side == @subject.side and audit.is_fair_to_cursors(finding.fault, @view, model)
   }
 
   claim @subject.side == old @subject.side

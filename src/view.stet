@@ -92,11 +92,44 @@ pub spec fn is_walk_of(tree: Snapshot, walk: Walk) -> Bool {
     }
 }
 
+// Whether each of the page's children is marked, unless it's free.
+spec fn has_marked_children(tree: Snapshot, is_reached: [Bool], id: Int) -> Bool {
+  page = page_at(tree, id) else return true
+  every child in page.children {
+    page_at(tree, child) is none or is_reached.get(child) == true
+  }
+}
+
+// Whether the walk has marked every leaf that's under the root, even in a damaged tree.
+pub spec fn reaches_every_leaf(tree: Snapshot, walk: Walk) -> Bool {
+  every leaf in all_leaves(tree) { walk.is_reached.get(leaf) == true }
+}
+
+proof fn leaves_are_marked(tree: Snapshot, is_reached: [Bool], id: PageId, levels: Int) {
+  require every other, is_marked in is_reached {
+    if is_marked { has_marked_children(tree, is_reached, other) }
+  }
+
+  require page_at(tree, id) is none or is_reached.get(id) == true
+  claim every leaf in leaves_below(tree, id, levels) { is_reached.get(leaf) == true }
+  decreases levels
+
+  if levels > 0 and page_at(tree, id) is some(page) {
+    prove every child in page.children {
+      every leaf in leaves_below(tree, child, levels - 1) { is_reached.get(leaf) == true }
+    } by {
+      leaves_are_marked(tree, is_reached, child, levels - 1)
+    }
+  }
+}
+
 pub fn View.walk(self) -> Walk {
   claim is_walk_of(@snapshot, result)
+  claim reaches_every_leaf(@snapshot, result)
 
   var walk = Walk { is_reached: List.filled(@snapshot.pages.size, false) }
   @walk_below(edit walk, Visit { id: @snapshot.root, depth: 0, low: none, high: none })
+  proof leaves_are_marked(@snapshot, walk.is_reached, @snapshot.root, @snapshot.pages.size)
   walk
 }
 
@@ -114,6 +147,16 @@ fn View.walk_below(self, edit walk: Walk, visit: Visit) {
       and is_intact_below(@snapshot, visit.id, levels)
       and leaves_among(@snapshot, walk.visits)
         == leaves_among(@snapshot, old walk.visits) + leaves_below(@snapshot, visit.id, levels)
+  }
+
+  // No mark is lost, and a page that's marked here gets its children marked too.
+  claim page_at(@snapshot, visit.id) is none or walk.is_reached[visit.id]
+  claim every id, was_reached in old walk.is_reached {
+    if was_reached {
+      walk.is_reached[id]
+    } else {
+      not walk.is_reached[id] or has_marked_children(@snapshot, walk.is_reached, id)
+    }
   }
 
   if not @is_in_use(visit.id) or walk.is_reached[visit.id] {
@@ -134,6 +177,19 @@ fn View.walk_below(self, edit walk: Walk, visit: Visit) {
         and leaves_among(@snapshot, walk.visits)
           == so_far
             + page.children[..slot].flat_map(child => leaves_below(@snapshot, child, levels - 1))
+    }
+
+    invariant walk.is_reached.size == @snapshot.pages.size
+    invariant every child in page.children[..slot] {
+      page_at(@snapshot, child) is none or walk.is_reached[child]
+    }
+
+    invariant every id, was_reached in old walk.is_reached {
+      if was_reached or id == visit.id {
+        walk.is_reached[id]
+      } else {
+        not walk.is_reached[id] or has_marked_children(@snapshot, walk.is_reached, id)
+      }
     }
 
     @walk_below(edit walk, visit.child(page, slot))
