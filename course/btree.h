@@ -47,6 +47,12 @@ bt_pageno bt_page_limit(const bt_tree *tree);
 int bt_page_in_use(const bt_tree *tree, bt_pageno number);
 const bt_page *bt_page_read(const bt_tree *tree, bt_pageno number);
 
+/*
+ * Returns an empty page: the one that was freed last, or else the next number. It has room for one
+ * key too many, which it may hold until it's split.
+ */
+bt_pageno bt_page_alloc(bt_tree *tree, bt_kind kind);
+
 /* Replaces a page with a copy of `contents`. The cursors stay where they are. */
 void bt_page_write(bt_tree *tree, bt_pageno number, const bt_page *contents);
 void bt_page_free(bt_tree *tree, bt_pageno number);

@@ -29,9 +29,6 @@ void bt_require(int condition, const char *message);
 void *bt_resize(void *memory, size_t count, size_t size);
 bt_page *bt_page_edit(bt_tree *tree, bt_pageno number);
 
-/* Returns an empty page. It has room for one key too many, which it may hold until it's split. */
-bt_pageno bt_page_alloc(bt_tree *tree, bt_kind kind);
-
 /* These insert into a page's arrays. A child goes in first, since the key changes `count`. */
 void bt_put_key(bt_page *page, int slot, bt_key key);
 void bt_put_child(bt_page *page, int slot, bt_pageno child);

@@ -78,6 +78,19 @@ static void btree_Tree_write_page(Tree *self, Page page) {
   bt_page_write(unwrap(self), page.id, &contents);
 }
 
+static Tree *btree_Tree_load(int64_t capacity, PageList pages) {
+  bt_tree *tree = bt_create(capacity);
+
+  // A new tree's p0 is a leaf, and a write can't change a page's kind.
+  bt_page_free(tree, bt_root(tree));
+  for (size_t id = 0; id < pages.size; id++) {
+    bt_page_alloc(tree, pages.data[id].children.size == 0 ? BT_LEAF : BT_BRANCH);
+    btree_Tree_write_page((Tree *)tree, pages.data[id]);
+  }
+  bt_set_root(tree, 0);
+  return (Tree *)tree;
+}
+
 static void btree_Tree_free_page(Tree *self, int64_t id) { bt_page_free(unwrap(self), id); }
 
 static Snapshot btree_Tree_snapshot(Tree *self) {

@@ -26,6 +26,13 @@ pub foreign type Tree
 
 pub port BTree {
   Tree.create(capacity: Capacity) -> Tree
+
+  // Makes a tree of just these pages, with p0 as its root. They have to be sound.
+  Tree.load(capacity: Capacity, pages: [Page]) -> Tree
+    require not pages.is_empty() and every id, page in pages {
+      page.id == id and (page.is_leaf() or page.children.size == page.keys.size + 1)
+    }
+
   Tree.find(self, key: Int) readonly -> Bool
 
   // Returns false if the key was already there.

@@ -1,5 +1,5 @@
 // These tests call the real C code.
-import ./helpers { SmallCapacity, SmallKey, expect_scans_survive, outline, tree_of }
+import ./helpers { SmallCapacity, SmallKey, expect_scans_survive, figure_of, outline, tree_of }
 
 test "a full leaf splits, and the halves are linked" {
   expect outline(tree_of(4, [])) == "[]"
@@ -92,4 +92,16 @@ test "a freed page is used again" {
   for key in [1, 2] { _ = tree.delete(key) }
   for key in [1, 2] { _ = tree.insert(key) }
   expect tree.snapshot().pages.size == 3
+}
+
+test "a tree that's loaded has just the given pages" {
+  figure = figure_of(each("[]", "[1 2]", "<[1] 5 [6 7]>", "<<[1] 2 [2]> 3 <[3] 4 [4] 8 [9]>>"))
+  expect Tree.load(2, figure.pages).snapshot() == figure.view().snapshot
+}
+
+test "the C carries on from a tree that's loaded" {
+  var tree = Tree.load(2, figure_of("<[1] 5 [6 7]>").pages)
+  expect tree.insert(5) and outline(tree) == "([1] 5 [5] 6 [6 7])"
+  expect tree.read_page(2).next == 3
+  expect tree.delete(1) and outline(tree) == "([5] 6 [6 7])"
 }

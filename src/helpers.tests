@@ -1,6 +1,7 @@
 // What the tests of several modules share.
 import random
 import ./btree { Bound, Capacity, PageId, Snapshot, Tree }
+import ./figure { Figure }
 import ./workload { Operation, track_scans }
 
 // With small pages and few keys, generated steps often meet, and trees grow several levels.
@@ -11,6 +12,10 @@ pub fn tree_of(capacity: Capacity, keys: [Int]) -> Tree {
   var tree = Tree.create(capacity)
   tree.insert_all(keys)
   tree
+}
+
+pub fn figure_of(text: Str) -> Figure {
+  figure.parse(figure.tokens(text)) else panic("the test's tree is well formed")
 }
 
 // Writes a tree on one line, such as "([1 2] 3 [3 4 5])".
