@@ -21,7 +21,7 @@ pub spec fn agrees(view: View, model: Model) -> Bool {
     }
 }
 
-spec fn has_keys(tree: Snapshot, keys: [Int]) -> Bool {
+pub spec fn has_keys(tree: Snapshot, keys: [Int]) -> Bool {
   is_intact(tree)
     and all_keys(tree) == keys
     and is_chained(tree)
@@ -71,6 +71,14 @@ pub fn audit(view: View, model: Model, capacity: Capacity) -> List<Fault> {
   }
 
   faults + misplaced + lost_scans(view, model)
+}
+
+// Returns the worst fault in the pages, and takes no notice of any scans.
+pub fn fault_in_pages(view: View, keys: [Int], capacity: Capacity) -> Fault? {
+  claim has_keys(view.snapshot, keys) or (result is some(fault) and fault.symptom().is_visible)
+  claim is_filled(view.snapshot, capacity) or result is not none
+
+  page_fault(view, view.walk(), keys, capacity)
 }
 
 fn page_fault(view: View, walk: Walk, keys: [Int], capacity: Capacity) -> Fault? {

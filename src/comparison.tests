@@ -1,4 +1,4 @@
-import ./helpers { SmallCapacity, churn, outline_of }
+import ./helpers { SmallCapacity, churn, churn_from, figure_of, outline_of, random_tree }
 import ./mistake { Mistake }
 
 fn verdicts(text: Str) -> List<Verdict> {
@@ -26,6 +26,18 @@ test "both trees keep every rule as they grow and drain" (capacity: SmallCapacit
 test "both trees keep every rule when they're deep, or their pages are large" {
   capacity: Capacity = each(2, 3, 4, 7, 8, 33)
   expect_no_fault(capacity, churn(capacity, 1200, key_count: 200))
+}
+
+test "both trees start with just a given tree's pages" (capacity: SmallCapacity, seed: u32) {
+  given = figure_of(random_tree(seed, capacity, height: seed % 4))
+  var comparison = Comparison(Setup { capacity })
+  expect comparison.apply(:tree(given)) == Outcome { answer: :set, actions: [], verdict: :same }
+  for side in Side.all { expect comparison.view(side) == given.view() }
+}
+
+test "both trees keep every rule from a given tree on" (capacity: SmallCapacity, seed: u32) {
+  given = figure_of(random_tree(seed, capacity, height: seed % 3))
+  expect_no_fault(capacity, churn_from(given, seed, 120))
 }
 
 test "the trees are called the same just when they'd be written out the same" {

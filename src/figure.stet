@@ -1,6 +1,9 @@
 // A tree as it's written in a workload, such as <[5 10] 20 [20 30]>. It may have any fault that can
 // be written that way.
-import ./btree { Page, PageId, Snapshot }
+import ./audit
+import ./btree { Capacity, Page, PageId, Snapshot }
+import ./fault { Fault }
+import ./meaning { is_ascending }
 import ./view { View }
 
 // The pages are in the order of their opening brackets, so the root is p0.
@@ -18,6 +21,26 @@ pub fn Figure.new(take pages: List<Page>) -> Figure {
 
 pub fn Figure.view(self) -> View {
   View { snapshot: Snapshot { root: 0, pages: @pages.map(page => some(page)) } }
+}
+
+// The keys in the leaves, in order and without repeats.
+pub fn Figure.keys(self) -> List<Int> {
+  claim is_ascending(result)
+  claim every key: Int { result.has(key) == @holds(key) }
+
+  var keys = @pages.filter(page => page.is_leaf()).flat_map(page => page.keys)
+  keys.sort()
+  keys.dedup()
+  keys
+}
+
+pub spec fn Figure.holds(self, key: Int) -> Bool {
+  any page in @pages { page.children.size == 0 and page.keys.has(key) }
+}
+
+// Returns the worst reason why the trees can't start from this one.
+pub fn Figure.fault(self, capacity: Capacity) -> Fault? {
+  audit.fault_in_pages(@view(), @keys(), capacity)
 }
 
 // Splits text at its spaces, and around its brackets.

@@ -18,6 +18,37 @@ pub fn figure_of(text: Str) -> Figure {
   figure.parse(figure.tokens(text)) else panic("the test's tree is well formed")
 }
 
+// Writes a sound tree whose pages are anything from half full to full. Its keys are spaced out from
+// 0 up, and a separator needn't be one of them.
+pub fn random_tree(seed: Int, capacity: Capacity, height: Size) -> Text {
+  var rng = random.new(seed), next_key = 0
+  random_page(edit rng, edit next_key, capacity, height, is_root: true)
+}
+
+fn random_page(
+  edit rng: random.Rng,
+  edit next_key: Int,
+  capacity: Capacity,
+  height: Size,
+  is_root: Bool = false,
+) -> Text {
+  most = if height == 0 { capacity } else { capacity + 1 }
+  least = if is_root { 2 } else { most.ceil_div(2) }
+  var parts = List<Text>()
+  for slot in 0..least + rng.below(most - least + 1) {
+    if height == 0 {
+      next_key += rng.below(2)
+      parts.push("{next_key}")
+      next_key += 1 + rng.below(2)
+    } else {
+      if slot > 0 { parts.push("{next_key}") }
+      parts.push(random_page(edit rng, edit next_key, capacity, height - 1))
+    }
+  }
+
+  if height == 0 { "[{parts.join(" ")}]" } else { "<{parts.join(" ")}>" }
+}
+
 // Writes a tree on one line, such as "([1 2] 3 [3 4 5])".
 pub fn outline(tree: Tree) -> Text { outline_of(tree.snapshot()) }
 
@@ -55,12 +86,12 @@ pub fn expect_scans_survive(
 }
 
 // A workload that grows and drains a tree by turns, with up to three scans open on it.
-pub fn churn(seed: Int, size: Int, key_count: Int) -> List<Operation> {
+pub fn churn(seed: Int, size: Int, key_count: Int, grows_first: Bool = true) -> List<Operation> {
   var rng = random.new(seed), open_scans = Set<Text>(), operations = List<Operation>()
   while operations.size < size {
     key = rng.below(key_count)
     scan = "s{rng.below(3)}"
-    is_growing = operations.size / (3 * key_count) % 2 == 0
+    is_growing = (operations.size / (3 * key_count) % 2 == 0) == grows_first
     operation: Operation = match rng.below(20) {
       0..=10 => if is_growing { :insert(key) } else { :delete(key) }
       11..=12 => if is_growing { :delete(key) } else { :insert(key) }
@@ -74,4 +105,10 @@ pub fn churn(seed: Int, size: Int, key_count: Int) -> List<Operation> {
   }
 
   operations
+}
+
+// A workload that starts from the given tree, and drains it before it grows.
+pub fn churn_from(given: Figure, seed: Int, size: Int) -> List<Operation> {
+  key_count = (given.keys().last() else 0) + 2
+  [Operation.tree(given)] + churn(seed, size, key_count, grows_first: false)
 }

@@ -4,6 +4,7 @@
 // differ.
 import cli
 import io
+import system
 import ./mistake { Mistake }
 import ./report { Drawing }
 import ./workload
@@ -27,7 +28,8 @@ fn main() -> u8 {
 
   // A byte that isn't UTF-8 does no harm in a comment, and is refused with its line anywhere else.
   parsed = workload.parse(bytes.utf8_lossy()) catch e {
-    return io.report(2, "twotrees: line {e.line_number}: {e.problem.message}")
+    reason = system.unquoted_line(e.problem.message())
+    return io.report(2, "twotrees: line {e.line_number}: {reason}")
   }
 
   if report.write(parsed, options.mistake, options.drawing, line => Console.print(line)) {

@@ -5,6 +5,8 @@ const borrow_workload: Str = embed "../workloads/borrow.txt"
 const term_workload: Str = embed "../workloads/term.txt"
 const example_report: Str = embed "golden/stale_cursor.txt"
 const borrow_report: Str = embed "golden/borrow.txt"
+const figure_workload: Str = embed "../workloads/figure.txt"
+const figure_report: Str = embed "golden/figure.txt"
 
 fn with_tool(scene: fn()) {
   scenarios.run(main, autostart: false, files: [("borrow.txt", borrow_workload)], scene)
@@ -89,5 +91,29 @@ test "every example that a report prints shows its own symptom when it's run" wi
       expect rerun.exit_code == 1
       expect rerun.stdout.contains("Example: {heading.cut_text(" at line").0}")
     }
+  })
+}
+
+test "a run can start from a textbook's figure" with scenarios {
+  with_tool(() => {
+    expect run_command("", input: figure_workload) == CommandResult { stdout: figure_report }
+  })
+}
+
+fn expect_refused(input: Str, reason: Str) {
+  expect run_command("", input: input)
+    == CommandResult { exit_code: 2, stderr: "twotrees: {reason}\n" }
+}
+
+test "a tree that has a fault, or comes late, is refused with the reason" with scenarios {
+  with_tool(() => {
+    expect_refused(
+      "capacity 4\ntree <[5] 20 [20 30]>\ninsert 6\n",
+      "line 2: the tree leaves p1 less than half full",
+    )
+    expect_refused(
+      "insert 1\nfind 1\ntree [1 2]\n",
+      "line 3: the tree has to come before everything but the capacity, and only once",
+    )
   })
 }

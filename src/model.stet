@@ -4,6 +4,7 @@ import ./btree { Bound }
 import ./workload { Operation }
 
 pub type Answer =
+  | set
   | inserted
   | already_there
   | deleted
@@ -17,6 +18,7 @@ pub type Answer =
 pub Answer is Shown {
   fn text(self) -> Text {
     match self {
+      :set => "set"
       :inserted => "inserted"
       :already_there => "already there"
       :deleted => "deleted"
@@ -83,13 +85,19 @@ spec fn is_next(answer: Answer, keys: [Int], before: Bound, after: Bound) -> Boo
 }
 
 pub fn Model.apply(edit self, operation: Operation) -> Answer {
-  // An insertion adds its key and a deletion removes its key. No other key comes or goes.
+  // A tree sets the keys, an insertion adds its key and a deletion removes its key. No other key
+  // comes or goes.
   claim every key: Int {
     @keys.has(key)
-      == (operation == :insert(key) or ((old @keys).has(key) and operation != :delete(key)))
+      == if operation is :tree(given) {
+        given.holds(key)
+      } else {
+        operation == :insert(key) or ((old @keys).has(key) and operation != :delete(key))
+      }
   }
 
   claim match operation {
+    :tree(_) => result == :set
     :insert(key) => result == if (old @keys).has(key) { :already_there } else { :inserted }
     :delete(key) => result == if (old @keys).has(key) { :deleted } else { :missing }
     :find(key) => result == if @keys.has(key) { :found } else { :missing }
@@ -109,6 +117,10 @@ pub fn Model.apply(edit self, operation: Operation) -> Answer {
   }
 
   match operation {
+    :tree(given) => {
+      @keys = given.keys()
+      :set
+    }
     :insert(key) => {
       slot = @slot_for(key)
       if @keys.get(slot) == key { return :already_there }

@@ -1,7 +1,8 @@
 // Cuts a workload that shows a fault down to one that fits on a blackboard.
-import ./btree { Capacity }
+import ./btree { Capacity, Page }
 import ./comparison { Comparison, Finding }
 import ./fault { Symptom }
+import ./figure { Figure }
 import ./mistake { Mistake }
 import ./model { Model }
 import ./subject { Setup, Side }
@@ -123,7 +124,7 @@ fn with_scans_opened_late(operations: [Operation]) -> List<Operation> {
     Operation.open(scan, from else Int.max_value())
   })
 
-  earlier.filter(operation => operation is :insert(_) | :delete(_) | :find(_))
+  earlier.filter(operation => operation is :tree(_) | :insert(_) | :delete(_) | :find(_))
     + openings
     + operations.last_items(1)
 }
@@ -133,7 +134,7 @@ fn with_scans_opened_late(operations: [Operation]) -> List<Operation> {
 fn focused(operations: [Operation], window: [Int]) -> List<Operation> {
   nearby = operations.filter(operation => match operation {
     :insert(key) | :delete(key) | :find(key) => window[0] <= key <= window[window.size - 1]
-    :open(_, _) | :next(_) | :close(_) => true
+    :tree(_) | :open(_, _) | :next(_) | :close(_) => true
   })
 
   nearby + window.map(key => Operation.delete(key))
@@ -175,7 +176,12 @@ fn Search.drop_pair(edit self) {
 }
 
 fn distinct_keys(operations: [Operation]) -> List<Int> {
-  Set.of(operations.filter_map(operation => operation.key())).keys().sorted()
+  var keys = Set.of(operations.filter_map(operation => operation.key()))
+  if operations.first() is some(:tree(given)) {
+    for page in given.pages { keys.extend(page.keys) }
+  }
+
+  keys.keys().sorted()
 }
 
 fn with_sorted_insertions(operations: [Operation]) -> List<Operation> {
@@ -195,7 +201,11 @@ fn with_sorted_insertions(operations: [Operation]) -> List<Operation> {
 fn renumbered(operations: [Operation]) -> List<Operation> {
   keys = distinct_keys(operations)
   operations.map(operation => match operation {
-    :insert(key) => Operation.insert(rank(keys, key))
+    :tree(given) => Operation.tree(Figure(given.pages.map(page => Page {
+      ..page,
+      keys: page.keys.map(key => rank(keys, key)),
+    })))
+    :insert(key) => :insert(rank(keys, key))
     :delete(key) => :delete(rank(keys, key))
     :find(key) => :find(rank(keys, key))
     :open(scan, from) => :open(scan, from.map(key => rank(keys, key)))

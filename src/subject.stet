@@ -42,10 +42,17 @@ pub fn Subject.apply(edit self, operation: Operation) -> Response {
       and Tree.move_cursor never called
   }
 
+  // Only a `tree` operation replaces a whole tree, and it does so with the pages that it was given.
+  claim before Tree.load(_, pages) { operation is :tree(given) and pages == given.pages }
+
   // The new tree never falls back on the C deletion.
   claim if old @side == :replacement { Tree.delete never called }
 
   answer: Answer = match operation {
+    :tree(given) => {
+      @tree = Tree.load(@setup.capacity, given.pages)
+      :set
+    }
     :delete(key) => return @delete(key)
     :insert(key) => if @tree.insert(key) { :inserted } else { :already_there }
     :find(key) => if @tree.find(key) { :found } else { :missing }

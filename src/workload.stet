@@ -1,9 +1,13 @@
 // A workload, and the text that it's written in. README.md describes the format.
 import ./btree { Capacity }
+import ./fault { Fault }
+import ./figure { Figure }
 
 const default_capacity = 4
 
+// A `tree` is only ever the first operation, and has no fault.
 pub type Operation =
+  | tree(Figure)
   | insert(key: Int)
   | delete(key: Int)
   | find(key: Int)
@@ -14,6 +18,7 @@ pub type Operation =
 pub Operation is Shown {
   fn text(self) -> Text {
     match self {
+      :tree(_) => "tree"
       :insert(key) => "insert {key}"
       :delete(key) => "delete {key}"
       :find(key) => "find {key}"
@@ -29,22 +34,40 @@ pub fn Operation.key(self) -> Int? {
   match self {
     :insert(key) | :delete(key) | :find(key) => key
     :open(_, from) => from
-    :next(_) | :close(_) => none
+    :tree(_) | :next(_) | :close(_) => none
   }
 }
 
 pub data Entry { line_number: Int, operation: Operation }
 pub data Workload { capacity: Capacity, entries: List<Entry> }
 
-pub table Problem | message: LogLine {
-  unknown_word    | "expected capacity, insert, delete, find, open, next or close"
-  bad_capacity    | "expected one capacity, from 2 to 65535"
-  late_capacity   | "the capacity has to come first, and only once"
-  bad_key         | "expected a key, which is a whole number that fits in 64 bits"
-  bad_scan        | "expected a scan's name: a letter, and then letters, digits or underscores"
-  extra_words     | "there are too many words"
-  already_open    | "that scan is already open"
-  not_open        | "that scan isn't open"
+pub type Problem =
+  | unknown_word
+  | bad_capacity
+  | late_capacity
+  | bad_tree
+  | late_tree
+  | faulty_tree(Fault)
+  | bad_key
+  | bad_scan
+  | extra_words
+  | already_open
+  | not_open
+
+pub fn Problem.message(self) -> Text {
+  match self {
+    :unknown_word => "expected capacity, tree, insert, delete, find, open, next or close"
+    :bad_capacity => "expected one capacity, from 2 to 65535"
+    :late_capacity => "the capacity has to come first, and only once"
+    :bad_tree => "expected one tree, such as [5 10] or <[5 10] 20 [20 30]>"
+    :late_tree => "the tree has to come before everything but the capacity, and only once"
+    :faulty_tree(fault) => "the tree {fault}"
+    :bad_key => "expected a key, which is a whole number that fits in 64 bits"
+    :bad_scan => "expected a scan's name: a letter, and then letters, digits or underscores"
+    :extra_words => "there are too many words"
+    :already_open => "that scan is already open"
+    :not_open => "that scan isn't open"
+  }
 }
 
 pub data InvalidLine { line_number: Int, problem: Problem }
@@ -54,12 +77,22 @@ pub fn parse(text: Str) -> Workload {
   var entries = List<Entry>(), open_scans = Set<Text>()
   for index, line in text.trim_prefix("\u{feff}").lines() {
     line_number = index + 1
-    words = line.cut('#').0.words().list()
+    content = line.cut('#').0
+    words = content.words().list()
     verb = words.first() else continue
+    tokens = figure.tokens(content)  // A tree needs no space before its first bracket.
     {
       if verb == "capacity" {
         if capacity is not none or not entries.is_empty() { fail Problem.late_capacity }
         capacity = parse_capacity(words[1..]) else fail Problem.bad_capacity
+      } else if tokens[0] == "tree" {
+        if not entries.is_empty() { fail Problem.late_tree }
+        given = figure.parse(tokens[1..]) else fail Problem.bad_tree
+        if given.fault(capacity else default_capacity) is some(fault) {
+          fail Problem.faulty_tree(fault)
+        }
+
+        entries.push(Entry { line_number, operation: :tree(given) })
       } else {
         for operation in parse_operations(verb, words[1..]) {
           if track_scans(edit open_scans, operation) is some(problem) { fail problem }
@@ -109,7 +142,7 @@ fn parse_scan(words: [Str], max_words: Int) -> Text {
 // Notes a scan that the operation opens or closes, or else returns why it can't come next.
 pub fn track_scans(edit open_scans: Set<Text>, operation: Operation) -> Problem? {
   match operation {
-    :insert(_) | :delete(_) | :find(_) => {}
+    :tree(_) | :insert(_) | :delete(_) | :find(_) => {}
     :open(scan, _) => if not open_scans.add(scan) { return :already_open }
     :next(scan) => if not open_scans.has(scan) { return :not_open }
     :close(scan) => if not open_scans.swap_remove(scan) { return :not_open }
@@ -124,6 +157,8 @@ pub fn write(capacity: Capacity, operations: [Operation]) -> Text {
   for at, operation in operations {
     if operation is :insert(key) and operations.get(at - 1) is some(:insert(_)) {
       text.add(" {key}")
+    } else if operation is :tree(given) {
+      text.add("\ntree {given}")
     } else {
       text.add("\n{operation}")
     }

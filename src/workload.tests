@@ -42,6 +42,33 @@ test refusal {
 expect write(3, [:insert(1), :insert(-2), :delete(1), :insert(3)])
   == "capacity 3\ninsert 1 -2\ndelete 1\ninsert 3"
 
+test "a tree comes once, after any capacity and before everything else" {
+  expect refusal("capacity 2\n# A figure\ntree<[1]2[2]> # two leaves\ninsert 3") is none
+  expect refusal("tree []\ncapacity 4") == (2, :late_capacity)
+  expect refusal(each("tree []", "insert 1", "find 1", "open a") + "\ntree []") == (2, :late_tree)
+  expect refusal(each("tree", "tree 1", "tree [1] [2]")) == (1, :bad_tree)
+}
+
+fn tree_refusal(tree: Str) -> Text? { (try refusal("capacity 2\ntree {tree}")).1.message() }
+
+test tree_refusal {
+  "[1 1]"                 => "the tree has key 1 where it shouldn't"
+  "<[1 2] 2 [2]>"         => "the tree has key 2 where it shouldn't"
+  "[2 1]"                 => "the tree has key 2 where it shouldn't"
+  "<[1] 3 [2]>"           => "the tree has key 2 in p2, where a search doesn't look"
+  "<[1] 2 []>"            => "the tree leaves p2 empty, and a scan can't get past it"
+  "<[] 2 [2]>"            => "the tree leaves p1 less than half full"
+  "[1 2 3]"               => "the tree has too many keys in p0"
+  "<[1]>"                 => "the tree keeps a root that has only one child"
+  "<[1] 2 <[2] 3 [3]>>"   => "the tree has leaves at different depths"
+  "<[-9] -5 [0] 1 [7 8]>" => none
+}
+
+test "a tree is written so that it reads back the same" {
+  text = "capacity 2\ntree <[1] 2 [3 4]>\ninsert 5 6"
+  expect write(2, parse(text).entries.map(entry => entry.operation)) == text
+}
+
 test "what's written reads back the same" (capacity: Capacity, seed: u32) {
   operations = churn(seed, 60, key_count: 5)
   parsed = parse(write(capacity, operations))
