@@ -6,6 +6,7 @@ import ./figure { Figure }
 import ./mistake { Mistake }
 import ./model { Model }
 import ./subject { Setup, Side }
+import ./trim { Focus, entry_count, fewest_entries, path_to, scaled_count, trimmed }
 import ./workload { Operation, track_scans }
 
 // An example is easier to follow with small pages, so these are tried first, in this order.
@@ -38,19 +39,21 @@ pub fn reduce(setup: Setup, operations: [Operation], goal: Goal) -> Example {
     best: Example { capacity: setup.capacity, operations },
   }
 
-  search.shrink()
-
-  // Dropping an insertion shifts every later split, so shrinking can get stuck. Zooming in on the
-  // result gives it a new start.
-  loop {
-    var again = copy search
-    again.shrink()
-    if again.best.operations.size >= search.best.operations.size { break }
-    search = again
-  }
-
+  if operations[0] is :tree(_) { search.shrink_tree() } else { search.shrink_fully() }
   _ = search.try_operations(renumbered(search.best.operations))
   search.best
+}
+
+// Dropping an insertion shifts every later split, so shrinking can get stuck. Zooming in on the
+// result gives it a new start.
+fn Search.shrink_fully(edit self) {
+  @shrink()
+  loop {
+    var again = copy self
+    again.shrink()
+    if again.best.operations.size >= @best.operations.size { return }
+    self = again
+  }
 }
 
 fn Search.shrink(edit self) {
@@ -69,6 +72,9 @@ fn Search.shrink(edit self) {
 // on a scan that has lost its `open`, or an `open` that has lost the `close` before it, is left
 // out.
 fn Search.try_example(edit self, capacity: Capacity, operations: [Operation]) -> Bool {
+  // Such an example would be refused when it's run.
+  if operations.first() is some(:tree(given)) and given.fault(capacity) is not none { return false }
+
   var comparison = Comparison(Setup { capacity, mistake: @mistake })
   var done = List<Operation>(), open_scans = Set<Text>()
   for operation in operations {
@@ -91,16 +97,11 @@ fn Search.try_operations(edit self, operations: [Operation]) -> Bool {
 // Tries just the keys near the last one, in a window that widens. A fault is usually local, and a
 // small tree is far quicker to replay than a large one with a few operations dropped.
 fn Search.zoom_in(edit self) {
-  capacity = @best.capacity
   operations = with_scans_opened_late(@best.operations)
   keys = distinct_keys(operations)
   last = operations.filter_map(operation => operation.key()).last() else return
   center = keys.partition_point(key => key < last)
-  capacities = if capacity > classroom_capacities[0] {
-    classroom_capacities + [capacity]
-  } else {
-    [capacity]
-  }
+  capacities = capacities_to_try(@best.capacity)
 
   var width = first_width
   loop {
@@ -109,6 +110,10 @@ fn Search.zoom_in(edit self) {
     if capacities.any(small => @try_example(small, candidate)) or width >= keys.size { return }
     width *= 2
   }
+}
+
+fn capacities_to_try(capacity: Capacity) -> List<Capacity> {
+  if capacity > classroom_capacities[0] { classroom_capacities + [capacity] } else { [capacity] }
 }
 
 // Opens each scan just before the last operation, at the place that it had come to. A scan that
@@ -173,6 +178,83 @@ fn Search.drop_pair(edit self) {
       if @try_operations(rest) { return }
     }
   }
+}
+
+// Cuts down an example that begins with a tree, and keeps that line.
+fn Search.shrink_tree(edit self) {
+  @skip_to_last()
+  @drop_runs()
+  @scale_down()
+  @thin_out()
+  loop {
+    size = @best.operations.size
+    @drop_runs()
+    if @best.operations.size == size { return }
+  }
+}
+
+// Starts from the pages that the last operation found, in place of all that led to them.
+fn Search.skip_to_last(edit self) {
+  operations = @best.operations
+  if operations.size <= 2 { return }
+  var comparison = Comparison(Setup { capacity: @best.capacity, mistake: @mistake })
+  for operation in operations[..operations.size - 1] { _ = comparison.apply(operation) }
+
+  // A search changes nothing, but the trees are rebuilt for it if they need to be, and judged.
+  if comparison.apply(:find(0)).verdict is :faulty(_) { return }
+  view = comparison.view(@goal.side)
+  whole = trimmed(view, view.snapshot.root, focus_of(operations), page => entry_count(page))
+  late = with_scans_opened_late(operations)
+  openings = late[..late.size - 1].filter(operation => operation is :open(_, _))
+  _ = @try_operations([Operation.tree(whole)] + openings + late.last_items(1))
+}
+
+// Tries each subtree around the last key, from its leaf upward, in pages of a classroom's size. The
+// root gets the fewest children first, since it may take a merge of its last two to show a fault.
+fn Search.scale_down(edit self) {
+  Example { capacity, operations } = copy @best
+  :tree(given) = operations[0] else return
+  view = given.view()
+  focus = focus_of(operations)
+  for top in path_to(view, focus.key).reversed() {
+    for small in capacities_to_try(capacity) {
+      for width in [2, 3, small + 1] {
+        candidate = trimmed(view, top, focus, page => {
+          count = scaled_count(page, capacity, small)
+          if page.id == top { min(count, width) } else { count }
+        })
+
+        if @try_example(small, [Operation.tree(candidate)] + operations[1..]) { return }
+      }
+    }
+  }
+}
+
+// Leaves each page as few entries to spare as it can. Trimming a page renumbers only those after
+// it.
+fn Search.thin_out(edit self) {
+  var id = 0
+  while @best.operations[0] is :tree(given) and id < given.pages.size {
+    Example { capacity, operations } = copy @best
+    view = given.view()
+    fewest = if id == 0 { 2 } else { fewest_entries(view.page(id), capacity) }
+    for count in fewest..min(fewest + 2, entry_count(view.page(id))) {
+      candidate = trimmed(view, 0, focus_of(operations), page => if page.id == id {
+        count
+      } else {
+        entry_count(page)
+      })
+
+      if @try_operations([Operation.tree(candidate)] + operations[1..]) { break }
+    }
+
+    id += 1
+  }
+}
+
+fn focus_of(operations: [Operation]) -> Focus {
+  keys = operations.filter_map(operation => operation.key())
+  Focus { key: keys.last() else 0, others: keys }
 }
 
 fn distinct_keys(operations: [Operation]) -> List<Int> {

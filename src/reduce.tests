@@ -1,5 +1,5 @@
 import random
-import ./helpers { churn }
+import ./helpers { churn, churn_from, figure_of, random_tree }
 
 // Returns how many operations it takes to show each goal, in the order that they first show.
 fn first_faults(setup: Setup, operations: [Operation]) -> Map<Goal, Size> {
@@ -14,7 +14,10 @@ fn first_faults(setup: Setup, operations: [Operation]) -> Map<Goal, Size> {
 }
 
 fn expect_good_example(setup: Setup, operations: [Operation], goal: Goal) {
-  example = reduce(setup, operations, goal)
+  expect_good(reduce(setup, operations, goal), setup, goal)
+}
+
+fn expect_good(example: Example, setup: Setup, goal: Goal) {
   expect example.operations.size <= 10
   written = workload.parse(workload.write(example.capacity, example.operations))
   small_setup = Setup { ..setup, capacity: written.capacity }
@@ -88,6 +91,27 @@ test "a fault under a scan that has been read almost to the end has a small exam
     operations_in("insert {keys}\nopen a\n{"next a\n".repeat(16)}delete 20 19 18"),
     Goal { side: :replacement, symptom: :misplaced_cursor },
   )
+}
+
+// A workload that starts from a tree of 3 or 4 levels, with scans open all across it.
+fn from_large_tree(capacity: Capacity, seed: Int) -> List<Operation> {
+  given = figure_of(random_tree(seed, capacity, height: if capacity < 4 { 3 } else { 2 }))
+  keys = given.keys()
+  openings = List.filled_by(8, at => Operation.open("a{at}", keys[at * keys.size / 8]))
+  operations = churn_from(given, seed, 150)
+  operations[..1] + openings + operations[1..]
+}
+
+test "an example that begins with a tree has a small one" {
+  setup = Setup { capacity: each(2, 3, 4, 7), mistake: each(Mistake.all) }
+  operations = from_large_tree(setup.capacity, seed: each(1, 2))
+  lengths = first_faults(setup, operations)
+  expect not lengths.is_empty()
+  for goal, length in lengths {
+    example = reduce(setup, operations[..length], goal)
+    expect_good(example, setup, goal)
+    expect example.operations[0] is :tree(given) and given.keys().size <= 8
+  }
 }
 
 expect renumbered([:insert(50), :insert(-3), :open("a", 7), :next("a"), :delete(50)])
