@@ -82,8 +82,10 @@ test "each symptom gets one example, however often it shows" with scenarios {
 
 test "every example that a report prints shows its own symptom when it's run" with scenarios {
   options = "--draw off --mistake {each(Mistake.all).name.replace("_", "-")}"
+  from_figure = figure_workload + "open b 16\ndelete 14 2 3 27 29 33 34 38 39"
+  input: Text = each(term_workload, from_figure)
   with_tool(() => {
-    examples = run_command(options, input: term_workload).stdout.split_text("\nExample: ").list()
+    examples = run_command(options, input: input).stdout.split_text("\nExample: ").list()
     expect examples.size > 1
     for example in examples[1..] {
       [heading, printed, ..] = example.split_text("\n\n").list() else panic("it has a workload")

@@ -18,6 +18,13 @@ const first_width = 6
 // Trying every pair takes a replay for each, so that's left until an example is this short.
 const max_size_for_pairs = 16
 
+// An example needs no `tree` line if there's one without it that has at most this many operations.
+const short_size = 10
+
+// The most keys to insert in place of a tree. Each insertion is judged, so inserting all of a large
+// tree would take far longer than the workload did.
+const max_width_for_tree = 48
+
 // What an example has to show. The keys and pages in it needn't be those of the first fault.
 pub data Goal { side: Side, symptom: Symptom }
 
@@ -32,14 +39,24 @@ type Search { goal: Goal, mistake: Mistake?, best: Example }
 
 // `operations` has to show the goal for the first time at its end. So does the result, and it
 // doesn't show it at all without any one of its operations.
-pub fn reduce(setup: Setup, operations: [Operation], goal: Goal) -> Example {
+pub fn reduce(
+  setup: Setup,
+  operations: [Operation],
+  goal: Goal,
+  short: Int = short_size,
+) -> Example {
   var search = Search {
     goal,
     mistake: setup.mistake,
     best: Example { capacity: setup.capacity, operations },
   }
 
-  if operations[0] is :tree(_) { search.shrink_tree() } else { search.shrink_fully() }
+  if operations[0] is :tree(given) {
+    if not search.try_without_tree(given, short) { search.shrink_tree() }
+  } else {
+    search.shrink_fully()
+  }
+
   _ = search.try_operations(renumbered(search.best.operations))
   search.best
 }
@@ -57,7 +74,7 @@ fn Search.shrink_fully(edit self) {
 }
 
 fn Search.shrink(edit self) {
-  @zoom_in()
+  _ = @zoom_in(@best.operations)
   loop {
     size = @best.operations.size
     _ = @try_operations(with_sorted_insertions(@best.operations))
@@ -96,10 +113,10 @@ fn Search.try_operations(edit self, operations: [Operation]) -> Bool {
 
 // Tries just the keys near the last one, in a window that widens. A fault is usually local, and a
 // small tree is far quicker to replay than a large one with a few operations dropped.
-fn Search.zoom_in(edit self) {
-  operations = with_scans_opened_late(@best.operations)
+fn Search.zoom_in(edit self, whole: [Operation], max_width: Int = Int.max_value()) -> Bool {
+  operations = with_scans_opened_late(whole)
   keys = distinct_keys(operations)
-  last = operations.filter_map(operation => operation.key()).last() else return
+  last = operations.filter_map(operation => operation.key()).last() else return false
   center = keys.partition_point(key => key < last)
   capacities = capacities_to_try(@best.capacity)
 
@@ -107,7 +124,8 @@ fn Search.zoom_in(edit self) {
   loop {
     window = keys[max(min(center - width / 2, keys.size - width), 0)..].first_items(width)
     candidate = focused(operations, window)
-    if capacities.any(small => @try_example(small, candidate)) or width >= keys.size { return }
+    if capacities.any(small => @try_example(small, candidate)) { return true }
+    if width >= min(keys.size, max_width) { return false }
     width *= 2
   }
 }
@@ -120,18 +138,20 @@ fn capacities_to_try(capacity: Capacity) -> List<Capacity> {
 // gets there by reading needs every key on the way, and a read for each.
 fn with_scans_opened_late(operations: [Operation]) -> List<Operation> {
   earlier = operations[..operations.size - 1]
+  earlier.filter(operation => operation is :insert(_) | :delete(_) | :find(_))
+    + late_openings(operations)
+    + operations.last_items(1)
+}
+
+fn late_openings(operations: [Operation]) -> List<Operation> {
   var model = Model.new()
-  for operation in earlier { _ = model.apply(operation) }
+  for operation in operations[..operations.size - 1] { _ = model.apply(operation) }
 
   keys = distinct_keys(operations)
-  openings = model.scans.map((scan, bound) => {
+  model.scans.map((scan, bound) => {
     from = keys.first_where(key => key > bound.key or (key == bound.key and bound.is_inclusive))
     Operation.open(scan, from else Int.max_value())
   })
-
-  earlier.filter(operation => operation is :tree(_) | :insert(_) | :delete(_) | :find(_))
-    + openings
-    + operations.last_items(1)
 }
 
 // Keeps the operations on scans and on the window's keys. Fewer keys fall into different pages, so
@@ -180,6 +200,42 @@ fn Search.drop_pair(edit self) {
   }
 }
 
+// Looks for an example that inserts its keys, and keeps it if it has at most `short` operations.
+fn Search.try_without_tree(edit self, given: Figure, short: Int) -> Bool {
+  inserted = given.keys().map(key => Operation.insert(key)) + @best.operations[1..]
+  var nearby = copy self, drill = copy self
+  if not inserted.is_empty()
+      and nearby.zoom_in(inserted, max_width_for_tree)
+      and @try_short(nearby, short) {
+    return true
+  }
+
+  drill.try_drills() and @try_short(drill, short)
+}
+
+fn Search.try_short(edit self, take other: Search, short: Int) -> Bool {
+  other.shrink_fully()
+  if other.best.operations.size > short { return false }
+  self = other
+  true
+}
+
+// A tree may have too few keys for insertions to split a page, or have its scan far from the last
+// key. So this tries a few keys of its own, with a scan on each one and each one deleted first.
+fn Search.try_drills(edit self) -> Bool {
+  keys = List.filled_by(first_width, at => at + 1)
+  for small in capacities_to_try(@best.capacity) {
+    for from in keys {
+      for first in keys {
+        drill = keys.map(key => Operation.insert(key)) + [:open("a", from), :delete(first)]
+        if @try_example(small, focused(drill, keys)) { return true }
+      }
+    }
+  }
+
+  false
+}
+
 // Cuts down an example that begins with a tree, and keeps that line.
 fn Search.shrink_tree(edit self) {
   @skip_to_last()
@@ -204,9 +260,9 @@ fn Search.skip_to_last(edit self) {
   if comparison.apply(:find(0)).verdict is :faulty(_) { return }
   view = comparison.view(@goal.side)
   whole = trimmed(view, view.snapshot.root, focus_of(operations), page => entry_count(page))
-  late = with_scans_opened_late(operations)
-  openings = late[..late.size - 1].filter(operation => operation is :open(_, _))
-  _ = @try_operations([Operation.tree(whole)] + openings + late.last_items(1))
+  _ = @try_operations(
+    [Operation.tree(whole)] + late_openings(operations) + operations.last_items(1)
+  )
 }
 
 // Tries each subtree around the last key, from its leaf upward, in pages of a classroom's size. The

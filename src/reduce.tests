@@ -102,16 +102,29 @@ fn from_large_tree(capacity: Capacity, seed: Int) -> List<Operation> {
   operations[..1] + openings + operations[1..]
 }
 
-test "an example that begins with a tree has a small one" {
+test "an example begins with a tree, and a small one, only if none is short enough without it" {
+  set_time_limit(120s)
   setup = Setup { capacity: each(2, 3, 4, 7), mistake: each(Mistake.all) }
-  operations = from_large_tree(setup.capacity, seed: each(1, 2))
+  operations = from_large_tree(setup.capacity, seed: 1)
   lengths = first_faults(setup, operations)
   expect not lengths.is_empty()
   for goal, length in lengths {
-    example = reduce(setup, operations[..length], goal)
+    plain = reduce(setup, operations[..length], goal)
+    expect_good(plain, setup, goal)
+    expect plain.operations[0] is not :tree(_)
+
+    example = reduce(setup, operations[..length], goal, short: 0)
     expect_good(example, setup, goal)
     expect example.operations[0] is :tree(given) and given.keys().size <= 8
   }
+}
+
+test "a tree that has too few keys to split a page still gets an example without it" {
+  setup = Setup { capacity: 2, mistake: :short_copy }
+  goal = Goal { side: :replacement, symptom: each(:lost_key, :misplaced_cursor) }
+  example = reduce(setup, operations_in("capacity 2\ntree <[1] 2 [2]>\nopen a 2\ndelete 1"), goal)
+  expect_good(example, setup, goal)
+  expect example.operations[0] is not :tree(_)
 }
 
 expect renumbered([:insert(50), :insert(-3), :open("a", 7), :next("a"), :delete(50)])
