@@ -26,8 +26,8 @@ pub data Outcome { answer: Answer, actions: List<Action>, verdict: Verdict }
 type Watched { subject: Subject, view: View }
 
 pub type Comparison {
-  setup: Setup,
-  model: Model,
+  pub readonly setup: Setup,
+  pub readonly model: Model,
   original: Watched,
   replacement: Watched,
   has_fault: Bool = false,
