@@ -6,6 +6,7 @@ import ./shape
 import ./soundness { is_filled }
 import ./subject { Side }
 import ./view { View }
+import ./workload { Operation }
 
 pub table Likeness | text: Str {
   both             | "same as both trees"
@@ -16,7 +17,51 @@ pub table Likeness | text: Str {
 
 pub type Mark = passed(Likeness) | failed(Fault)
 
-pub fn judge(drawing: View, comparison: Comparison) -> Mark {
+// Each student's last drawing in a stretch with no change of keys, or none if that drawing failed.
+type Drawings = Map<Text, View?>
+
+// `drawings` are from between this deletion and the change before it. `trees` is how the trees were
+// just before it, if it's the first key deleted. Until then, they're both the same.
+data Deletion { key: Int, drawings: Drawings, trees: View? }
+
+// `deletion` is the latest change of keys, if that was one, and `drawings` are those made since.
+pub type Marker {
+  deletion: Deletion? = none,
+  drawings: Drawings = Map(),
+  has_deleted: Bool = false,
+}
+
+// What a drawing's merges are judged from: a sound tree, and the key that was then deleted from it.
+data Basis { before: View, deleted: Int }
+
+pub fn Marker.new() -> Marker { Marker {} }
+
+// Call this just before the comparison is given the operation.
+pub fn Marker.prepare_for(edit self, operation: Operation, comparison: Comparison) {
+  if operation is :insert(key) and not comparison.model.has(key) {
+    @deletion = none
+    @drawings = Map()
+  } else if operation is :delete(key) and comparison.model.has(key) {
+    tree = comparison.view(:original)
+    trees: View? = if not @has_deleted and fault_in(tree, comparison) is none { tree } else { none }
+    @deletion = Deletion { key, drawings: replace(edit @drawings, Map()), trees }
+    @has_deleted = true
+  }
+}
+
+pub fn Marker.mark(edit self, student: Str, take drawing: View, comparison: Comparison) -> Mark {
+  mark = judge(drawing, @basis(student), comparison)
+  @drawings[student] = if mark is :passed(_) { drawing } else { none }
+  mark
+}
+
+fn Marker.basis(self, student: Str) -> Basis? {
+  deletion = try @deletion
+  before = if deletion.drawings.get(student) is some(own) { own } else { deletion.trees }
+  Basis { before: try before, deleted: deletion.key }
+}
+
+fn judge(drawing: View, basis: Basis?, comparison: Comparison) -> Mark {
   // A drawing that loses or hides a key never passes, and its fault is called visible.
   claim has_keys(drawing.snapshot, comparison.model.keys)
     or (result is :failed(fault) and fault.symptom().is_visible)
@@ -25,6 +70,12 @@ pub fn judge(drawing: View, comparison: Comparison) -> Mark {
   claim is_filled(drawing.snapshot, comparison.setup.capacity) or result is :failed(_)
 
   if fault_in(drawing, comparison) is some(fault) { return :failed(fault) }
+  if basis is some(from)
+      and audit.merge_fault(from.before, drawing, from.deleted, comparison.setup.capacity)
+        is some(fault) {
+    return :failed(fault)
+  }
+
   :passed(
     likeness(is_like(drawing, comparison, :original), is_like(drawing, comparison, :replacement))
   )

@@ -1,7 +1,7 @@
 import random
 import ./btree { Capacity, PageId }
 import ./figure { Figure }
-import ./helpers { SmallCapacity, figure_of, random_tree }
+import ./helpers { SmallCapacity, churn_from, figure_of, random_tree }
 import ./mistake { Mistake }
 import ./subject { Setup }
 import ./workload
@@ -14,7 +14,7 @@ fn after(text: Str, mistake: Mistake? = none) -> Comparison {
 }
 
 fn mark_of(drawing: Str, comparison: Comparison) -> Mark {
-  judge(figure_of(drawing).view(), comparison)
+  judge(figure_of(drawing).view(), none, comparison)
 }
 
 fn mark_after_borrow(drawing: Str) -> Mark {
@@ -39,6 +39,109 @@ test "a drawing is judged by the right keys, and compared with the trees before 
     == :passed(if is_whole { :both } else { :original })
   expect mark_of("<[2 3] 4 [4 5 6]>", comparison) == :passed(:neither)
   expect mark_of("<[2 3] 5 [5 6]>", comparison) == :failed(:lost_key(4))
+}
+
+// Each step is an operation, or a drawing of ann's. Returns the mark for her last.
+fn last_mark(steps: [Str]) -> Mark? {
+  var comparison = Comparison(Setup { capacity: 4 }), marker = Marker.new(), mark: Mark? = none
+  for step in steps {
+    if step.starts_with("<") {
+      mark = marker.mark("ann", figure_of(step).view(), comparison)
+      continue
+    }
+
+    for entry in workload.parse(step).entries {
+      marker.prepare_for(entry.operation, comparison)
+      _ = comparison.apply(entry.operation)
+    }
+  }
+
+  mark
+}
+
+// Deleting 1 calls for a merge in `tight`, and for a borrow in `roomy`.
+const tight = "<[1 2] 3 [3 4] 5 [5 6 7]>"
+const roomy = "<[1 2] 3 [3 4 5] 6 [6 7]>"
+const merged = "<[2 3 4] 5 [5 6 7]>"
+
+fn is_needless(steps: [Str]) -> Bool {
+  mark = last_mark(steps.map(step => step) + [merged])
+  expect mark is some(:passed(_) | :failed(:needless_merge))
+  mark == :failed(:needless_merge)
+}
+
+test "the trees serve to judge the merges of the first key deleted, and of no other" {
+  expect is_needless(["tree {roomy}", "delete 1"])
+  expect not is_needless(["tree {tight}", "delete 1"])
+  expect is_needless(["tree {roomy}", "delete 9", "delete 1"])
+  expect not is_needless(["tree {roomy}", "insert 9", "delete 9", "delete 1"])
+}
+
+test "a student's last drawing before a deletion outranks the trees" {
+  expect not is_needless(["tree {roomy}", tight, "delete 1"])
+  expect is_needless(["tree {tight}", roomy, "delete 1"])
+  expect not is_needless(["tree {roomy}", roomy, tight, "delete 1"])
+  expect is_needless(["tree {tight}", "insert 9", "delete 9", roomy, "delete 1"])
+}
+
+test "a drawing from before the previous change of keys doesn't count" {
+  expect not is_needless(["tree {roomy}", roomy, "insert 9", "delete 9", "delete 1"])
+  expect is_needless([
+    "tree <[1 2] 3 [3 4] 6 [6 7]>",
+    "<[1 2 3] 4 [4 6 7]>",
+    "insert 5",
+    "delete 1",
+  ])
+}
+
+test "merges aren't judged after a drawing that failed, even for a needless merge" {
+  expect not is_needless(["tree {roomy}", roomy, "<[1 2] 3 [3 4]>", "delete 1"])
+
+  // In both of these merges, a sibling could have lent.
+  before = "tree <[0 1] 2 [2 3 4] 5 [5 6] 7 [7 8]>"
+  expect last_mark([before, "delete 0", "<[1 2 3 4] 5 [5 6] 7 [7 8]>"]) == :failed(:needless_merge)
+  expect last_mark([
+    before,
+    "delete 0",
+    "<[1 2 3 4] 5 [5 6] 7 [7 8]>",
+    "delete 5",
+    "<[1 2 3 4] 6 [6 7 8]>",
+  ]) == :passed(:neither)
+}
+
+test "merges are judged until the keys next change" {
+  unchanged = ["insert 2", "delete 1", "find 3", "open a\nnext a", merged, "<[]>"]
+  expect is_needless(["tree {roomy}", "delete 1", each(unchanged)])
+  expect is_needless([
+    "tree {tight}",
+    roomy,
+    each(unchanged[2..4]),
+    "insert 2",
+    "delete 9",
+    "delete 1",
+  ])
+  expect not is_needless(["tree <[1 2] 3 [3 4 5] 6 [6 7]>", "delete 1", "delete 2", "insert 2"])
+  expect last_mark(["tree {roomy}", "delete 1", "insert 8", "<[2 3 4] 5 [5 6 7 8]>"])
+    == :passed(:neither)
+}
+
+test "any other fault is worse than a needless merge" {
+  expect last_mark(["tree {roomy}", "delete 1", "<[2 3 4 5 6] 7 [7]>"])
+    == :failed(:overfull_page(1))
+}
+
+test "a student who always draws what one of the deletions does never fails" (
+  capacity: SmallCapacity,
+  seed: u32,
+) {
+  var comparison = Comparison(Setup { capacity }), marker = Marker.new()
+  for operation in churn_from(figure_of(random_tree(seed, capacity, height: seed % 3)), seed, 60) {
+    marker.prepare_for(operation, comparison)
+    _ = comparison.apply(operation)
+    expect marker.mark("ann", comparison.view(:original), comparison) is :passed(:both | :original)
+    expect marker.mark("bob", comparison.view(:replacement), comparison)
+      is :passed(:both | :replacement)
+  }
 }
 
 // The textbook's definition, which shares nothing with the audit. Returns the page's keys and its
@@ -100,6 +203,6 @@ test "a drawing passes just when it's a B+ tree of the right keys" (
     for _ in 0..=rng.below(2) { slip(edit tokens, edit rng) }
     drawing = figure.parse(tokens) else continue
     is_right = contents(drawing, 0, capacity) is some((keys, _)) and keys == comparison.model.keys
-    expect (judge(drawing.view(), comparison) is :passed(_)) == is_right
+    expect (judge(drawing.view(), none, comparison) is :passed(_)) == is_right
   }
 }

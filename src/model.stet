@@ -51,6 +51,12 @@ pub fn Model.new() -> Model {
   Model {}
 }
 
+pub fn Model.has(self, key: Int) -> Bool {
+  claim result == @keys.has(key)
+
+  @keys.get(@slot_for(key)) == key
+}
+
 pub spec fn is_ahead(key: Int, bound: Bound) -> Bool {
   key > bound.key or (bound.is_inclusive and key == bound.key)
 }
@@ -133,7 +139,7 @@ pub fn Model.apply(edit self, operation: Operation) -> Answer {
       @keys.remove(slot)
       :deleted
     }
-    :find(key) => if @keys.get(@slot_for(key)) == key { :found } else { :missing }
+    :find(key) => if @has(key) { :found } else { :missing }
     :open(scan, from) => {
       @scans[scan] = first_bound(from)
       :opened
