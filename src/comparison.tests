@@ -4,7 +4,7 @@ import ./mistake { Mistake }
 fn verdicts(text: Str) -> List<Verdict> {
   parsed = workload.parse(text)
   var comparison = Comparison(Setup { capacity: parsed.capacity })
-  parsed.entries.map(entry => comparison.apply(entry.operation).verdict)
+  parsed.operations().map(operation => comparison.apply(operation).verdict)
 }
 
 fn expect_no_fault(capacity: Capacity, operations: [Operation]) {

@@ -21,8 +21,9 @@ data Outline {
 
 data Row { original: Text, replacement: Text, differs: Bool }
 
-pub fn draw(original: View, replacement: View) -> Text {
-  var cells: List<List<Text>> = [["", Side.original.title, Side.replacement.title]]
+// `title` heads the second tree, which may be a student's in place of the new one.
+pub fn draw(original: View, replacement: View, title: Str = Side.replacement.title) -> Text {
+  var cells: List<List<Text>> = [["", Side.original.title, title]]
   rows = align(page_lines(original), page_lines(replacement))
     + align(scan_lines(original), scan_lines(replacement))
   for run in rows.chunks_by(row => row.differs) {

@@ -7,6 +7,10 @@ const example_report: Str = embed "golden/stale_cursor.txt"
 const borrow_report: Str = embed "golden/borrow.txt"
 const figure_workload: Str = embed "../workloads/figure.txt"
 const figure_report: Str = embed "golden/figure.txt"
+const marks_report: Str = embed "golden/check_marks.txt"
+const merges_report: Str = embed "golden/check_merges.txt"
+const beside_report: Str = embed "golden/check_beside.txt"
+const faults_report: Str = embed "golden/check_faults.txt"
 
 fn with_tool(scene: fn()) {
   scenarios.run(main, autostart: false, files: [("borrow.txt", borrow_workload)], scene)
@@ -117,5 +121,94 @@ test "a tree that has a fault, or comes late, is refused with the reason" with s
       "insert 1\nfind 1\ntree [1 2]\n",
       "line 3: the tree has to come before everything but the capacity, and only once",
     )
+  })
+}
+
+test "each drawing gets a mark, with its worst fault" with scenarios {
+  input = """
+    tree <[5 10] 20 [20 30] 50 [50 60 70 80]>
+    delete 20
+    check ann <[5 10] 20 [30 50] 60 [60 70 80]>
+    check bob <[5 10] 30 [30 50] 55 [60 70 80]>
+    check cy <[5 10 30] 50 [50 60 70 80]>
+    check dee <[5 10] 20 [30 50] 50 [60 70 80]>
+    check eve <[5 10] 20 [30 50] 60 [70 80]>
+    check flo <[5 10] 20 [30] 50 [50 60 70 80]>
+    check cy <[5 10 30] 50 [50 60 70 80]>
+    """
+  with_tool(() => {
+    expect run_command("--draw off", input: input)
+      == CommandResult { exit_code: 1, stdout: marks_report }
+  })
+}
+
+test "a student's merges are judged from their own last drawing" with scenarios {
+  input = """
+    tree <[1 2 3] 4 [4 5] 6 [6 7 8]>
+    delete 5
+    check ann <[1 2] 3 [3 4] 6 [6 7 8]>
+    check bob <[1 2 3] 4 [4 6] 7 [7 8]>
+    delete 1
+    check ann <[2 3 4] 6 [6 7 8]>
+    check bob <[2 3 4] 6 [6 7 8]>
+    check cy <[2 3 4] 6 [6 7 8]>
+    """
+  with_tool(() => {
+    expect run_command("--draw off", input: input)
+      == CommandResult { exit_code: 1, stdout: merges_report }
+  })
+}
+
+test "a drawing that fails is drawn beside the old tree" with scenarios {
+  input = """
+    insert 10 20 30 40 50
+    open ann 40
+    delete 10
+    check ann <[20 30] 30 [40 50]>
+    check bob < [ 20 30 ]40[40 50] >
+    """
+  with_tool(() => {
+    expect run_command("", input: input) == CommandResult { exit_code: 1, stdout: beside_report }
+  })
+}
+
+test "a drawing fails for any broken rule of shape" with scenarios {
+  input = """
+    capacity 2
+    check a []
+    insert 1 2 3
+    check b [1 2 3]
+    check c <<[1] 2 [2 3]>>
+    check d <[1] 2 <[2] 3 [3]>>
+    check e <[1] 2 [2 3] 9 []>
+    check f <[1] 2 [3 2]>
+    check g <[1 2] 3 [3]>
+    """
+  with_tool(() => {
+    expect run_command("--draw off", input: input)
+      == CommandResult { exit_code: 1, stdout: faults_report }
+  })
+}
+
+test "a malformed drawing refuses the workload" with scenarios {
+  with_tool(() => {
+    expect_refused(
+      "tree [1 2 3]\ncheck ann <[1 2] [3]>\n",
+      "line 2: expected one tree, such as [5 10] or <[5 10] 20 [20 30]>",
+    )
+  })
+}
+
+test "--draw chooses which drawings are drawn, and the summary follows one blank line"
+    with scenarios {
+  (when, drawn) = each(("always", 2), ("changes", 1), ("off", 0))
+  with_tool(() => {
+    report = run_command("--draw {when}", input: "check a []\ncheck a [1]").stdout
+    expect report.count("  a's tree\n") == drawn and not report.contains("\n\n\n")
+    expect report.ends_with("\n\n0 operations\n2 drawings\n  1 same\n  1 visible\n")
+
+    passing = run_command("--draw {when}", input: "tree [1]\ncheck a [1]")
+    expect passing.exit_code == 0 and not passing.stdout.contains("\n\n\n")
+    expect passing.stdout.ends_with("\n\n1 operation\n  1 same\n1 drawing\n  1 same\n")
   })
 }

@@ -9,7 +9,7 @@ import ./workload
 fn after(text: Str, mistake: Mistake? = none) -> Comparison {
   parsed = workload.parse(text)
   var comparison = Comparison(Setup { capacity: parsed.capacity, mistake })
-  for entry in parsed.entries { _ = comparison.apply(entry.operation) }
+  for operation in parsed.operations() { _ = comparison.apply(operation) }
   comparison
 }
 
@@ -50,9 +50,9 @@ fn last_mark(steps: [Str]) -> Mark? {
       continue
     }
 
-    for entry in workload.parse(step).entries {
-      marker.prepare_for(entry.operation, comparison)
-      _ = comparison.apply(entry.operation)
+    for operation in workload.parse(step).operations() {
+      marker.prepare_for(operation, comparison)
+      _ = comparison.apply(operation)
     }
   }
 

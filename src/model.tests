@@ -2,7 +2,7 @@ import ./workload
 
 fn answers(text: Str) -> Text {
   var model = Model.new()
-  workload.parse(text).entries.map(entry => "{model.apply(entry.operation)}").join(", ")
+  workload.parse(text).operations().map(operation => "{model.apply(operation)}").join(", ")
 }
 
 test answers {

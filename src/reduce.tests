@@ -21,7 +21,7 @@ fn expect_good(example: Example, setup: Setup, goal: Goal) {
   expect example.operations.size <= 10
   written = workload.parse(workload.write(example.capacity, example.operations))
   small_setup = Setup { ..setup, capacity: written.capacity }
-  replayed = written.entries.map(entry => entry.operation)
+  replayed = written.operations()
   expect first_faults(small_setup, replayed).get(goal) == replayed.size
   for at in 0..replayed.size {
     expect not first_faults(small_setup, replayed[..at] + replayed[at + 1..]).has(goal)
@@ -63,9 +63,7 @@ test "an example is small wherever the fault is, and however far a scan was read
   }
 }
 
-fn operations_in(text: Str) -> List<Operation> {
-  workload.parse(text).entries.map(entry => entry.operation)
-}
+fn operations_in(text: Str) -> List<Operation> { workload.parse(text).operations() }
 
 test "a symptom that's first seen after a rebuild gets an example of its own" {
   setup = Setup { capacity: 3, mistake: :short_copy }

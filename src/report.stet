@@ -1,11 +1,15 @@
-// Replays a workload, and prints each operation with a label for how the trees then differ.
+// Replays a workload, and prints each operation with a label for how the trees then differ, and
+// each student's drawing with its mark.
 import ./comparison { Comparison, Finding, Outcome, Verdict }
 import ./deletion { Action }
 import ./diagram
+import ./fault { Fault }
+import ./marking { Mark, Marker }
 import ./mistake { Mistake }
 import ./reduce { Example, Goal, goal_of, reduce }
 import ./subject { Setup }
-import ./workload { Entry, Workload }
+import ./view { View }
+import ./workload { Operation, Workload, operations_among }
 
 // When to draw the trees.
 pub type Drawing = changes | always | off
@@ -30,53 +34,96 @@ fn label(verdict: Verdict) -> Label {
   }
 }
 
-// Returns whether both trees were free of faults.
+fn fault_label(fault: Fault) -> Label {
+  if fault.symptom().is_visible { :visible } else { :broken_rule }
+}
+
+fn mark_label(mark: Mark) -> Label {
+  claim (result is :same | :structural) == (mark is :passed(_))
+
+  match mark {
+    :passed(:neither) => :structural
+    :passed(_) => :same
+    :failed(fault) => fault_label(fault)
+  }
+}
+
+// Returns whether both trees, and every drawing, were free of faults.
 pub fn write<E>(
   workload: Workload,
   mistake: Mistake?,
   drawing: Drawing,
   print: fn(Str) fails E,
 ) -> Bool {
-  // It passes just when every operation was run, and none was a fault in either tree.
+  // It passes just when every operation was run and every drawing marked, and there was no fault in
+  // either tree or in any drawing.
   claim if succeeds {
-    result == every Comparison.apply(_, _) returned outcome { outcome.verdict is not :faulty(_) }
+    result
+      == ((every Comparison.apply(_, _) returned outcome { outcome.verdict is not :faulty(_) })
+        and every Marker.mark(_, _, _, _) returned mark { mark is :passed(_) })
   }
 
-  claim if succeeds and result { Comparison.apply.calls.size == workload.entries.size }
+  claim if succeeds and result {
+    Comparison.apply.calls.size == workload.entries.count(entry => entry.request is :operation(_))
+      and Marker.mark.calls.size == workload.entries.count(entry => entry.request is :check(_, _))
+  }
 
   setup = Setup { capacity: workload.capacity, mistake }
   print(heading(setup))
 
   var comparison = Comparison(setup), previous = Verdict.same, counts = Map<Label, Int>()
   var first_seen = Map<Goal, Size>()
+  var marker = Marker.new(), marks = Map<Label, Int>(), have_all_passed = true
+  var needs_gap = drawing == :off  // A diagram ends with a blank line of its own.
+  last_operation = workload.entries.find_last_where(entry => entry.request is :operation(_))
   for at, entry in workload.entries {
-    outcome = comparison.apply(entry.operation)
-    print(describe(entry, outcome))
-    is_last = at == workload.entries.size - 1
-    if should_draw(drawing, previous, outcome.verdict, is_last) {
-      print("\n{picture(comparison)}\n")
-    }
+    invariant Comparison.apply.calls.size
+      == workload.entries[..at].count(done => done.request is :operation(_))
+    invariant Marker.mark.calls.size
+      == workload.entries[..at].count(done => done.request is :check(_, _))
 
-    counts.increment(label(outcome.verdict))
-    if outcome.verdict is :faulty(findings) {
-      for finding in findings { _ = first_seen.get_or_insert(goal_of(finding), at) }
-    }
+    match entry.request {
+      :operation(operation) => {
+        marker.prepare_for(operation, comparison)
+        outcome = comparison.apply(operation)
+        print(describe(entry.line_number, operation, outcome))
+        needs_gap = not should_draw(drawing, previous, outcome.verdict, at == last_operation)
+        if not needs_gap { print("\n{picture(comparison)}\n") }
 
-    previous = outcome.verdict
+        counts.increment(label(outcome.verdict))
+        if outcome.verdict is :faulty(findings) {
+          for finding in findings { _ = first_seen.get_or_insert(goal_of(finding), at) }
+        }
+
+        previous = outcome.verdict
+      }
+      :check(student, figure) => {
+        mark = marker.mark(student, figure.view(), comparison)
+        print(describe_mark(entry.line_number, student, mark))
+        needs_gap = not should_draw_check(drawing, mark)
+        if not needs_gap {
+          print("\n{beside_original(comparison, student, figure.view())}\n")
+        }
+
+        marks.increment(mark_label(mark))
+        if mark is :failed(_) { have_all_passed = false }
+      }
+    }
   }
 
-  if drawing == :off { print("") }  // Otherwise a diagram has just ended with a blank line.
-  print(summary(counts))
+  if needs_gap { print("") }
+  print(summary(counts, "operation", "operations"))
+  if not marks.is_empty() { print(summary(marks, "drawing", "drawings")) }
 
   for goal, at in first_seen {
-    example = reduce(setup, workload.entries[..at + 1].map(entry => entry.operation), goal)
+    example = reduce(setup, operations_among(workload.entries[..at + 1]), goal)
     print(
       "\nExample: {goal.symptom.title}, first seen in the {goal.side.title} at line {workload.entries[at].line_number}\n"
     )
     print(lesson(example, mistake))
   }
 
-  first_seen.is_empty()
+  first_seen.is_empty() and have_all_passed
 }
 
 fn heading(setup: Setup) -> Text {
@@ -88,8 +135,8 @@ fn heading(setup: Setup) -> Text {
   text + "\n" + row("line", "operation", "answer", "difference")
 }
 
-fn summary(counts: Map<Label, Int>) -> Text {
-  var text = counts.values().sum().with_noun("operation", "operations")
+fn summary(counts: Map<Label, Int>, singular: Str, plural: Str) -> Text {
+  var text = counts.values().sum().with_noun(singular, plural)
   for kind in Label.all {
     if counts.get(kind) is some(count) { text.add("\n  {count} {kind.text}") }
   }
@@ -131,6 +178,19 @@ fn should_draw(drawing: Drawing, previous: Verdict, verdict: Verdict, is_last: B
   }
 }
 
+fn should_draw_check(drawing: Drawing, mark: Mark) -> Bool {
+  match drawing {
+    :always => true
+    :off => false
+    :changes => mark is :failed(_)
+  }
+}
+
+fn beside_original(comparison: Comparison, student: Str, drawn: View) -> Text {
+  without_scans = View { snapshot: comparison.view(:original).snapshot }
+  indented(diagram.draw(without_scans, drawn, "{student}'s tree"))
+}
+
 fn picture(comparison: Comparison) -> Text {
   indented(diagram.draw(comparison.view(:original), comparison.view(:replacement)))
 }
@@ -141,16 +201,14 @@ fn row(line: Str, operation: Str, answer: Str, difference: Str) -> Text {
   "{line.pad_start(4)}  {operation.pad_end(14)}  {answer.pad_end(13)}  {difference}"
 }
 
-fn describe(entry: Entry, outcome: Outcome) -> Text {
+fn describe(line_number: Int, operation: Operation, outcome: Outcome) -> Text {
   differences: List<Text> = match outcome.verdict {
     :same => [Label.same.text]
     :structural(difference) => ["{Label.structural.text}: {difference.text}"]
     :faulty(findings) => findings.map(finding => describe_finding(finding))
   }
 
-  var lines: List<Text> = [
-    row("{entry.line_number}", "{entry.operation}", "{outcome.answer}", differences[0]),
-  ]
+  var lines: List<Text> = [row("{line_number}", "{operation}", "{outcome.answer}", differences[0])]
   for difference in differences[1..] { lines.push(row("", "", "", difference)) }
   for refill in refills(outcome) { lines.push("        {refill}") }
   if outcome.verdict is :faulty(_) {
@@ -160,8 +218,17 @@ fn describe(entry: Entry, outcome: Outcome) -> Text {
   lines.join("\n")
 }
 
+fn describe_mark(line_number: Int, student: Str, mark: Mark) -> Text {
+  (answer, difference): (Str, Text) = match mark {
+    :passed(likeness) => ("passes", likeness.text)
+    :failed(fault) => ("fails", "{fault_label(fault).text}: {student}'s tree {fault}")
+  }
+
+  row("{line_number}", "check {student}", answer, difference)
+}
+
 fn describe_finding(finding: Finding) -> Text {
-  "{label(:faulty([finding])).text}: the {finding.side.title} {finding.fault}"
+  "{fault_label(finding.fault).text}: the {finding.side.title} {finding.fault}"
 }
 
 fn refills(outcome: Outcome) -> List<Text> {

@@ -1,8 +1,7 @@
 import ./fault { Fault }
 
 test "an example's first diagram shows the trees that its last operation really gets" {
-  operations =
-    workload.parse("insert 1 2 3 4 5 6 7 8 9\ndelete 1 2").entries.map(entry => entry.operation)
+  operations = workload.parse("insert 1 2 3 4 5 6 7 8 9\ndelete 1 2").operations()
   (before, after) = lesson(Example { capacity: 4, operations }, :short_copy).cut_text("After")
   expect not before.contains("*") and after is some(rest) and rest.contains("has lost key 5")
 }

@@ -38,8 +38,16 @@ pub fn Operation.key(self) -> Int? {
   }
 }
 
-pub data Entry { line_number: Int, operation: Operation }
+pub type Request = operation(Operation) | check(student: Text, drawing: Figure)
+
+pub data Entry { line_number: Int, request: Request }
 pub data Workload { capacity: Capacity, entries: List<Entry> }
+
+pub fn Workload.operations(self) -> List<Operation> { operations_among(@entries) }
+
+pub fn operations_among(entries: [Entry]) -> List<Operation> {
+  entries.filter_map(entry => if entry.request is :operation(operation) { operation } else { none })
+}
 
 pub type Problem =
   | unknown_word
@@ -50,13 +58,14 @@ pub type Problem =
   | faulty_tree(Fault)
   | bad_key
   | bad_scan
+  | bad_student
   | extra_words
   | already_open
   | not_open
 
 pub fn Problem.message(self) -> Text {
   match self {
-    :unknown_word => "expected capacity, tree, insert, delete, find, open, next or close"
+    :unknown_word => "expected capacity, tree, insert, delete, find, open, next, close or check"
     :bad_capacity => "expected one capacity, from 2 to 65535"
     :late_capacity => "the capacity has to come first, and only once"
     :bad_tree => "expected one tree, such as [5 10] or <[5 10] 20 [20 30]>"
@@ -64,6 +73,7 @@ pub fn Problem.message(self) -> Text {
     :faulty_tree(fault) => "the tree {fault}"
     :bad_key => "expected a key, which is a whole number that fits in 64 bits"
     :bad_scan => "expected a scan's name: a letter, and then letters, digits or underscores"
+    :bad_student => "expected a student's name: a letter, and then letters, digits or underscores"
     :extra_words => "there are too many words"
     :already_open => "that scan is already open"
     :not_open => "that scan isn't open"
@@ -92,11 +102,13 @@ pub fn parse(text: Str) -> Workload {
           fail Problem.faulty_tree(fault)
         }
 
-        entries.push(Entry { line_number, operation: :tree(given) })
+        entries.push(Entry { line_number, request: :operation(:tree(given)) })
+      } else if tokens[0] == "check" {
+        entries.push(Entry { line_number, request: parse_check(tokens[1..]) })
       } else {
         for operation in parse_operations(verb, words[1..]) {
           if track_scans(edit open_scans, operation) is some(problem) { fail problem }
-          entries.push(Entry { line_number, operation })
+          entries.push(Entry { line_number, request: :operation(operation) })
         }
       }
     } catch problem {
@@ -110,6 +122,12 @@ pub fn parse(text: Str) -> Workload {
 fn parse_capacity(words: [Str]) -> Capacity? {
   [word] = words else return none
   Capacity.of(try word.to_int())
+}
+
+fn parse_check(tokens: [Text]) -> Request {
+  student = tokens.first() else fail Problem.bad_student
+  if not is_name(student) { fail Problem.bad_student }
+  :check(student, figure.parse(tokens[1..]) else fail Problem.bad_tree)
 }
 
 fn parse_operations(verb: Str, words: [Str]) -> List<Operation> {
@@ -134,9 +152,12 @@ fn parse_keys(words: [Str]) -> List<Int> {
 fn parse_scan(words: [Str], max_words: Int) -> Text {
   if words.size > max_words { fail Problem.extra_words }
   name = words.first() else fail Problem.bad_scan
-  is_name = name[0].is_letter() and name.bytes.all(c => c.is_letter() or c.is_digit() or c == '_')
-  if not is_name { fail Problem.bad_scan }
+  if not is_name(name) { fail Problem.bad_scan }
   name
+}
+
+fn is_name(word: Str) -> Bool {
+  word[0].is_letter() and word.bytes.all(c => c.is_letter() or c.is_digit() or c == '_')
 }
 
 // Notes a scan that the operation opens or closes, or else returns why it can't come next.

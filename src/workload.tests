@@ -1,11 +1,18 @@
 import ./helpers { churn }
 
+fn described(entry: Entry) -> Text {
+  match entry.request {
+    :operation(operation) => "{entry.line_number}: {operation}"
+    :check(student, drawing) => "{entry.line_number}: check {student} {drawing}"
+  }
+}
+
 test "every kind of line is read" {
   workload = parse(
     "# A sample\r\ncapacity 3\n\n  insert 5\t-7 # two keys\ndelete 5\nfind 9\nopen a\nopen b_2 4\nnext a\nclose a"
   )
   expect workload.capacity == 3
-  expect workload.entries.map(entry => "{entry.line_number}: {entry.operation}") == [
+  expect workload.entries.map(entry => described(entry)) == [
     "4: insert 5", "4: insert -7", "5: delete 5", "6: find 9", "7: open a", "8: open b_2 4",
     "9: next a", "10: close a",
   ]
@@ -49,6 +56,17 @@ test "a tree comes once, after any capacity and before everything else" {
   expect refusal(each("tree", "tree 1", "tree [1] [2]")) == (1, :bad_tree)
 }
 
+test "a check has a name of its own, and a drawing that may have any fault" {
+  expect parse("open a\ncheck a[2 1]\ncheck\tb_2 <[]> # late").entries[1..]
+      .map(entry => described(entry))
+    == ["2: check a [2 1]", "3: check b_2 <[]>"]
+  expect refusal("check a []\nnext a") == (2, :not_open)
+  expect refusal(each("check", "check [1]", "check 2b [1]", "check é [1]")) == (1, :bad_student)
+  expect refusal(each("check a", "check a b [1]", "check a [1] [2]")) == (1, :bad_tree)
+  expect refusal("check a []\ncapacity 4") == (2, :late_capacity)
+  expect refusal("check a []\ntree []") == (2, :late_tree)
+}
+
 fn tree_refusal(tree: Str) -> Text? { (try refusal("capacity 2\ntree {tree}")).1.message() }
 
 test tree_refusal {
@@ -66,11 +84,11 @@ test tree_refusal {
 
 test "a tree is written so that it reads back the same" {
   text = "capacity 2\ntree <[1] 2 [3 4]>\ninsert 5 6"
-  expect write(2, parse(text).entries.map(entry => entry.operation)) == text
+  expect write(2, parse(text).operations()) == text
 }
 
 test "what's written reads back the same" (capacity: Capacity, seed: u32) {
   operations = churn(seed, 60, key_count: 5)
   parsed = parse(write(capacity, operations))
-  expect parsed.capacity == capacity and parsed.entries.map(entry => entry.operation) == operations
+  expect parsed.capacity == capacity and parsed.operations() == operations
 }
