@@ -2,6 +2,7 @@
 import ./audit { has_keys }
 import ./comparison { Comparison }
 import ./fault { Fault }
+import ./meaning { merged_needlessly }
 import ./shape
 import ./soundness { is_filled }
 import ./subject { Side }
@@ -38,6 +39,18 @@ pub fn Marker.new() -> Marker { Marker {} }
 
 // Call this just before the comparison is given the operation.
 pub fn Marker.prepare_for(edit self, operation: Operation, comparison: Comparison) {
+  // Only a change of keys alters what merges are judged from, and an insertion leaves nothing.
+  claim match operation {
+    :insert(key) if not comparison.model.keys.has(key) => @deletion is none and @drawings.is_empty()
+    :delete(key) if comparison.model.keys.has(key) => @deletion is some(deletion)
+      and deletion.key == key
+      and identical(deletion.drawings, old @drawings)
+      and (deletion.trees is none or not old @has_deleted)
+      and @drawings.is_empty()
+      and @has_deleted
+    else => identical(self, old self)
+  }
+
   if operation is :insert(key) and not comparison.model.has(key) {
     @deletion = none
     @drawings = Map()
@@ -50,6 +63,15 @@ pub fn Marker.prepare_for(edit self, operation: Operation, comparison: Compariso
 }
 
 pub fn Marker.mark(edit self, student: Str, take drawing: View, comparison: Comparison) -> Mark {
+  // The mark depends on no drawing but this one, and the student's own from before the deletion.
+  claim result == judge(old drawing, (old self).basis(student), comparison)
+
+  // Nor can it affect another student's, now or after a later deletion.
+  claim identical(@deletion, old @deletion) and @has_deleted == old @has_deleted
+  claim every other: Text {
+    other == student or @drawings.get(other) == (old @drawings).get(other)
+  }
+
   mark = judge(drawing, @basis(student), comparison)
   @drawings[student] = if mark is :passed(_) { drawing } else { none }
   mark
@@ -68,6 +90,13 @@ fn judge(drawing: View, basis: Basis?, comparison: Comparison) -> Mark {
 
   // Nor does one with a page that's under half full or overfull, or a root with one child.
   claim is_filled(drawing.snapshot, comparison.setup.capacity) or result is :failed(_)
+
+  // Nor does one that has fewer pages than the deletion had to leave.
+  claim if basis is some(from) and result is :passed(_) {
+    not merged_needlessly(
+      from.before.snapshot, drawing.snapshot, from.deleted, comparison.setup.capacity,
+    )
+  }
 
   if fault_in(drawing, comparison) is some(fault) { return :failed(fault) }
   if basis is some(from)

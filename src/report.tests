@@ -1,4 +1,6 @@
-import ./fault { Fault }
+import random
+import ./helpers { churn_from, figure_of, outline_of, random_tree }
+import ./subject { Side }
 
 test "an example's first diagram shows the trees that its last operation really gets" {
   operations = workload.parse("insert 1 2 3 4 5 6 7 8 9\ndelete 1 2").operations()
@@ -27,4 +29,57 @@ test "a verdict is visible if any of its findings is" {
   lost = Finding { side: :replacement, fault: :lost_key(1) }
   expect label(:faulty([underfull])) == :broken_rule
   expect label(:faulty([underfull, lost])) == :visible
+}
+
+fn report_of(lines: [Text], mistake: Mistake?, drawing: Drawing) -> List<Text> {
+  var printed = List<Text>()
+  _ = write(workload.parse(lines.join("\n")), mistake, drawing, text => printed.push(text))
+  printed
+}
+
+// A workload in which three students keep drawing the old tree, the new one or the first one.
+fn with_checks(seed: Int) -> List<Text> {
+  given = figure_of(random_tree(seed, 3, height: 1))
+  var rng = random.new(seed), lines: List<Text> = ["capacity 3"]
+  var comparison = Comparison(Setup { capacity: 3 })
+  draining = given.keys().map(key => Operation.delete(key))
+  for operation in churn_from(given, seed, 15) + [:open("a", 14)] + draining {
+    lines.push(if operation is :tree(_) { "tree {given}" } else { "{operation}" })
+    _ = comparison.apply(operation)
+    for student in ["s0", "ann", "bob"] {
+      outlines = Side.all.map(side => outline_of(comparison.view(side).snapshot))
+      drawn = (outlines.get(rng.below(3)) else "{given}").replace("(", "<").replace(")", ">")
+      if rng.below(2) == 0 { lines.push("check {student} {drawn}") }
+    }
+  }
+
+  lines
+}
+
+// Blanks the lines out, so that the others keep their numbers.
+fn without(lines: [Text], start: Str) -> List<Text> {
+  lines.map(line => if line.starts_with(start) { "" } else { line })
+}
+
+test "checks change no operation's row, diagram or example" {
+  mistake: Mistake? = if each(false, true) { each(Mistake.all) } else { none }
+  drawing = each(Drawing.all)
+  lines = with_checks(seed: 1)
+  rest = report_of(lines, mistake, drawing).filter(text => {
+    not (text.is_empty()
+      or text.contains("  check ")
+      or text.contains("'s tree")
+      or text.contains(" drawings"))
+  })
+
+  expect rest
+    == report_of(without(lines, "check"), mistake, drawing).filter(text => not text.is_empty())
+  expect rest.any(text => text.contains("Example:")) == (mistake is not none)
+}
+
+test "no student's drawing affects another's mark" (seed: u32) {
+  lines = with_checks(seed)
+  alone = without(without(lines, "check bob"), "check s0")
+  expect report_of(lines, none, :off).filter(text => text.contains("check ann"))
+    == report_of(alone, none, :off).filter(text => text.contains("check ann"))
 }
