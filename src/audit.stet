@@ -3,13 +3,15 @@
 import ./btree { Capacity, Page, Snapshot }
 import ./fault { Fault }
 import ./meaning {
-  all_keys, all_leaves, finds, forced_frees, is_chained, is_intact, is_leaf_at, is_scannable,
-  key_at, keys_at, leaf_below, leaf_for, merged_needlessly, merges_below, must_shrink, page_at,
+  all_keys, all_leaves, finds, forced_frees, is_chained, is_intact, is_leaf_at, is_level,
+  is_scannable, key_at, keys_at, leaf_below, leaf_for, merged_needlessly, merges_below, must_shrink,
+  page_at,
 }
 import ./model { Model }
 import ./soundness { is_filled }
 import ./view {
-  Scan, Target, View, Visit, Walk, is_on_route, is_walk_of, leaves_among, reaches_every_leaf,
+  Scan, Target, View, Visit, Walk, depths_among, is_on_route, is_walk_of, leaves_among,
+  reaches_every_leaf,
 }
 
 // Whether someone who only searches and scans would find just what the model has.
@@ -76,7 +78,7 @@ pub fn audit(view: View, model: Model, capacity: Capacity) -> List<Fault> {
 // Returns the worst fault in the pages, and takes no notice of any scans.
 pub fn fault_in_pages(view: View, keys: [Int], capacity: Capacity) -> Fault? {
   claim has_keys(view.snapshot, keys) or (result is some(fault) and fault.symptom().is_visible)
-  claim is_filled(view.snapshot, capacity) or result is not none
+  claim (is_filled(view.snapshot, capacity) and is_level(view.snapshot)) or result is not none
 
   page_fault(view, view.walk(), keys, capacity)
 }
@@ -84,7 +86,7 @@ pub fn fault_in_pages(view: View, keys: [Int], capacity: Capacity) -> Fault? {
 fn page_fault(view: View, walk: Walk, keys: [Int], capacity: Capacity) -> Fault? {
   proved require is_walk_of(view.snapshot, walk)
   claim has_keys(view.snapshot, keys) or (result is some(fault) and fault.symptom().is_visible)
-  claim is_filled(view.snapshot, capacity) or result is not none
+  claim (is_filled(view.snapshot, capacity) and is_level(view.snapshot)) or result is not none
   claim if not walk.dead_ends.is_empty() { result is some(fault) and fault.symptom().is_visible }
   claim if result is some(fault) { fault.symptom() != :misplaced_cursor }
 
@@ -117,6 +119,7 @@ fn lost_scans(view: View, model: Model) -> List<Fault> {
 
 fn leaves_of(view: View, walk: Walk) -> List<Visit> {
   claim result.map(leaf => leaf.id) == leaves_among(view.snapshot, walk.visits)
+  claim result.map(leaf => leaf.depth) == depths_among(view.snapshot, walk.visits)
 
   walk.visits.filter(visit => view.page(visit.id).is_leaf())
 }
@@ -234,7 +237,8 @@ proof fn searches_find_all(tree: Snapshot, leaves: [Visit]) {
 
 fn balance_fault(view: View, walk: Walk, leaves: [Visit], capacity: Capacity) -> Fault? {
   proved require is_walk_of(view.snapshot, walk) and walk.dead_ends.is_empty()
-  claim is_filled(view.snapshot, capacity) or result is not none
+  proved require leaves.map(leaf => leaf.depth) == depths_among(view.snapshot, walk.visits)
+  claim (is_filled(view.snapshot, capacity) and is_level(view.snapshot)) or result is not none
   claim if result is some(fault) { not fault.symptom().is_visible }
 
   for visit in walk.visits {

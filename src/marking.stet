@@ -2,7 +2,7 @@
 import ./audit { has_keys }
 import ./comparison { Comparison }
 import ./fault { Fault }
-import ./meaning { merged_needlessly }
+import ./meaning { is_level, merged_needlessly }
 import ./shape
 import ./soundness { is_filled }
 import ./subject { Side }
@@ -88,8 +88,10 @@ fn judge(drawing: View, basis: Basis?, comparison: Comparison) -> Mark {
   claim has_keys(drawing.snapshot, comparison.model.keys)
     or (result is :failed(fault) and fault.symptom().is_visible)
 
-  // Nor does one with a page that's under half full or overfull, or a root with one child.
-  claim is_filled(drawing.snapshot, comparison.setup.capacity) or result is :failed(_)
+  // Nor does one with a page that's under half full or overfull, a root with one child, or leaves
+  // at different depths.
+  claim (is_filled(drawing.snapshot, comparison.setup.capacity) and is_level(drawing.snapshot))
+    or result is :failed(_)
 
   // Nor does one that has fewer pages than the deletion had to leave.
   claim if basis is some(from) and result is :passed(_) {

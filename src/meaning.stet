@@ -46,6 +46,22 @@ pub spec fn all_leaves(tree: Snapshot) -> [PageId] {
   leaves_below(tree, tree.root, tree.pages.size)
 }
 
+// The depth of each leaf below the page, which is itself at `depth`.
+pub spec fn depths_below(tree: Snapshot, id: PageId, depth: Int, levels: Int) -> [Int] {
+  decreases levels
+
+  page = page_at(tree, id) else return []
+  if levels <= 0 { return [] }
+  if page.children.size == 0 { return [depth] }
+  page.children.flat_map(child => depths_below(tree, child, depth + 1, levels - 1))
+}
+
+// Whether all the leaves are at one depth.
+pub spec fn is_level(tree: Snapshot) -> Bool {
+  depths = depths_below(tree, tree.root, 0, tree.pages.size)
+  every depth in depths { depth == depths[0] }
+}
+
 pub spec fn all_keys(tree: Snapshot) -> [Int] { all_leaves(tree).flat_map(id => keys_at(tree, id)) }
 
 // Whether each leaf links to the one on its right, and the last to nothing.

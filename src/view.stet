@@ -2,8 +2,8 @@
 // sound.
 import ./btree { Page, PageId, Place, Snapshot }
 import ./meaning {
-  all_leaves, is_intact, is_intact_below, is_leaf_at, leaf_below, leaf_for, leaves_below, page_at,
-  slot_for,
+  all_leaves, depths_below, is_intact, is_intact_below, is_leaf_at, leaf_below, leaf_for,
+  leaves_below, page_at, slot_for,
 }
 
 pub data Scan { name: Text, place: Place? }
@@ -54,6 +54,10 @@ pub spec fn leaves_among(tree: Snapshot, visits: [Visit]) -> [PageId] {
   visits.filter(visit => is_leaf_at(tree, visit.id)).map(visit => visit.id)
 }
 
+pub spec fn depths_among(tree: Snapshot, visits: [Visit]) -> [Int] {
+  visits.filter(visit => is_leaf_at(tree, visit.id)).map(visit => visit.depth)
+}
+
 // Whether each visit is to a page that's in use, and `is_reached` marks only those pages.
 spec fn is_record_of(tree: Snapshot, walk: Walk) -> Bool {
   walk.is_reached.size == tree.pages.size
@@ -88,7 +92,9 @@ pub spec fn is_walk_of(tree: Snapshot, walk: Walk) -> Bool {
   is_record_of(tree, walk)
     and has_true_ranges(tree, walk)
     and if walk.dead_ends.is_empty() {
-      is_intact(tree) and leaves_among(tree, walk.visits) == all_leaves(tree)
+      is_intact(tree)
+        and leaves_among(tree, walk.visits) == all_leaves(tree)
+        and depths_among(tree, walk.visits) == depths_below(tree, tree.root, 0, tree.pages.size)
     }
 }
 
@@ -149,6 +155,12 @@ fn View.walk_below(self, edit walk: Walk, visit: Visit) {
         == leaves_among(@snapshot, old walk.visits) + leaves_below(@snapshot, visit.id, levels)
   }
 
+  claim if walk.dead_ends.is_empty() {
+    depths_among(@snapshot, walk.visits)
+      == depths_among(@snapshot, old walk.visits)
+        + depths_below(@snapshot, visit.id, visit.depth, levels)
+  }
+
   // No mark is lost, and a page that's marked here gets its children marked too.
   claim page_at(@snapshot, visit.id) is none or walk.is_reached[visit.id]
   claim every id, was_reached in old walk.is_reached {
@@ -170,6 +182,7 @@ fn View.walk_below(self, edit walk: Walk, visit: Visit) {
   page = @page(visit.id)
   if not page.is_leaf() and not page.keys.is_sorted() { walk.disordered.push(visit.id) }
   spec so_far = leaves_among(@snapshot, walk.visits)
+  spec depths_so_far = depths_among(@snapshot, walk.visits)
   for slot in 0..page.children.size {
     invariant if walk.dead_ends.is_empty() {
       old walk.dead_ends.is_empty()
@@ -177,6 +190,13 @@ fn View.walk_below(self, edit walk: Walk, visit: Visit) {
         and leaves_among(@snapshot, walk.visits)
           == so_far
             + page.children[..slot].flat_map(child => leaves_below(@snapshot, child, levels - 1))
+    }
+
+    invariant if walk.dead_ends.is_empty() {
+      depths_among(@snapshot, walk.visits)
+        == depths_so_far + page.children[..slot].flat_map(
+          child => depths_below(@snapshot, child, visit.depth + 1, levels - 1)
+        )
     }
 
     invariant walk.is_reached.size == @snapshot.pages.size
