@@ -8,10 +8,10 @@ import ./meaning {
   page_at,
 }
 import ./model { Model }
-import ./soundness { is_filled }
+import ./soundness { Span, is_filled, is_ordered, is_sound }
 import ./view {
-  Scan, Target, View, Visit, Walk, depths_among, is_on_route, is_walk_of, leaves_among,
-  reaches_every_leaf,
+  Scan, Target, View, Visit, Walk, depths_among, is_on_route, is_smooth, is_walk_of, is_whole_walk,
+  leaves_are_chained, leaves_among, reaches_every_leaf,
 }
 
 // Whether someone who only searches and scans would find just what the model has.
@@ -80,6 +80,9 @@ pub fn fault_in_pages(view: View, keys: [Int], capacity: Capacity) -> Fault? {
   claim has_keys(view.snapshot, keys) or (result is some(fault) and fault.symptom().is_visible)
   claim (is_filled(view.snapshot, capacity) and is_level(view.snapshot)) or result is not none
 
+  // A sound tree that has the right keys is never blamed.
+  claim if is_sound(view.snapshot, capacity) and all_keys(view.snapshot) == keys { result is none }
+
   page_fault(view, view.walk(), keys, capacity)
 }
 
@@ -89,8 +92,22 @@ fn page_fault(view: View, walk: Walk, keys: [Int], capacity: Capacity) -> Fault?
   claim (is_filled(view.snapshot, capacity) and is_level(view.snapshot)) or result is not none
   claim if not walk.dead_ends.is_empty() { result is some(fault) and fault.symptom().is_visible }
   claim if result is some(fault) { fault.symptom() != :misplaced_cursor }
+  claim every spans: List<Span> {
+    if is_whole_walk(view.snapshot, spans, walk)
+        and is_filled(view.snapshot, capacity)
+        and all_keys(view.snapshot) == keys {
+      result is none
+    }
+  }
 
   leaves = leaves_of(view, walk)
+  prove every spans: List<Span> {
+    if is_ordered(view.snapshot, spans) { is_chained(view.snapshot) }
+  } by {
+    leaves_are_chained(view.snapshot, spans)
+  }
+
+  proof only_a_root_is_empty(view.snapshot, capacity)
   visible = key_fault(keys_in(view, leaves), keys)
     else link_fault(view, walk, leaves)
     else search_fault(view, walk, leaves)
@@ -120,6 +137,7 @@ fn lost_scans(view: View, model: Model) -> List<Fault> {
 fn leaves_of(view: View, walk: Walk) -> List<Visit> {
   claim result.map(leaf => leaf.id) == leaves_among(view.snapshot, walk.visits)
   claim result.map(leaf => leaf.depth) == depths_among(view.snapshot, walk.visits)
+  claim every leaf in result { walk.visits.has(leaf) and is_leaf_at(view.snapshot, leaf.id) }
 
   walk.visits.filter(visit => view.page(visit.id).is_leaf())
 }
@@ -175,6 +193,12 @@ fn link_fault(view: View, walk: Walk, leaves: [Visit]) -> Fault? {
     }
   }
 
+  claim if walk.dead_ends.is_empty()
+      and leaves.map(leaf => leaf.id) == all_leaves(view.snapshot)
+      and is_chained(view.snapshot) {
+    result is none
+  }
+
   if walk.dead_ends.first() is some(page) { return :dead_end(page) }
   for at, leaf in leaves {
     next = view.page(leaf.id).next
@@ -190,6 +214,12 @@ fn search_fault(view: View, walk: Walk, leaves: [Visit]) -> Fault? {
   claim if result is none {
     walk.disordered.is_empty() and every leaf in leaves {
       every key in keys_at(view.snapshot, leaf.id) { leaf.is_searched_for(key) }
+    }
+  }
+
+  claim every spans: List<Span> {
+    if is_smooth(view.snapshot, spans, walk) and every leaf in leaves { walk.visits.has(leaf) } {
+      result is none
     }
   }
 
@@ -211,11 +241,23 @@ fn scan_fault(view: View, leaves: [Visit]) -> Fault? {
     every at in 1..leaves.size { keys_at(view.snapshot, leaves[at].id).size > 0 }
   }
 
+  claim if every at in 1..leaves.size { keys_at(view.snapshot, leaves[at].id).size > 0 } {
+    result is none
+  }
+
   for at, leaf in leaves {
     if at > 0 and view.page(leaf.id).keys.is_empty() { return :empty_leaf(leaf.id) }
   }
 
   none
+}
+
+proof fn only_a_root_is_empty(tree: Snapshot, capacity: Capacity) {
+  claim if is_filled(tree, capacity) and all_leaves(tree).size > 1 {
+    every id in 0..tree.pages.size {
+      if is_leaf_at(tree, id) { keys_at(tree, id).size > 0 }
+    }
+  }
 }
 
 proof fn searches_find_all(tree: Snapshot, leaves: [Visit]) {
@@ -240,6 +282,13 @@ fn balance_fault(view: View, walk: Walk, leaves: [Visit], capacity: Capacity) ->
   proved require leaves.map(leaf => leaf.depth) == depths_among(view.snapshot, walk.visits)
   claim (is_filled(view.snapshot, capacity) and is_level(view.snapshot)) or result is not none
   claim if result is some(fault) { not fault.symptom().is_visible }
+  claim every spans: List<Span> {
+    if is_whole_walk(view.snapshot, spans, walk)
+        and is_filled(view.snapshot, capacity)
+        and every leaf in leaves { walk.visits.has(leaf) and is_leaf_at(view.snapshot, leaf.id) } {
+      result is none
+    }
+  }
 
   for visit in walk.visits {
     page = view.page(visit.id)

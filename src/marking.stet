@@ -2,9 +2,9 @@
 import ./audit { has_keys }
 import ./comparison { Comparison }
 import ./fault { Fault }
-import ./meaning { is_level, merged_needlessly }
+import ./meaning { all_keys, is_level, leaf_for, merged_needlessly }
 import ./shape
-import ./soundness { is_filled }
+import ./soundness { is_filled, is_sound }
 import ./subject { Side }
 import ./view { View }
 import ./workload { Operation }
@@ -83,6 +83,12 @@ fn Marker.basis(self, student: Str) -> Basis? {
   Basis { before: try before, deleted: deletion.key }
 }
 
+spec fn merges_as_it_must(drawing: View, basis: Basis?, capacity: Int) -> Bool {
+  from = basis else return true
+  leaf_for(from.before.snapshot, from.deleted) is not none
+    and not merged_needlessly(from.before.snapshot, drawing.snapshot, from.deleted, capacity)
+}
+
 fn judge(drawing: View, basis: Basis?, comparison: Comparison) -> Mark {
   // A drawing that loses or hides a key never passes, and its fault is called visible.
   claim has_keys(drawing.snapshot, comparison.model.keys)
@@ -98,6 +104,13 @@ fn judge(drawing: View, basis: Basis?, comparison: Comparison) -> Mark {
     not merged_needlessly(
       from.before.snapshot, drawing.snapshot, from.deleted, comparison.setup.capacity,
     )
+  }
+
+  // A right one never fails.
+  claim if is_sound(drawing.snapshot, comparison.setup.capacity)
+      and all_keys(drawing.snapshot) == comparison.model.keys
+      and merges_as_it_must(drawing, basis, comparison.setup.capacity) {
+    result is :passed(_)
   }
 
   if fault_in(drawing, comparison) is some(fault) { return :failed(fault) }

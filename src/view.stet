@@ -1,10 +1,13 @@
 // A copy of a tree's pages and scans, to judge or draw. Nothing here assumes that the tree is
 // sound.
+part proofs/walk
+
 import ./btree { Page, PageId, Place, Snapshot }
 import ./meaning {
-  all_leaves, depths_below, is_intact, is_intact_below, is_leaf_at, leaf_below, leaf_for,
-  leaves_below, page_at, slot_for,
+  all_leaves, depths_below, is_chained, is_intact, is_intact_below, is_leaf_at, leaf_below,
+  leaf_for, leaves_below, page_at, slot_for,
 }
+import ./soundness { Span, beyond, is_ordered, lowest }
 
 pub data Scan { name: Text, place: Place? }
 pub data View { snapshot: Snapshot, scans: List<Scan> = [] }
@@ -133,6 +136,11 @@ pub fn View.walk(self) -> Walk {
   claim is_walk_of(@snapshot, result)
   claim reaches_every_leaf(@snapshot, result)
 
+  // In a tree that's in order, it finds nothing wrong, and misses no page.
+  claim every spans: List<Span> {
+    if is_ordered(@snapshot, spans) { is_whole_walk(@snapshot, spans, result) }
+  }
+
   var walk = Walk { is_reached: List.filled(@snapshot.pages.size, false) }
   @walk_below(edit walk, Visit { id: @snapshot.root, depth: 0, low: none, high: none })
   proof leaves_are_marked(@snapshot, walk.is_reached, @snapshot.root, @snapshot.pages.size)
@@ -168,6 +176,14 @@ fn View.walk_below(self, edit walk: Walk, visit: Visit) {
       walk.is_reached[id]
     } else {
       not walk.is_reached[id] or has_marked_children(@snapshot, walk.is_reached, id)
+    }
+  }
+
+  claim every spans: List<Span> {
+    if is_next_visit(@snapshot, spans, old walk, visit) {
+      is_smooth(@snapshot, spans, walk) and every id, is_reached in walk.is_reached {
+        is_reached == ((old walk).is_reached[id] or is_below(@snapshot, spans, id, visit.id))
+      }
     }
   }
 
@@ -209,6 +225,25 @@ fn View.walk_below(self, edit walk: Walk, visit: Visit) {
         walk.is_reached[id]
       } else {
         not walk.is_reached[id] or has_marked_children(@snapshot, walk.is_reached, id)
+      }
+    }
+
+    invariant every spans: List<Span> {
+      if is_next_visit(@snapshot, spans, old walk, visit) {
+        span = spans[visit.id]
+        is_smooth(@snapshot, spans, walk) and every id, is_reached in walk.is_reached {
+          is_reached
+            == ((old walk).is_reached[id]
+              or id == visit.id
+              or starts_within(
+                @snapshot,
+                spans,
+                id,
+                span.height - 1,
+                span.low,
+                share_start(page, span, slot),
+              ))
+        }
       }
     }
 

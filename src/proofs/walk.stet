@@ -1,0 +1,123 @@
+// What a walk finds in a tree that's in order. It's why a sound tree is never blamed.
+part of view
+
+// Whether the visit has the range and the depth of its page's span.
+pub spec fn is_in_span(tree: Snapshot, spans: [Span], visit: Visit) -> Bool {
+  page_at(tree, visit.id) is not none
+    and spans.get(visit.id) is some(span)
+    and spans.get(tree.root) is some(top)
+    and (if visit.low is some(low) { span.low == low } else { span.low == lowest })
+    and (if visit.high is some(high) { span.high == high } else { span.high == beyond })
+    and visit.depth + span.height == top.height
+}
+
+// Whether the tree is in order, and the walk has found nothing wrong with it so far.
+pub spec fn is_smooth(tree: Snapshot, spans: [Span], walk: Walk) -> Bool {
+  is_ordered(tree, spans)
+    and walk.dead_ends.is_empty()
+    and walk.disordered.is_empty()
+    and every visit in walk.visits { is_in_span(tree, spans, visit) }
+}
+
+pub spec fn is_whole_walk(tree: Snapshot, spans: [Span], walk: Walk) -> Bool {
+  is_smooth(tree, spans, walk)
+    and every id, is_reached in walk.is_reached { is_reached or page_at(tree, id) is none }
+}
+
+// Whether the page is in use, at most `height` above the leaves, and starts in that range of keys.
+spec fn starts_within(
+  tree: Snapshot,
+  spans: [Span],
+  id: Int,
+  height: Int,
+  low: i128,
+  high: i128,
+) -> Bool {
+  page_at(tree, id) is not none
+    and spans.get(id) is some(span)
+    and span.height <= height
+    and low <= span.low < high
+}
+
+spec fn is_below(tree: Snapshot, spans: [Span], id: Int, top: PageId) -> Bool {
+  spans.get(top) is some(span) and starts_within(tree, spans, id, span.height, span.low, span.high)
+}
+
+spec fn is_next_visit(tree: Snapshot, spans: [Span], walk: Walk, visit: Visit) -> Bool {
+  is_smooth(tree, spans, walk)
+    and is_in_span(tree, spans, visit)
+    and every id, is_reached in walk.is_reached {
+      not (is_reached and is_below(tree, spans, id, visit.id))
+    }
+}
+
+// Where the share of the branch's child at `slot` starts, or else where the branch's span ends.
+spec fn share_start(branch: Page, span: Span, slot: Int) -> i128 {
+  if slot == 0 {
+    span.low
+  } else if branch.keys.get(slot - 1) is some(key) {
+    key
+  } else {
+    span.high
+  }
+}
+
+// Whether the leaves' spans follow one another, from `low` to `high`.
+spec fn is_tiling(tree: Snapshot, spans: [Span], leaves: [PageId], low: i128, high: i128) -> Bool {
+  leaves.size > 0
+    and (every leaf in leaves {
+      page_at(tree, leaf) is not none and leaf < spans.size and spans[leaf].height == 0
+    })
+    and spans[leaves[0]].low == low
+    and spans[leaves[leaves.size - 1]].high == high
+    and every at in 1..leaves.size { spans[leaves[at - 1]].high == spans[leaves[at]].low }
+}
+
+spec fn is_tiled(tree: Snapshot, spans: [Span], id: PageId, levels: Int) -> Bool {
+  spans.get(id) is some(span)
+    and is_tiling(tree, spans, leaves_below(tree, id, levels), span.low, span.high)
+}
+
+proof fn leaves_tile(tree: Snapshot, spans: [Span], id: PageId, levels: Int) {
+  require is_ordered(tree, spans) and page_at(tree, id) is not none and spans[id].height < levels
+  claim is_tiled(tree, spans, id, levels)
+  decreases levels
+
+  if page_at(tree, id) is some(page) and page.children.size > 0 {
+    prove every child in page.children { is_tiled(tree, spans, child, levels - 1) } by {
+      leaves_tile(tree, spans, child, levels - 1)
+    }
+
+    children_tile(tree, spans, id, page, page.children.size, levels)
+  }
+}
+
+proof fn children_tile(
+  tree: Snapshot,
+  spans: [Span],
+  id: PageId,
+  page: Page,
+  count: Int,
+  levels: Int,
+) {
+  require is_ordered(tree, spans) and page_at(tree, id) == page and spans[id].height < levels
+  require 0 < count <= page.children.size
+  require every child in page.children { is_tiled(tree, spans, child, levels - 1) }
+  claim is_tiling(
+    tree,
+    spans,
+    page.children[..count].flat_map(child => leaves_below(tree, child, levels - 1)),
+    spans[id].low,
+    share_start(page, spans[id], count),
+  )
+  decreases count
+
+  if count > 1 { children_tile(tree, spans, id, page, count - 1, levels) }
+}
+
+pub proof fn leaves_are_chained(tree: Snapshot, spans: [Span]) {
+  require is_ordered(tree, spans)
+  claim is_chained(tree)
+
+  leaves_tile(tree, spans, tree.root, tree.pages.size)
+}
