@@ -1,5 +1,5 @@
 // Cuts a workload that shows a fault down to one that fits on a blackboard.
-import ./btree { Capacity, Page }
+import ./btree { Capacity, Page, PageId }
 import ./comparison { Comparison, Finding }
 import ./fault { Symptom }
 import ./figure { Figure }
@@ -7,6 +7,7 @@ import ./mistake { Mistake }
 import ./model { Model }
 import ./subject { Setup, Side }
 import ./trim { Focus, entry_count, fewest_entries, path_to, scaled_count, trimmed }
+import ./view { View }
 import ./workload { Operation, track_scans }
 
 // An example is easier to follow with small pages, so these are tried first, in this order.
@@ -265,25 +266,41 @@ fn Search.skip_to_last(edit self) {
   )
 }
 
-// Tries each subtree around the last key, from its leaf upward, in pages of a classroom's size. The
-// root gets the fewest children first, since it may take a merge of its last two to show a fault.
+// Tries the lowest trees first, each made from a few of the levels on the way to the last key.
 fn Search.scale_down(edit self) {
-  Example { capacity, operations } = copy @best
-  :tree(given) = operations[0] else return
+  :tree(given) = @best.operations[0] else return
   view = given.view()
-  focus = focus_of(operations)
-  for top in path_to(view, focus.key).reversed() {
-    for small in capacities_to_try(capacity) {
-      for width in [2, 3, small + 1] {
-        candidate = trimmed(view, top, focus, page => {
-          count = scaled_count(page, capacity, small)
-          if page.id == top { min(count, width) } else { count }
-        })
-
-        if @try_example(small, [Operation.tree(candidate)] + operations[1..]) { return }
-      }
+  upward = path_to(view, 0, focus_of(@best.operations).key).reversed()
+  for height in 0..upward.size {
+    for level in height..upward.size {
+      if @try_scaled(view, upward[level], height, has_lost_levels: level > height) { return }
     }
   }
+}
+
+// The root gets the fewest children first, since it may take a merge of its last two to show a
+// fault. A leaf that stands for a subtree has no key to spare, so a deletion climbs past it.
+fn Search.try_scaled(
+  edit self,
+  view: View,
+  top: PageId,
+  height: Int,
+  has_lost_levels: Bool,
+) -> Bool {
+  Example { capacity, operations } = copy @best
+  for small in capacities_to_try(capacity) {
+    for width in [2, 3, small + 1] {
+      candidate = trimmed(view, top, focus_of(operations), page => {
+        if page.is_leaf() and has_lost_levels { return fewest_entries(page, small) }
+        count = scaled_count(page, capacity, small)
+        if page.id == top { min(count, width) } else { count }
+      }, height)
+
+      if @try_example(small, [Operation.tree(candidate)] + operations[1..]) { return true }
+    }
+  }
+
+  false
 }
 
 // Leaves each page as few entries to spare as it can. Trimming a page renumbers only those after

@@ -117,6 +117,24 @@ test "an example begins with a tree, and a small one, only if none is short enou
   }
 }
 
+// A tree in which no page has anything to spare, if it holds 2 keys. It has 2^height keys.
+fn bare_tree(first: Int, height: Int) -> Text {
+  if height == 0 { return "[{first}]" }
+  middle = first + (1 << (height - 1))
+  "<{bare_tree(first, height - 1)} {middle} {bare_tree(middle, height - 1)}>"
+}
+
+test "an example's tree is small even if its fault is far above the leaves" {
+  // The merges climb to the root's first child, which borrows from the second.
+  lender = "<{bare_tree(64, 5)} 96 {bare_tree(96, 5)} 128 {bare_tree(128, 5)}>"
+  operations = operations_in("capacity 2\ntree <{bare_tree(0, 6)} 64 {lender}>\ndelete 9")
+  setup = Setup { capacity: 2, mistake: :stale_separator }
+  goal = Goal { side: :replacement, symptom: :hidden_key }
+  example = reduce(setup, operations, goal, short: 0)
+  expect_good(example, setup, goal)
+  expect example.operations[0] is :tree(given) and given.keys().size == 5
+}
+
 test "a tree that has too few keys to split a page still gets an example without it" {
   setup = Setup { capacity: 2, mistake: :short_copy }
   goal = Goal { side: :replacement, symptom: each(:lost_key, :misplaced_cursor) }

@@ -27,9 +27,9 @@ pub fn scaled_count(page: Page, from: Capacity, to: Capacity) -> Int {
   min(fewest_entries(page, to) + spare, most_entries(page, to))
 }
 
-// The pages that a search for the key passes through, from the root down.
-pub fn path_to(view: View, key: Int) -> List<PageId> {
-  var path: List<PageId> = [view.snapshot.root]
+// The pages that a search for the key passes through, from `top` down.
+pub fn path_to(view: View, top: PageId, key: Int) -> List<PageId> {
+  var path: List<PageId> = [top]
   loop {
     page = view.page(path[path.size - 1])
     if page.is_leaf() { return path }
@@ -38,21 +38,31 @@ pub fn path_to(view: View, key: Int) -> List<PageId> {
 }
 
 // Copies the page `top` and those below it, with at most `limit` entries in each. The tree has to
-// be sound, and the copy is too if those limits suit its capacity.
-pub fn trimmed(view: View, top: PageId, focus: Focus, limit: fn(Page) -> Int) -> Figure {
+// be sound, and the copy is too if those limits suit its capacity. Below `height` levels of
+// branches, each subtree is replaced by its nearest leaf.
+pub fn trimmed(
+  view: View,
+  top: PageId,
+  focus: Focus,
+  limit: fn(Page) -> Int,
+  height: Int = Int.max_value(),
+) -> Figure {
   var pages = List<Page>()
-  add_subtree(edit pages, view, view.page(top), focus, limit)
+  add_subtree(edit pages, view, top, focus, limit, height)
   Figure(pages)
 }
 
 fn add_subtree(
   edit pages: List<Page>,
   view: View,
-  page: Page,
+  top: PageId,
   focus: Focus,
   limit: fn(Page) -> Int,
+  height: Int,
 ) {
   id: PageId = pages.size
+  path = path_to(view, top, focus.key)
+  page = view.page(if height > 0 { top } else { path[path.size - 1] })
   slots = kept_slots(page, focus, limit(page))
   if page.is_leaf() {
     pages.push(Page { id, keys: slots.map(slot => page.keys[slot]) })
@@ -63,7 +73,7 @@ fn add_subtree(
   for slot in slots {
     child: PageId = pages.size
     pages[id].children.push(child)
-    add_subtree(edit pages, view, view.page(page.children[slot]), focus, limit)
+    add_subtree(edit pages, view, page.children[slot], focus, limit, height - 1)
   }
 }
 

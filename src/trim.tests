@@ -19,12 +19,13 @@ test "a subtree that's scaled to smaller pages is sound, and still has the key" 
   given = figure_of(random_tree(seed, large, height: 2))
   keys = given.keys()
   key = keys[seed % keys.size]
-  for top in path_to(given.view(), key) {
+  for top in path_to(given.view(), 0, key) {
     small = trimmed(
       given.view(),
       top,
       Focus { key, others: [] },
       page => scaled_count(page, large, capacity),
+      height: seed % 3,
     )
     expect small.fault(capacity) is none and small.keys().has(key)
   }
