@@ -39,3 +39,43 @@ code=0
 "$PROGRAM" far --mistake stale-cursor --draw off > out || code=$?
 test $code = 1
 grep -qx '    insert 1 2 3 4 5' out
+
+# Prints a tree of 3^$1 leaves with nothing to spare, which hold the keys from 0 up.
+tree() {
+  awk -v height="$1" '
+    function page(level,  slot) {
+      if (level == 0) { printf "[%d %d]", key, key + 1; key += 2; return }
+      printf "<"
+      for (slot = 0; slot < 3; slot++) { if (slot > 0) printf " %d ", key; page(level - 1) }
+      printf ">"
+    }
+    BEGIN { page(height); print "" }'
+}
+
+# A given tree of 118,098 keys is marked, and its faults come down to a few insertions.
+tree 10 > given
+{
+  printf 'tree '; cat given
+  printf 'check ann '; cat given
+  printf 'open a 60003\ndelete 60000\ncheck bob '; cat given
+} > exercise
+code=0
+"$PROGRAM" exercise --mistake short-copy --draw off > out || code=$?
+test $code = 1
+grep -q 'check ann  *passes  *same as both trees$' out
+grep -q "bob's tree has key 60000 where it shouldn't" out
+test "$(grep -c '^Example:' out)" = 2
+test "$(grep -c '^    insert ' out)" = 2
+test "$(wc -c < out)" -lt 5000
+
+# A drawing that's nested absurdly deep just fails.
+awk 'BEGIN {
+  printf "check ann "
+  for (i = 0; i < 20000; i++) printf "<"
+  printf "[]"
+  for (i = 0; i < 20000; i++) printf ">"
+}' > deep
+code=0
+"$PROGRAM" deep --draw off > out || code=$?
+test $code = 1
+grep -q "ann's tree leaves p1 less than half full" out
