@@ -44,7 +44,8 @@ Rules 1 to 4 are for runs without `--mistake`. All of them hold for a run that s
   symptom, but may have smaller pages, renumbered keys, deletions that the workload didn't have, and
   a scan that's opened at a key which the workload reached by reading.
 - Examples stay short however large a given tree is, and contain no checks. One begins with a `tree`
-  line only if none of 10 operations or fewer was found without it.
+  line only if none of 10 operations or fewer was found without it. If inserting the keys near the
+  fault doesn't show it, a few other keys and a scan `a` are tried.
 - Two pages match in a diagram if they have the same keys, cursors and height, and their links are
   right, or wrong in the same way.
 - A diagram folds a long run of lines that match in both trees, and never a line that differs.
@@ -63,3 +64,5 @@ Rules 1 to 4 are for runs without `--mistake`. All of them hold for a run that s
 - A crash in the C ends the report with a panic. It gets no label, summary or example.
 - Only LF and CR LF end a line. So a file with just CRs is one line, and if it begins with a comment,
   it passes as an empty workload.
+- A tree whose brackets are nested some hundreds of thousands deep runs out of stack, which is a
+  panic. No tree without a fault is deeper than 64.

@@ -3,10 +3,12 @@
 `twotrees` replaces the deletion in a course's C B+ tree, and shows what that changes. It runs a
 workload on two copies of the tree. The old one deletes in C. The new one borrows and merges in
 Stet, through the C module's page calls. After each operation it labels how they differ and, where
-it's worth seeing, draws their pages. It cuts each kind of fault down to a classroom example.
+it's worth seeing, draws their pages. It cuts each kind of fault down to a classroom example. It can
+also start from a textbook's figure, and mark students' drawings of what comes next.
 
     stet release -o out/twotrees
     out/twotrees workloads/borrow.txt
+    out/twotrees workloads/figure.txt
     out/twotrees workloads/term.txt --mistake stale-cursor
     echo 'insert 1 2 3 4 5' | out/twotrees --draw always
 
@@ -16,11 +18,18 @@ Building needs a C compiler. Keep the folder twotrees.foreign beside the program
 | Line | What it does |
 |-|-|
 | `capacity 4` | Sets the most keys in a page, from 2 to 65535. It comes first, and is 4 if it's left out. |
+| `tree <[5 10] 20 [20 30]>` | Starts both trees with just these pages. It may come once, after any capacity and before everything else, and counts as an operation. |
 | `insert 10 20`, `delete 10`, `find 20` | One operation for each key. Keys are whole numbers of 64 bits. |
 | `open a`, `open a 15` | Opens the scan `a`, at the start or at the first key from 15 on. |
 | `next a`, `close a` | Reads the scan's next key, or closes it. |
+| `check ann <[5 10] 20 [20 30]>` | Marks ann's drawing against the keys that should be there now. Names are spelled like scans' names, and are independent of them. |
 
 `#` begins a comment.
+
+In a tree, `[5 10]` is a leaf, and `<…>` is a branch: its children, with separators between them.
+Spaces beside brackets are optional. Pages are numbered from p0 in the order of their opening
+brackets, and leaves link from left to right. A `tree` with any fault refuses the workload, with its
+line and the reason. So does any malformed line, including a drawing that can't be read.
 
 ## The report
        5  delete 30       deleted        structural: the leaves divide the keys differently
@@ -45,8 +54,9 @@ fault and at the end. `--draw always` and `--draw off` change that.
 | visible | A key is lost, extra or out of a search's reach, a link is broken, an empty leaf would stop a scan, a cursor is misplaced or an answer is wrong. |
 
 The last two are faults. Each tree is judged against a sorted list, so the report says which one is
-wrong. The exit code is 1 if there's a fault, 2 for a bad workload or option, and 0 if the run
-finds no fault. A crash in the C, or output that can't be written, gives 101, and a closed pipe 141.
+wrong. The exit code is 1 if there's a fault in a tree or a drawing, 2 for a bad workload or option,
+and 0 if the run finds no fault.
+A crash in the C, or output that can't be written, gives 101, and a closed pipe 141.
 
 Both deletions are meant to be right, but they choose differently. The old one borrows a single key
 and prefers its left sibling. The new one evens out with its fuller sibling, and merges to the right.
@@ -61,10 +71,31 @@ To see faults, plant one in the new deletion with `--mistake`:
 | `no-refill` | A page that's short of keys is left that way. |
 
 The report then ends with a short workload for each kind of fault, and the pages before and after
-its last operation. To run one, save it and pass the same `--mistake`.
+its last operation. To run one, save it and pass the same `--mistake`. It begins with a `tree` line, cut
+down to the pages that the fault needs, only if no short example was found without one.
 
 Every page is checked after every operation, so the time grows with both. With pages of 4 keys,
-inserting and deleting 1,000 keys takes half a second, and 5,000 keys about 15 seconds.
+inserting and deleting 1,000 keys takes half a second, and 5,000 keys about 15 seconds. A given
+tree is one operation, so a few steps on one of 200,000 keys take a few seconds.
+
+## Marking drawings
+       2  delete 20       deleted        same
+       3  check ann       passes         same as both trees
+       4  check bob       passes         structural: unlike either tree
+       5  check eve       fails          visible: eve's tree has lost key 60
+
+A drawing with a fault fails, and its row gives the worst one. Any other passes, and is compared with
+the trees as the last operation left them, before any rebuild. One that fails is drawn beside the old
+tree. `--draw always` draws every one, and `--draw off` none. A check isn't an operation: the summary
+counts drawings separately, and they cause no rebuild and no example.
+
+If the latest change of keys was a deletion, a needless merge is a fault too, the least of them. It's
+judged from that student's last drawing between the deletion and the change before it. If there's
+none, and this is the first key deleted, the trees just before it serve.
+
+**Merges aren't judged if there's still nothing to judge from, or if that drawing failed.** So to
+have them all judged, ask for a drawing after each key. A needless merge is found by counting pages,
+so it goes unnoticed in a drawing that also splits another page.
 
 ## What's proved, and what isn't
 Each proof is about the calls that return. None rules out a panic.
@@ -81,6 +112,7 @@ That assumes that the C reports its pages and cursors truly. It stops at the pla
 cover writing the steps to the C tree, or a `--mistake`.
 
 **Proved of the sorted list** that both trees are judged against:
+- A given tree sets just the keys in its leaves.
 - An insertion adds just its key, a deletion removes just its key, and each answer says whether the
   key was there.
 - A scan returns the smallest key that's ahead of it, and then has only larger keys ahead. No
@@ -98,21 +130,33 @@ cover writing the steps to the C tree, or a `--mistake`.
 - A cursor is never blamed if it's on the key that's due, in a leaf that's under the root, or at the
   end when no key is due. That holds however damaged the rest of the tree is.
 
-A fault is never labeled "same" or "structural", and a run passes just when every operation was run
-and none was a fault in either tree. That right pages are never blamed is only tested, and so is
-printing the labels.
+A fault is never labeled "same" or "structural", and a run passes just when every operation was run,
+every drawing was marked, and there was no fault in either tree or in any drawing.
 
-**Also proved:** an operation on the old tree makes no page call that writes, and one on the new
-tree never calls the C deletion.
+**Proved of a drawing's mark,** once its line has been read into pages:
+- It never passes unless its leaves hold exactly the right keys, in order and at one depth, a search
+  finds each key, no page is under half full or overfull, and the root hasn't just one child. Where
+  merges are judged, it never passes if it has freed more pages than the deletion had to.
+- A sound drawing of the right keys, with no such merge, always passes.
+- Marking it leaves every other student's drawings, and what anyone's merges are judged from, as
+  they were. It only reads the two trees, which the compiler enforces.
+
+**Also proved:** an operation on the old tree makes no page call that writes, unless it's a `tree`
+line, which loads just the given pages. One on the new tree never calls the C deletion.
 
 **Checked after every operation, in both trees,** whatever the C does: all that the judging covers,
 and that no page leaks and the leaves are at one depth.
 
 **Only tested:**
-- All of the C and its glue, including that it builds sound trees, that its copies of pages and
-  cursors are true, and that a plan's steps change it as the proof says.
+- All of the C and its glue, including that it builds sound trees, that it loads a given one,
+  that its copies of pages and cursors are true, and that a plan's steps change it as the proof says.
+- That an operation whose pages and answers are right is never blamed for them.
 - Rebuilding the trees after a fault, and telling "same" from "structural".
-- The checks for a leaked page and for leaves at different depths.
+- The two trees' checks for a leaked page and for leaves at different depths.
+- Refusing a faulty `tree` line, which uses the check that's proved for drawings.
+- Which drawing or tree a student's merges are judged from, which fault is the worst, and which tree
+  a drawing is the same as.
+- That checks leave every operation's row, diagram and example as they were.
 - Reading a workload, the report, the diagrams, and turning a pass or a failure into an exit code.
 - That each example is short, shows its fault as it's printed, and needs every one of its operations.
 
@@ -120,6 +164,7 @@ and that no page leaks and the leaves are at one depth.
 - course/ is the C module. btree.h is its interface, and src/btree.stet and src/btree.c connect it.
 - src/deletion.stet and src/rebalance.stet are the new deletion, and src/mistake.stet spoils it.
 - src/comparison.stet runs both trees, and src/audit.stet judges them against src/model.stet.
-- src/report.stet, src/diagram.stet and src/reduce.stet make the report.
+- src/workload.stet and src/figure.stet read a workload and its trees. src/marking.stet marks drawings.
+- src/report.stet, src/diagram.stet, src/reduce.stet and src/trim.stet make the report.
 - src/meaning.stet, src/soundness.stet and src/deletion_rules.stet define what the claims say, and
-  src/proofs/ has the deletion's proof.
+  src/proofs/ has the proofs of the deletion, and of why a sound drawing passes.
