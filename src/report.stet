@@ -35,6 +35,8 @@ fn label(verdict: Verdict) -> Label {
 }
 
 fn fault_label(fault: Fault) -> Label {
+  claim result == label(:faulty([Finding { side: :original, fault }]))
+
   if fault.symptom().is_visible { :visible } else { :broken_rule }
 }
 
