@@ -1,9 +1,7 @@
 # Notes
 
 ## Open questions about the spec
-- **Can a drawing be the same as a tree that has a broken link?** A drawing's leaves link left to
-  right, so here it can't: a tree with any fault in its pages is unlike every drawing that passes. A
-  misplaced cursor doesn't count, since a drawing has no scans.
+None.
 
 ## Rules that must always hold
 1. Both trees hold exactly the same keys after every operation.
@@ -12,12 +10,13 @@
 4. An open scan never skips or repeats a surviving key.
 5. A lost key or a misplaced cursor is never passed off as a harmless difference in shape.
 6. A classroom example, run as it's printed, shows the fault that it's an example of.
-7. Once it has its first pages, the old tree is changed by the C code alone. The new tree never uses
-   the C deletion.
+7. Once it has its first pages, or has been given them again by `restore`, the old tree is changed by
+   the C code alone. The new tree never uses the C deletion.
 8. A drawing that loses or hides a key, or breaks a rule of shape, never passes, and a right one
    never fails.
 9. Checks change nothing else. Every operation's row, diagram and example is as it would be without
    them, apart from line numbers, and no student's drawing affects another's mark.
+10. Straight after `restore`, both trees have exactly the figure's pages, whatever came before it.
 
 Rules 1 to 4 are for runs without `--mistake`. All of them hold for a run that starts from a given tree.
 
@@ -31,6 +30,8 @@ Rules 1 to 4 are for runs without `--mistake`. All of them hold for a run that s
   impossible when neither has more than the minimum.
 - A scan sees a key that's inserted ahead of it, even once it has reached the end. It never goes back
   for a key that's behind it, even one that was deleted and inserted again.
+- A scan keeps how far it has come through a `restore`. It sees the restored keys that are ahead of
+  it, and doesn't go back for those behind it.
 - Page numbers are no part of a tree's shape. A separator may be a key that has been deleted.
 - A workload is refused before any of it runs if a line is wrong, or uses a scan that isn't open.
 - A cursor is misplaced as soon as it's on the wrong record, whether or not the scan is read again.
@@ -46,6 +47,8 @@ Rules 1 to 4 are for runs without `--mistake`. All of them hold for a run that s
 - Examples stay short however large a given tree is, and contain no checks. One begins with a `tree`
   line only if none of 10 operations or fewer was found without it. If inserting the keys near the
   fault doesn't show it, a few other keys and a scan `a` are tried.
+- An example is made from the part that its fault is in, with the scans that were open as that part
+  began. It keeps a `restore` only if the fault doesn't show that way, and then has a `tree` line too.
 - Two pages match in a diagram if they have the same keys, cursors and height, and their links are
   right, or wrong in the same way.
 - A diagram folds a long run of lines that match in both trees, and never a line that differs.
@@ -53,10 +56,14 @@ Rules 1 to 4 are for runs without `--mistake`. All of them hold for a run that s
 - A check counts as something that `capacity` and `tree` have to come before.
 - A drawing's worst fault is the one that would be named for a tree with those pages. A needless
   merge is named only if there's no other.
+- A drawing is never the same as a tree that has a broken link, or any other fault in its pages. A
+  misplaced cursor doesn't count, since a drawing has no scans.
 - Inserting a key that's there, or deleting one that isn't, is no change of keys. So it doesn't alter
   what a drawing's merges are judged from, and isn't the first key deleted.
 - A student may be checked many times. Each drawing gets its own mark, and the last before a deletion
   is the one that counts for the merges after it.
+- No drawing or deletion from before a `restore` counts for the merges after it, even if the `restore`
+  changed no key.
 
 ## Limits
 - A workload may be any size, but every page is checked after every operation, so twice the keys take
