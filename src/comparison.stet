@@ -59,7 +59,7 @@ pub fn Comparison.apply(edit self, operation: Operation) -> Outcome {
   }
 
   claim result.verdict.is_visible()
-    or every Subject.apply(_, _) returned response { response.answer == result.answer }
+    or every Subject.apply(_, _, _) returned response { response.answer == result.answer }
 
   // A page that's less than half full or overfull is always a fault. So is a root with one child,
   // and a needless merge.
@@ -139,12 +139,12 @@ fn Watched.apply(
   capacity: Capacity,
 ) -> (List<Action>, List<Finding>) {
   // The view that's judged is taken afresh, once the tree has been given the operation.
-  claim any Subject.apply(_, applied) returned _ { applied == operation }
-  claim after Subject.apply(_, _) returned _ { Subject.view called }
+  claim any Subject.apply(_, applied, _) returned _ { applied == operation }
+  claim after Subject.apply(_, _, _) returned _ { Subject.view called }
   claim last Subject.view returned latest and identical(latest, @view)
 
   claim audit.agrees(@view, model) or result.1.any(finding => finding.fault.symptom().is_visible)
-  claim (every Subject.apply(_, _) returned response { response.answer == expected })
+  claim (every Subject.apply(_, _, _) returned response { response.answer == expected })
     or result.1.any(finding => finding.fault.symptom().is_visible)
   claim is_filled(@view.snapshot, capacity) or not result.1.is_empty()
   claim if operation is :delete(key) and result.1.is_empty() {
@@ -157,7 +157,7 @@ fn Watched.apply(
 
   claim @subject.side == old @subject.side
 
-  response = @subject.apply(operation)
+  response = @subject.apply(operation, model)
   before = replace(edit @view, @subject.view())
   var faults = audit.audit(@view, model, capacity)
   if response.answer != expected { faults.push(:wrong_answer(response.answer, expected)) }

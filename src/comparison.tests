@@ -1,4 +1,6 @@
-import ./helpers { SmallCapacity, churn, churn_from, figure_of, outline_of, random_tree }
+import ./helpers {
+  SmallCapacity, churn, churn_from, churn_in_parts, figure_of, outline_of, random_tree,
+}
 import ./mistake { Mistake }
 
 fn verdicts(text: Str) -> List<Verdict> {
@@ -40,6 +42,54 @@ test "both trees keep every rule from a given tree on" (capacity: SmallCapacity,
   expect_no_fault(capacity, churn_from(given, seed, 120))
 }
 
+test "after a restore, the trees go on just as they did from the figure, whatever came before" (
+  capacity: SmallCapacity,
+  mistake: Mistake?,
+  seed: u32,
+) {
+  given = figure_of(random_tree(seed, capacity, height: seed % 3))
+  setup = Setup { capacity, mistake }
+  var comparison = Comparison(setup), fresh = Comparison(setup)
+  for operation in churn_from(given, seed, seed % 40) { _ = comparison.apply(operation) }
+  expect comparison.apply(:restore) == Outcome { answer: :restored, actions: [], verdict: :same }
+  for side in Side.all {
+    expect comparison.view(side).snapshot == given.view().snapshot
+  }
+
+  // These split pages, and so show how new ones are numbered.
+  _ = fresh.apply(:tree(given))
+  for key in 1..=8 {
+    expect comparison.apply(:insert(-key)) == fresh.apply(:insert(-key))
+    for side in Side.all {
+      expect comparison.view(side).snapshot == fresh.view(side).snapshot
+    }
+  }
+}
+
+test "both trees keep every rule, with scans open, from part to part" (
+  capacity: SmallCapacity,
+  seed: u32,
+) {
+  given = figure_of(random_tree(seed, capacity, height: seed % 3))
+  expect_no_fault(capacity, churn_in_parts(given, seed, 80))
+}
+
+test "a restore straight after a fault brings back the figure, and not the rebuilt trees" {
+  given = figure_of("<[1 2] 3 [3 4] 5 [5 6]>")
+  var comparison = Comparison(Setup { capacity: 4, mistake: :stale_link })
+  _ = comparison.apply(:tree(given))
+  for _ in 0..2 {
+    expect comparison.apply(:delete(1)).verdict is :faulty(_)
+    expect comparison.apply(:restore).verdict == :same
+    for side in Side.all { expect comparison.view(side) == given.view() }
+  }
+}
+
+test "a scan that has returned the largest key doesn't return it again after a restore" {
+  text = "tree [1 {Int.max_value()}]\nopen a 2\nnext a\nrestore\nnext a"
+  expect verdicts(text).all(verdict => verdict == :same)
+}
+
 test "the trees are called the same just when they'd be written out the same" {
   capacity: Capacity = each(2, 3, 4, 5)
   var comparison = Comparison(Setup { capacity })
@@ -52,15 +102,15 @@ test "the trees are called the same just when they'd be written out the same" {
 }
 
 // Asks the C itself, so that this doesn't depend on what the audit takes a search or a scan to do.
-fn expect_usable(edit subject: Subject, keys: [Int]) {
-  _ = subject.apply(:open("probe", none))
-  for key in keys {
-    expect subject.apply(:next("probe")).answer == :key(key)
-    expect subject.apply(:find(key)).answer == :found
+fn expect_usable(edit subject: Subject, model: Model) {
+  _ = subject.apply(:open("probe", none), model)
+  for key in model.keys {
+    expect subject.apply(:next("probe"), model).answer == :key(key)
+    expect subject.apply(:find(key), model).answer == :found
   }
 
-  expect subject.apply(:next("probe")).answer == :end
-  _ = subject.apply(:close("probe"))
+  expect subject.apply(:next("probe"), model).answer == :end
+  _ = subject.apply(:close("probe"), model)
 }
 
 test "unless a difference is visible, a search and a new scan both get every key" {
@@ -68,7 +118,7 @@ test "unless a difference is visible, a search and a new scan both get every key
   var comparison = Comparison(setup)
   for operation in churn(setup.capacity, 250, key_count: 20) {
     if not comparison.apply(operation).verdict.is_visible() {
-      expect_usable(edit comparison.replacement.subject, comparison.model.keys)
+      expect_usable(edit comparison.replacement.subject, comparison.model)
     }
   }
 }
@@ -82,7 +132,7 @@ test "the smallest and largest keys are like any others" {
 
 test "a fault in the old tree is blamed on it, and both trees are then rebuilt" {
   var comparison = Comparison(Setup { capacity: 4 })
-  _ = comparison.original.subject.apply(:insert(7))
+  _ = comparison.original.subject.apply(:insert(7), comparison.model)
   expect comparison.apply(:find(7)).verdict == :faulty([
     Finding { side: :original, fault: :stray_key(7) },
     Finding { side: :original, fault: :wrong_answer(:found, :missing) },
@@ -93,8 +143,8 @@ test "a fault in the old tree is blamed on it, and both trees are then rebuilt" 
 test "the same fault in both trees isn't taken for agreement" {
   var comparison = Comparison(Setup { capacity: 4 })
   _ = comparison.apply(:insert(7))
-  _ = comparison.original.subject.apply(:delete(7))
-  _ = comparison.replacement.subject.apply(:delete(7))
+  _ = comparison.original.subject.apply(:delete(7), comparison.model)
+  _ = comparison.replacement.subject.apply(:delete(7), comparison.model)
   expect comparison.apply(:insert(8)).verdict == :faulty([
     Finding { side: :original, fault: :lost_key(7) },
     Finding { side: :replacement, fault: :lost_key(7) },
@@ -111,7 +161,7 @@ test "every open scan is judged and rebuilt, however many there are" {
   }
 
   edit watched = if side == :original { comparison.original } else { comparison.replacement }
-  _ = watched.subject.apply(:next(scan))
+  _ = watched.subject.apply(:next(scan), comparison.model)
   expect comparison.apply(:find(1)).verdict
     == :faulty([Finding { side, fault: :misplaced_cursor(scan, :key(2), :key(1)) }])
   expect comparison.apply(:find(1)).verdict == :same

@@ -112,3 +112,10 @@ pub fn churn_from(given: Figure, seed: Int, size: Int) -> List<Operation> {
   key_count = (given.keys().last() else 0) + 2
   [Operation.tree(given)] + churn(seed, size, key_count, grows_first: false)
 }
+
+// The same, with a `restore` now and then. Scans stay open across them.
+pub fn churn_in_parts(given: Figure, seed: Int, size: Int) -> List<Operation> {
+  var rng = random.new(seed), operations = churn_from(given, seed, size)
+  for _ in 0..size / 10 { operations.insert(1 + rng.below(operations.size), :restore) }
+  operations
+}

@@ -11,6 +11,8 @@ const marks_report: Str = embed "golden/check_marks.txt"
 const merges_report: Str = embed "golden/check_merges.txt"
 const beside_report: Str = embed "golden/check_beside.txt"
 const faults_report: Str = embed "golden/check_faults.txt"
+const restore_report: Str = embed "golden/restore.txt"
+const restore_always_report: Str = embed "golden/restore_always.txt"
 
 fn with_tool(scene: fn()) {
   scenarios.run(main, autostart: false, files: [("borrow.txt", borrow_workload)], scene)
@@ -210,5 +212,44 @@ test "--draw chooses which drawings are drawn, and the summary follows one blank
     passing = run_command("--draw {when}", input: "tree [1]\ncheck a [1]")
     expect passing.exit_code == 0 and not passing.stdout.contains("\n\n\n")
     expect passing.stdout.ends_with("\n\n1 operation\n  1 same\n1 drawing\n  1 same\n")
+  })
+}
+
+test "a restore is an operation, which puts the figure back" with scenarios {
+  input = """
+    tree <[5 10] 20 [20 30] 40 [40 50 60 70]>
+    delete 20
+    find 20
+    restore
+    find 20
+    insert 25
+    restore
+    find 25
+    delete 5
+    """
+  with_tool(() => {
+    expect run_command("--draw off", input: input) == CommandResult { stdout: restore_report }
+    expect run_command("--draw always", input: "tree [1 2 3 4]\ninsert 5\nrestore\n")
+      == CommandResult { stdout: restore_always_report }
+  })
+}
+
+test "a restore with no tree before it, or more words after it, is refused" with scenarios {
+  with_tool(() => {
+    expect_refused(
+      "insert 1 2 3\nrestore\n",
+      "line 2: there's no tree to restore, since no tree line comes before this",
+    )
+    expect_refused("tree [1 2]\ndelete 1\nrestore 1\n", "line 3: there are too many words")
+  })
+}
+
+test "a fault in an earlier part is still counted, and gets its example and exit code"
+    with scenarios {
+  with_tool(() => {
+    input = "tree <[1 2] 3 [3 4]>\ndelete 1\nrestore\ninsert 5"
+    result = run_command("--mistake short-copy", input: input)
+    expect result.exit_code == 1 and result.stdout.contains("4 operations\n  3 same\n  1 visible\n")
+    expect result.stdout.contains("Example: a lost key, first seen in the new tree at line 2\n")
   })
 }

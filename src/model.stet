@@ -1,10 +1,12 @@
 // What an index should hold and answer, worked out on a sorted list with no pages. Both trees are
 // judged against this, so a report can say which of them is wrong.
 import ./btree { Bound }
+import ./figure { Figure }
 import ./workload { Operation }
 
 pub type Answer =
   | set
+  | restored
   | inserted
   | already_there
   | deleted
@@ -19,6 +21,7 @@ pub Answer is Shown {
   fn text(self) -> Text {
     match self {
       :set => "set"
+      :restored => "restored"
       :inserted => "inserted"
       :already_there => "already there"
       :deleted => "deleted"
@@ -40,13 +43,18 @@ pub fn first_bound(from: Int?) -> Bound {
   Bound { key: from else Int.min_value(), is_inclusive: true }
 }
 
-pub type Model { pub readonly keys: List<Int> = [], pub readonly scans: Map<Text, Bound> = Map() }
+// `given` is the figure from the `tree` line, which `restore` goes back to.
+pub type Model {
+  pub readonly keys: List<Int> = [],
+  pub readonly scans: Map<Text, Bound> = Map(),
+  pub readonly given: Figure? = none,
+}
   claim every i in 0..@keys.size {
     every j in i + 1..@keys.size { @keys[i] < @keys[j] }
   }
 
 pub fn Model.new() -> Model {
-  claim result.keys.is_empty() and result.scans.is_empty()
+  claim result.keys.is_empty() and result.scans.is_empty() and result.given is none
 
   Model {}
 }
@@ -91,19 +99,25 @@ spec fn is_next(answer: Answer, keys: [Int], before: Bound, after: Bound) -> Boo
 }
 
 pub fn Model.apply(edit self, operation: Operation) -> Answer {
-  // A tree sets the keys, an insertion adds its key and a deletion removes its key. No other key
-  // comes or goes.
+  // A tree sets the keys, and a restore sets them again. An insertion adds its key and a deletion
+  // removes its key. No other key comes or goes.
   claim every key: Int {
     @keys.has(key)
       == if operation is :tree(given) {
         given.holds(key)
+      } else if operation is :restore {
+        @given is some(given) and given.holds(key)
       } else {
         operation == :insert(key) or ((old @keys).has(key) and operation != :delete(key))
       }
   }
 
+  // Nothing that comes after the tree changes what a restore goes back to.
+  claim if operation is :tree(given) { @given == given } else { @given == old @given }
+
   claim match operation {
     :tree(_) => result == :set
+    :restore => result == :restored
     :insert(key) => result == if (old @keys).has(key) { :already_there } else { :inserted }
     :delete(key) => result == if (old @keys).has(key) { :deleted } else { :missing }
     :find(key) => result == if @keys.has(key) { :found } else { :missing }
@@ -125,7 +139,12 @@ pub fn Model.apply(edit self, operation: Operation) -> Answer {
   match operation {
     :tree(given) => {
       @keys = given.keys()
+      @given = given
       :set
+    }
+    :restore => {
+      @keys = @figure().keys()
+      :restored
     }
     :insert(key) => {
       slot = @slot_for(key)
@@ -155,6 +174,10 @@ pub fn Model.apply(edit self, operation: Operation) -> Answer {
       :closed
     }
   }
+}
+
+pub fn Model.figure(self) -> read Figure {
+  @given else panic("a workload only restores after its tree")
 }
 
 fn Model.slot_for(self, key: Int) -> Size { @keys.partition_point(other => other < key) }

@@ -91,7 +91,11 @@ fn Search.shrink(edit self) {
 // out.
 fn Search.try_example(edit self, capacity: Capacity, operations: [Operation]) -> Bool {
   // Such an example would be refused when it's run.
-  if operations.first() is some(:tree(given)) and given.fault(capacity) is not none { return false }
+  if operations.first() is some(:tree(given)) {
+    if given.fault(capacity) is not none { return false }
+  } else if operations.has(:restore) {
+    return false
+  }
 
   var comparison = Comparison(Setup { capacity, mistake: @mistake })
   var done = List<Operation>(), open_scans = Set<Text>()
@@ -160,7 +164,7 @@ fn late_openings(operations: [Operation]) -> List<Operation> {
 fn focused(operations: [Operation], window: [Int]) -> List<Operation> {
   nearby = operations.filter(operation => match operation {
     :insert(key) | :delete(key) | :find(key) => window[0] <= key <= window[window.size - 1]
-    :tree(_) | :open(_, _) | :next(_) | :close(_) => true
+    :tree(_) | :restore | :open(_, _) | :next(_) | :close(_) => true
   })
 
   nearby + window.map(key => Operation.delete(key))
@@ -203,7 +207,8 @@ fn Search.drop_pair(edit self) {
 
 // Looks for an example that inserts its keys, and keeps it if it has at most `short` operations.
 fn Search.try_without_tree(edit self, given: Figure, short: Int) -> Bool {
-  inserted = given.keys().map(key => Operation.insert(key)) + @best.operations[1..]
+  inserted = given.keys().map(key => Operation.insert(key))
+    + @best.operations[1..].filter(operation => operation != :restore)
   var nearby = copy self, drill = copy self
   if not inserted.is_empty()
       and nearby.zoom_in(inserted, max_width_for_tree)
@@ -364,7 +369,7 @@ fn renumbered(operations: [Operation]) -> List<Operation> {
     :delete(key) => :delete(rank(keys, key))
     :find(key) => :find(rank(keys, key))
     :open(scan, from) => :open(scan, from.map(key => rank(keys, key)))
-    :next(_) | :close(_) => operation
+    :restore | :next(_) | :close(_) => operation
   })
 }
 

@@ -29,11 +29,12 @@ pub data Response { answer: Answer, actions: List<Action> = [] }
 pub fn Subject.new(side: Side, setup: Setup, model: Model) -> Subject {
   var subject = Subject { side, setup, tree: Tree.create(setup.capacity) }
   subject.tree.insert_all(model.keys)
-  for scan, bound in model.scans { subject.open(scan, bound) }
+  subject.open_scans(model)
   subject
 }
 
-pub fn Subject.apply(edit self, operation: Operation) -> Response {
+// Only a restore reads the model, for the figure and for how far each scan has come.
+pub fn Subject.apply(edit self, operation: Operation, model: Model) -> Response {
   // The old tree is left to the C code.
   claim if old @side == :original {
     Tree.write_page never called
@@ -42,8 +43,11 @@ pub fn Subject.apply(edit self, operation: Operation) -> Response {
       and Tree.move_cursor never called
   }
 
-  // Only a `tree` operation replaces a whole tree, and it does so with the pages that it was given.
-  claim before Tree.load(_, pages) { operation is :tree(given) and pages == given.pages }
+  // Only a `tree` or a `restore` replaces a whole tree, and it does so with the figure's pages.
+  claim before Tree.load(_, pages) {
+    (operation is :tree(given) and pages == given.pages)
+      or (operation is :restore and model.given is some(given) and pages == given.pages)
+  }
 
   // The new tree never falls back on the C deletion.
   claim if old @side == :replacement { Tree.delete never called }
@@ -52,6 +56,11 @@ pub fn Subject.apply(edit self, operation: Operation) -> Response {
     :tree(given) => {
       @tree = Tree.load(@setup.capacity, given.pages)
       :set
+    }
+    :restore => {
+      @tree = Tree.load(@setup.capacity, model.figure().pages)
+      @open_scans(model)
+      :restored
     }
     :delete(key) => return @delete(key)
     :insert(key) => if @tree.insert(key) { :inserted } else { :already_there }
@@ -84,6 +93,11 @@ fn Subject.delete(edit self, key: Int) -> Response {
       }
     }
   }
+}
+
+// Gives a new tree a cursor for each of the model's scans.
+fn Subject.open_scans(edit self, model: Model) {
+  for scan, bound in model.scans { @open(scan, bound) }
 }
 
 fn Subject.open(edit self, scan: Str, bound: Bound) { @cursors[scan] = @tree.open_cursor(bound) }

@@ -5,9 +5,10 @@ import ./figure { Figure }
 
 const default_capacity = 4
 
-// A `tree` is only ever the first operation, and has no fault.
+// A `tree` is only ever the first operation, and has no fault. A `restore` only comes after one.
 pub type Operation =
   | tree(Figure)
+  | restore
   | insert(key: Int)
   | delete(key: Int)
   | find(key: Int)
@@ -19,6 +20,7 @@ pub Operation is Shown {
   fn text(self) -> Text {
     match self {
       :tree(_) => "tree"
+      :restore => "restore"
       :insert(key) => "insert {key}"
       :delete(key) => "delete {key}"
       :find(key) => "find {key}"
@@ -34,7 +36,7 @@ pub fn Operation.key(self) -> Int? {
   match self {
     :insert(key) | :delete(key) | :find(key) => key
     :open(_, from) => from
-    :tree(_) | :next(_) | :close(_) => none
+    :tree(_) | :restore | :next(_) | :close(_) => none
   }
 }
 
@@ -56,6 +58,7 @@ pub type Problem =
   | bad_tree
   | late_tree
   | faulty_tree(Fault)
+  | no_tree
   | bad_key
   | bad_scan
   | bad_student
@@ -65,12 +68,14 @@ pub type Problem =
 
 pub fn Problem.message(self) -> Text {
   match self {
-    :unknown_word => "expected capacity, tree, insert, delete, find, open, next, close or check"
+    :unknown_word =>
+      "expected capacity, tree, restore, insert, delete, find, open, next, close or check"
     :bad_capacity => "expected one capacity, from 2 to 65535"
     :late_capacity => "the capacity has to come first, and only once"
     :bad_tree => "expected one tree, such as [5 10] or <[5 10] 20 [20 30]>"
     :late_tree => "the tree has to come before everything but the capacity, and only once"
     :faulty_tree(fault) => "the tree {fault}"
+    :no_tree => "there's no tree to restore, since no tree line comes before this"
     :bad_key => "expected a key, which is a whole number that fits in 64 bits"
     :bad_scan => "expected a scan's name: a letter, and then letters, digits or underscores"
     :bad_student => "expected a student's name: a letter, and then letters, digits or underscores"
@@ -103,6 +108,10 @@ pub fn parse(text: Str) -> Workload {
         }
 
         entries.push(Entry { line_number, request: :operation(:tree(given)) })
+      } else if verb == "restore" {
+        if words.size > 1 { fail Problem.extra_words }
+        if entries.first()?.request is not some(:operation(:tree(_))) { fail Problem.no_tree }
+        entries.push(Entry { line_number, request: :operation(:restore) })
       } else if tokens[0] == "check" {
         entries.push(Entry { line_number, request: parse_check(tokens[1..]) })
       } else {
@@ -163,7 +172,7 @@ fn is_name(word: Str) -> Bool {
 // Notes a scan that the operation opens or closes, or else returns why it can't come next.
 pub fn track_scans(edit open_scans: Set<Text>, operation: Operation) -> Problem? {
   match operation {
-    :tree(_) | :insert(_) | :delete(_) | :find(_) => {}
+    :tree(_) | :restore | :insert(_) | :delete(_) | :find(_) => {}
     :open(scan, _) => if not open_scans.add(scan) { return :already_open }
     :next(scan) => if not open_scans.has(scan) { return :not_open }
     :close(scan) => if not open_scans.swap_remove(scan) { return :not_open }

@@ -56,6 +56,16 @@ test "a tree comes once, after any capacity and before everything else" {
   expect refusal(each("tree", "tree 1", "tree [1] [2]")) == (1, :bad_tree)
 }
 
+test "a restore comes anywhere after the tree, alone on its line, and leaves scans open" {
+  expect parse("tree []\nrestore\nopen a\ncheck a []\n\trestore# again\nnext a").operations()[1..]
+    == [:restore, :open("a", none), :restore, :next("a")]
+  expect refusal("restore\ntree []") == (1, :no_tree)
+  expect refusal(each("capacity 4", "insert 1", "check a []") + "\nrestore") == (2, :no_tree)
+  expect refusal("tree []\nrestore " + each("1", "restore", "[1]")) == (2, :extra_words)
+  expect refusal("tree []\nrestore\ntree []") == (3, :late_tree)
+  expect refusal("tree []\nopen a\nrestore\nopen a") == (4, :already_open)
+}
+
 test "a check has a name of its own, and a drawing that may have any fault" {
   expect parse("open a\ncheck a[2 1]\ncheck\tb_2 <[]> # late").entries[1..]
       .map(entry => described(entry))
@@ -83,7 +93,7 @@ test tree_refusal {
 }
 
 test "a tree is written so that it reads back the same" {
-  text = "capacity 2\ntree <[1] 2 [3 4]>\ninsert 5 6"
+  text = "capacity 2\ntree <[1] 2 [3 4]>\ninsert 5 6\nrestore\ninsert 7"
   expect write(2, parse(text).operations()) == text
 }
 
