@@ -13,6 +13,8 @@ const beside_report: Str = embed "golden/check_beside.txt"
 const faults_report: Str = embed "golden/check_faults.txt"
 const restore_report: Str = embed "golden/restore.txt"
 const restore_always_report: Str = embed "golden/restore_always.txt"
+const parts_report: Str = embed "golden/restore_parts.txt"
+const restore_twice_report: Str = embed "golden/restore_twice.txt"
 
 fn with_tool(scene: fn()) {
   scenarios.run(main, autostart: false, files: [("borrow.txt", borrow_workload)], scene)
@@ -251,5 +253,44 @@ test "a fault in an earlier part is still counted, and gets its example and exit
     result = run_command("--mistake short-copy", input: input)
     expect result.exit_code == 1 and result.stdout.contains("4 operations\n  3 same\n  1 visible\n")
     expect result.stdout.contains("Example: a lost key, first seen in the new tree at line 2\n")
+  })
+}
+
+test "each part's answer is drawn" with scenarios {
+  input = """
+    capacity 4
+    tree <[5 10] 20 [20 30] 40 [40 50 60 70]>
+    # part a
+    delete 5
+    restore
+    # part b
+    insert 80
+    """
+  with_tool(() => {
+    expect run_command("", input: input) == CommandResult { stdout: parts_report }
+  })
+}
+
+test "a part's last operation is drawn even if a check follows it, or it's a restore"
+    with scenarios {
+  input = """
+    tree <[1 2] 3 [3 4]>
+    delete 1
+    check ann [2 3 4]
+    restore
+    restore  # twice does no harm
+    """
+  with_tool(() => {
+    expect run_command("", input: input) == CommandResult { stdout: restore_twice_report }
+  })
+}
+
+test "a part's last operation is drawn once, even if it would be drawn anyway" with scenarios {
+  (options, drawn) =
+    each(("", 2), ("--mistake no-refill", 2), ("--draw always", 3), ("--draw off", 0))
+  with_tool(() => {
+    report =
+      run_command(options, input: "tree <[1 2 3] 4 [4 5] 6 [6 7 8]>\ndelete 5\nrestore").stdout
+    expect report.cut_text("Example:").0.count("  old tree  ") == drawn
   })
 }

@@ -9,7 +9,7 @@ import ./mistake { Mistake }
 import ./reduce { Example, Goal, goal_of, reduce }
 import ./subject { Setup }
 import ./view { View }
-import ./workload { Operation, Workload, operations_among }
+import ./workload { Entry, Operation, Workload, operations_among }
 
 // When to draw the trees.
 pub type Drawing = changes | always | off
@@ -77,7 +77,6 @@ pub fn write<E>(
   var first_seen = Map<Goal, Size>()
   var marker = Marker.new(), marks = Map<Label, Int>(), have_all_passed = true
   var needs_gap = drawing == :off  // A diagram ends with a blank line of its own.
-  last_operation = workload.entries.find_last_where(entry => entry.request is :operation(_))
   for at, entry in workload.entries {
     invariant Comparison.apply.calls.size
       == workload.entries[..at].count(done => done.request is :operation(_))
@@ -89,7 +88,8 @@ pub fn write<E>(
         marker.prepare_for(operation, comparison)
         outcome = comparison.apply(operation)
         print(describe(entry.line_number, operation, outcome))
-        needs_gap = not should_draw(drawing, previous, outcome.verdict, at == last_operation)
+        is_last = ends_part(workload.entries[at + 1..])
+        needs_gap = not should_draw(drawing, previous, outcome.verdict, is_last)
         if not needs_gap { print("\n{picture(comparison)}\n") }
 
         counts.increment(label(outcome.verdict))
@@ -169,6 +169,12 @@ fn lesson(example: Example, mistake: Mistake?) -> Text {
   ]
 
   sections.join("\n\n")
+}
+
+// Whether the operation that these entries follow is the last before a `restore`, or of them all.
+fn ends_part(later: [Entry]) -> Bool {
+  next = later.first_where(entry => entry.request is :operation(_)) else return true
+  next.request is :operation(:restore)
 }
 
 fn should_draw(drawing: Drawing, previous: Verdict, verdict: Verdict, is_last: Bool) -> Bool {

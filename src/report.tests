@@ -43,7 +43,8 @@ fn with_checks(seed: Int) -> List<Text> {
   var rng = random.new(seed), lines: List<Text> = ["capacity 3"]
   var comparison = Comparison(Setup { capacity: 3 })
   draining = given.keys().map(key => Operation.delete(key))
-  for operation in churn_from(given, seed, 15) + [:open("a", 14)] + draining {
+  first_part = churn_from(given, seed, 15) + [:open("a", 14)] + draining
+  for operation in first_part + [:restore] + draining[..3] + [:restore, :restore] {
     lines.push(if operation is :tree(_) { "tree {given}" } else { "{operation}" })
     _ = comparison.apply(operation)
     for student in ["s0", "ann", "bob"] {
