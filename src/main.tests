@@ -15,6 +15,7 @@ const restore_report: Str = embed "golden/restore.txt"
 const restore_always_report: Str = embed "golden/restore_always.txt"
 const parts_report: Str = embed "golden/restore_parts.txt"
 const restore_twice_report: Str = embed "golden/restore_twice.txt"
+const restore_merges_report: Str = embed "golden/restore_merges.txt"
 
 fn with_tool(scene: fn()) {
   scenarios.run(main, autostart: false, files: [("borrow.txt", borrow_workload)], scene)
@@ -292,5 +293,23 @@ test "a part's last operation is drawn once, even if it would be drawn anyway" w
     report =
       run_command(options, input: "tree <[1 2 3] 4 [4 5] 6 [6 7 8]>\ndelete 5\nrestore").stdout
     expect report.cut_text("Example:").0.count("  old tree  ") == drawn
+  })
+}
+
+test "each part's merges are marked from the figure" with scenarios {
+  input = """
+    tree <[5 10 15] 20 [20 30] 40 [40 50]>
+    delete 50
+    check ann <[5 10 15] 20 [20 30 40]>
+    check bob <[5 10 15] 20 [20 30 40]>
+    restore
+    delete 30
+    check ann <[5 10] 15 [15 20] 40 [40 50]>
+    check bob <[5 10 15] 20 [20 40 50]>
+    check eve <[5 10] 15 [15 20 40]>
+    """
+  with_tool(() => {
+    expect run_command("--draw off", input: input)
+      == CommandResult { exit_code: 1, stdout: restore_merges_report }
   })
 }

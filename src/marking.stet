@@ -25,7 +25,8 @@ type Drawings = Map<Text, View?>
 // just before it, if it's the first key deleted. Until then, they're both the same.
 data Deletion { key: Int, drawings: Drawings, trees: View? }
 
-// `deletion` is the latest change of keys, if that was one, and `drawings` are those made since.
+// `deletion` is the latest change of keys, if that was one, and `drawings` are those made since. A
+// `restore` starts all of this again.
 pub type Marker {
   deletion: Deletion? = none,
   drawings: Drawings = Map(),
@@ -39,8 +40,10 @@ pub fn Marker.new() -> Marker { Marker {} }
 
 // Call this just before the comparison is given the operation.
 pub fn Marker.prepare_for(edit self, operation: Operation, comparison: Comparison) {
-  // Only a change of keys alters what merges are judged from, and an insertion leaves nothing.
+  // Only a change of keys or a restore alters what merges are judged from. An insertion leaves
+  // nothing, and a restore leaves no trace of the parts before it.
   claim match operation {
+    :restore => @deletion is none and @drawings.is_empty() and not @has_deleted
     :insert(key) if not comparison.model.keys.has(key) => @deletion is none and @drawings.is_empty()
     :delete(key) if comparison.model.keys.has(key) => @deletion is some(deletion)
       and deletion.key == key
@@ -51,7 +54,9 @@ pub fn Marker.prepare_for(edit self, operation: Operation, comparison: Compariso
     else => identical(self, old self)
   }
 
-  if operation is :insert(key) and not comparison.model.has(key) {
+  if operation is :restore {
+    self = Marker.new()
+  } else if operation is :insert(key) and not comparison.model.has(key) {
     @deletion = none
     @drawings = Map()
   } else if operation is :delete(key) and comparison.model.has(key) {

@@ -1,7 +1,7 @@
 import random
 import ./btree { Capacity, PageId }
 import ./figure { Figure }
-import ./helpers { SmallCapacity, churn_from, figure_of, random_tree }
+import ./helpers { SmallCapacity, churn_from, churn_in_parts, figure_of, random_tree }
 import ./mistake { Mistake }
 import ./subject { Setup }
 import ./workload
@@ -50,7 +50,14 @@ fn last_mark(steps: [Str]) -> Mark? {
       continue
     }
 
-    for operation in workload.parse(step).operations() {
+    // A `restore` can't be read without the tree before it.
+    operations: List<Operation> = if step == "restore" {
+      [:restore]
+    } else {
+      workload.parse(step).operations()
+    }
+
+    for operation in operations {
       marker.prepare_for(operation, comparison)
       _ = comparison.apply(operation)
     }
@@ -125,6 +132,23 @@ test "merges are judged until the keys next change" {
     == :passed(:neither)
 }
 
+test "after a restore, the next key deleted is judged from the figure, whatever came before" {
+  earlier: List<Str> =
+    each([], ["delete 7"], ["insert 9", "delete 9"], [tight], ["<[]>"], ["delete 7", "restore"])
+  expect is_needless(["tree {roomy}"[..]] + earlier + ["restore", "delete 1"])
+  expect not is_needless(["tree {tight}", roomy, "restore", "delete 1"])
+}
+
+test "within a later part, merges are judged as they are in the first" {
+  expect not is_needless(["tree {roomy}", "delete 7", "restore", tight, "delete 1"])
+  expect not is_needless(["tree {roomy}", "restore", "insert 9", "delete 9", "delete 1"])
+}
+
+test "a drawing straight after a restore isn't judged by the deletion before it" {
+  expect last_mark(["tree <[2 3 4] 5 [5 6 7]>", "insert 1 8 9", "delete 9", "restore", merged])
+    == :passed(:both)
+}
+
 test "any other fault is worse than a needless merge" {
   expect last_mark(["tree {roomy}", "delete 1", "<[2 3 4 5 6] 7 [7]>"])
     == :failed(:overfull_page(1))
@@ -134,8 +158,21 @@ test "a student who always draws what one of the deletions does never fails" (
   capacity: SmallCapacity,
   seed: u32,
 ) {
+  given = figure_of(random_tree(seed, capacity, height: seed % 3))
+  expect_both_deletions_pass(capacity, churn_from(given, seed, 60))
+}
+
+test "nor does such a student fail in an exercise of many parts" (
+  capacity: SmallCapacity,
+  seed: u32,
+) {
+  given = figure_of(random_tree(seed, capacity, height: seed % 3))
+  expect_both_deletions_pass(capacity, churn_in_parts(given, seed, 40))
+}
+
+fn expect_both_deletions_pass(capacity: Capacity, operations: [Operation]) {
   var comparison = Comparison(Setup { capacity }), marker = Marker.new()
-  for operation in churn_from(figure_of(random_tree(seed, capacity, height: seed % 3)), seed, 60) {
+  for operation in operations {
     marker.prepare_for(operation, comparison)
     _ = comparison.apply(operation)
     expect marker.mark("ann", comparison.view(:original), comparison) is :passed(:both | :original)
