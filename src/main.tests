@@ -92,7 +92,8 @@ test "each symptom gets one example, however often it shows" with scenarios {
 test "every example that a report prints shows its own symptom when it's run" with scenarios {
   options = "--draw off --mistake {each(Mistake.all).name.replace("_", "-")}"
   from_figure = figure_workload + "open b 16\ndelete 14 2 3 27 29 33 34 38 39"
-  input: Text = each(term_workload, from_figure)
+  in_parts = "tree <[1 2 3] 4 [4 5] 6 [6 7]>\nopen a 5\nnext a\ndelete 1\nrestore\ndelete 6\nrestore\ndelete 4"
+  input: Text = each(term_workload, from_figure, in_parts)
   with_tool(() => {
     examples = run_command(options, input: input).stdout.split_text("\nExample: ").list()
     expect examples.size > 1

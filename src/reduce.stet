@@ -53,6 +53,7 @@ pub fn reduce(
   }
 
   if operations[0] is :tree(given) {
+    search.skip_to_part()
     if not search.try_without_tree(given, short) { search.shrink_tree() }
   } else {
     search.shrink_fully()
@@ -144,13 +145,14 @@ fn capacities_to_try(capacity: Capacity) -> List<Capacity> {
 fn with_scans_opened_late(operations: [Operation]) -> List<Operation> {
   earlier = operations[..operations.size - 1]
   earlier.filter(operation => operation is :insert(_) | :delete(_) | :find(_))
-    + late_openings(operations)
+    + openings_before(operations, operations.size - 1)
     + operations.last_items(1)
 }
 
-fn late_openings(operations: [Operation]) -> List<Operation> {
+// Opens the scans that the operation `at` finds open, each at the place that it had come to.
+fn openings_before(operations: [Operation], at: Size) -> List<Operation> {
   var model = Model.new()
-  for operation in operations[..operations.size - 1] { _ = model.apply(operation) }
+  for operation in operations[..at] { _ = model.apply(operation) }
 
   keys = distinct_keys(operations)
   model.scans.map((scan, bound) => {
@@ -203,6 +205,13 @@ fn Search.drop_pair(edit self) {
       if @try_operations(rest) { return }
     }
   }
+}
+
+// Leaves out all that comes between the tree and the last `restore`. Only its scans outlast that.
+fn Search.skip_to_part(edit self) {
+  operations = @best.operations
+  at = operations.find_last_where(operation => operation is :restore) else return
+  _ = @try_operations(operations[..1] + openings_before(operations, at) + operations[at + 1..])
 }
 
 // Looks for an example that inserts its keys, and keeps it if it has at most `short` operations.
@@ -267,7 +276,9 @@ fn Search.skip_to_last(edit self) {
   view = comparison.view(@goal.side)
   whole = trimmed(view, view.snapshot.root, focus_of(operations), page => entry_count(page))
   _ = @try_operations(
-    [Operation.tree(whole)] + late_openings(operations) + operations.last_items(1)
+    [Operation.tree(whole)]
+      + openings_before(operations, operations.size - 1)
+      + operations.last_items(1)
   )
 }
 

@@ -143,5 +143,51 @@ test "a tree that has too few keys to split a page still gets an example without
   expect example.operations[0] is not :tree(_)
 }
 
+// The second part's fault needs the keys that the first deleted, and the scan that it read.
+const two_parts = "tree <[1 2 3] 4 [4 5] 6 [6 7]>\nopen a 5\nnext a\ndelete 1\nrestore\ndelete 6"
+
+fn search_of(text: Str) -> Search {
+  Search {
+    goal: Goal { side: :replacement, symptom: :misplaced_cursor },
+    mistake: :stale_cursor,
+    best: Example { capacity: 4, operations: operations_in(text) },
+  }
+}
+
+test "a later part stands alone, with the scans that the earlier ones left open" {
+  var search = search_of(two_parts)
+  search.skip_to_part()
+  expect search.best.operations
+    == operations_in("tree <[1 2 3] 4 [4 5] 6 [6 7]>\nopen a 6\ndelete 6")
+}
+
+test "an example can be cut down with a restore still in it, which never outlasts the tree" {
+  var search = search_of(two_parts), other = search_of(two_parts)
+  setup = Setup { capacity: 4, mistake: search.mistake }
+  expect not search.try_operations(
+    operations_in("insert 1 2 3 4 5\nopen a 5\ndelete 1") + [:restore]
+  )
+  search.shrink_tree()
+  expect_good(search.best, setup, search.goal)
+
+  expect other.best.operations[0] is :tree(given) and other.try_without_tree(given, short_size)
+  expect_good(other.best, setup, other.goal)
+}
+
+test "a fault in a later part gets a short example, with no tree and no restore" {
+  set_time_limit(120s)
+  setup = Setup { capacity: each(2, 4), mistake: each(Mistake.all) }
+  plain = from_large_tree(setup.capacity, seed: 1)
+  first_part: List<Operation> = [:insert(-1), :insert(-2), :open("b", 9), :next("b"), :restore]
+  operations = plain[..1] + first_part + plain[1..80] + [:restore] + plain[80..]
+  lengths = first_faults(setup, operations)
+  expect not lengths.is_empty()
+  for goal, length in lengths {
+    example = reduce(setup, operations[..length], goal)
+    expect_good(example, setup, goal)
+    expect not example.operations.any(operation => operation is :tree(_) | :restore)
+  }
+}
+
 expect renumbered([:insert(50), :insert(-3), :open("a", 7), :next("a"), :delete(50)])
   == [:insert(3), :insert(1), :open("a", 2), :next("a"), :delete(3)]
