@@ -49,6 +49,16 @@ pub fn Comparison.apply(edit self, operation: Operation) -> Outcome {
   claim any Watched.apply(watched, _, _, _, _) returned _ { watched.subject.side == :original }
   claim any Watched.apply(watched, _, _, _, _) returned _ { watched.subject.side == :replacement }
 
+  // The figure that each is given for a restore is the one from the `tree` line, whatever has come
+  // since, even a rebuild.
+  claim if operation is :tree(given) {
+    @model.given == given
+  } else {
+    @model.given == old @model.given
+  }
+
+  claim every Watched.apply(_, _, _, model, _) returned _ { model.given == @model.given }
+
   // Unless the verdict is a visible difference, both trees have the model's keys and scans.
   claim result.verdict.is_visible()
     or (audit.agrees(@original.view, @model) and audit.agrees(@replacement.view, @model))
@@ -142,6 +152,8 @@ fn Watched.apply(
   claim any Subject.apply(_, applied, _) returned _ { applied == operation }
   claim after Subject.apply(_, _, _) returned _ { Subject.view called }
   claim last Subject.view returned latest and identical(latest, @view)
+
+  claim every Subject.apply(_, _, passed) returned _ { passed.given == model.given }
 
   claim audit.agrees(@view, model) or result.1.any(finding => finding.fault.symptom().is_visible)
   claim (every Subject.apply(_, _, _) returned response { response.answer == expected })

@@ -49,6 +49,17 @@ pub fn Subject.apply(edit self, operation: Operation, model: Model) -> Response 
       or (operation is :restore and model.given is some(given) and pages == given.pages)
   }
 
+  // A restore always loads them, and then changes no page.
+  claim if operation is :restore {
+    Tree.load.calls.size == 1
+      and Tree.insert never called
+      and Tree.insert_all never called
+      and Tree.delete never called
+      and Tree.write_page never called
+      and Tree.free_page never called
+      and Tree.set_root never called
+  }
+
   // The new tree never falls back on the C deletion.
   claim if old @side == :replacement { Tree.delete never called }
 
