@@ -2,7 +2,7 @@
 import ./audit { has_keys }
 import ./comparison { Comparison }
 import ./fault { Fault }
-import ./meaning { all_keys, is_level, leaf_for, merged_needlessly }
+import ./meaning { all_keys, is_chained, is_intact, is_level, leaf_for, merged_needlessly }
 import ./shape
 import ./soundness { is_filled, is_sound }
 import ./subject { Side }
@@ -94,6 +94,8 @@ spec fn merges_as_it_must(drawing: View, basis: Basis?, capacity: Int) -> Bool {
     and not merged_needlessly(from.before.snapshot, drawing.snapshot, from.deleted, capacity)
 }
 
+spec fn is_linked(tree: View) -> Bool { is_intact(tree.snapshot) and is_chained(tree.snapshot) }
+
 fn judge(drawing: View, basis: Basis?, comparison: Comparison) -> Mark {
   // A drawing that loses or hides a key never passes, and its fault is called visible.
   claim has_keys(drawing.snapshot, comparison.model.keys)
@@ -117,6 +119,10 @@ fn judge(drawing: View, basis: Basis?, comparison: Comparison) -> Mark {
       and merges_as_it_must(drawing, basis, comparison.setup.capacity) {
     result is :passed(_)
   }
+
+  // It's never the same as a tree that has a broken link.
+  claim if result is :passed(:both | :original) { is_linked(comparison.view(:original)) }
+  claim if result is :passed(:both | :replacement) { is_linked(comparison.view(:replacement)) }
 
   if fault_in(drawing, comparison) is some(fault) { return :failed(fault) }
   if basis is some(from)
