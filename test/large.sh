@@ -68,6 +68,22 @@ test "$(grep -c '^Example:' out)" = 2
 test "$(grep -c '^    insert ' out)" = 2
 test "$(wc -c < out)" -lt 5000
 
+# The same tree is restored after each part, and a fault in the last part comes down as far.
+{
+  printf 'tree '; cat given
+  printf 'open a 60002\nnext a\ninsert -1 -2 -3\nrestore\ninsert -1\nrestore\ncheck ann '; cat given
+  printf 'delete 60000\nrestore\nnext a\n'
+} > parts
+code=0
+"$PROGRAM" parts --mistake short-copy --draw off > out || code=$?
+test $code = 1
+test "$(grep -c 'restore  *restored  *same$' out)" = 3
+grep -q 'check ann  *passes  *same as both trees$' out
+grep -q 'next a  *60003  *same$' out
+test "$(grep -c '^Example:' out)" = 2
+test "$(grep -c '^    insert ' out)" = 2
+test "$(wc -c < out)" -lt 5000
+
 # A drawing that's nested absurdly deep just fails.
 awk 'BEGIN {
   printf "check ann "
