@@ -4,7 +4,8 @@
 workload on two copies of the tree. The old one deletes in C. The new one borrows and merges in
 Stet, through the C module's page calls. After each operation it labels how they differ and, where
 it's worth seeing, draws their pages. It cuts each kind of fault down to a classroom example. It can
-also start from a textbook's figure, and mark students' drawings of what comes next.
+also start each part of an exercise from a textbook's figure, and mark students' drawings of what
+comes next.
 
     stet release -o out/twotrees
     out/twotrees workloads/borrow.txt
@@ -19,6 +20,7 @@ Building needs a C compiler. Keep the folder twotrees.foreign beside the program
 |-|-|
 | `capacity 4` | Sets the most keys in a page, from 2 to 65535. It comes first, and is 4 if it's left out. |
 | `tree <[5 10] 20 [20 30]>` | Starts both trees with just these pages. It may come once, after any capacity and before everything else, and counts as an operation. |
+| `restore` | Puts both trees back to the `tree` line's pages, with the same numbers, to begin the next part. It may come any number of times after that line, and counts as an operation. Scans stay open, and the summary and the examples cover all the parts. |
 | `insert 10 20`, `delete 10`, `find 20` | One operation for each key. Keys are whole numbers of 64 bits. |
 | `open a`, `open a 15` | Opens the scan `a`, at the start or at the first key from 15 on. |
 | `next a`, `close a` | Reads the scan's next key, or closes it. |
@@ -44,7 +46,8 @@ line and the reason. So does any malformed line, including a drawing that can't 
 
 `<…>` is a branch, `[…] → p1` is a leaf and its link, `a▸` is the key that scan `a` returns next, and
 `*` marks the lines that differ. The trees are drawn when a new kind of difference appears, at each
-fault and at the end. `--draw always` and `--draw off` change that.
+fault, after the last operation before each `restore` and at the end. `--draw always` and
+`--draw off` change that.
 
 | Label | Meaning |
 |-|-|
@@ -76,7 +79,7 @@ down to the pages that the fault needs, only if no short example was found witho
 
 Every page is checked after every operation, so the time grows with both. With pages of 4 keys,
 inserting and deleting 1,000 keys takes half a second, and 5,000 keys about 15 seconds. A given
-tree is one operation, so a few steps on one of 200,000 keys take a few seconds.
+tree, or a `restore`, is one operation, so a few steps on one of 200,000 keys take a few seconds.
 
 ## Marking drawings
        2  delete 20       deleted        same
@@ -91,7 +94,8 @@ counts drawings separately, and they cause no rebuild and no example.
 
 If the latest change of keys was a deletion, a needless merge is a fault too, the least of them. It's
 judged from that student's last drawing between the deletion and the change before it. If there's
-none, and this is the first key deleted, the trees just before it serve.
+none, and this is the first key deleted, the trees just before it serve. A `restore` starts all of
+this again, so the next key deleted counts as the first.
 
 **Merges aren't judged if there's still nothing to judge from, or if that drawing failed.** So to
 have them all judged, ask for a drawing after each key. A needless merge is found by counting pages,
@@ -112,11 +116,11 @@ That assumes that the C reports its pages and cursors truly. It stops at the pla
 cover writing the steps to the C tree, or a `--mistake`.
 
 **Proved of the sorted list** that both trees are judged against:
-- A given tree sets just the keys in its leaves.
+- A given tree sets just the keys in its leaves, and so does each `restore` of it.
 - An insertion adds just its key, a deletion removes just its key, and each answer says whether the
   key was there.
 - A scan returns the smallest key that's ahead of it, and then has only larger keys ahead. No
-  operation on a key or on another scan changes how far it has come.
+  `restore`, and no operation on a key or on another scan, changes how far it has come.
 
 **Proved of the judging,** on a copy of the pages and cursors:
 - Both trees are given each operation, and the copy is taken afresh after it. A rebuild leaves the
@@ -138,11 +142,17 @@ every drawing was marked, and there was no fault in either tree or in any drawin
   finds each key, no page is under half full or overfull, and the root hasn't just one child. Where
   merges are judged, it never passes if it has freed more pages than the deletion had to.
 - A sound drawing of the right keys, with no such merge, always passes.
+- It's never called the same as a tree that has a broken link.
 - Marking it leaves every other student's drawings, and what anyone's merges are judged from, as
   they were. It only reads the two trees, which the compiler enforces.
 
 **Also proved:** an operation on the old tree makes no page call that writes, unless it's a `tree`
-line, which loads just the given pages. One on the new tree never calls the C deletion.
+line or a `restore`, which loads just the given pages. One on the new tree never calls the C deletion.
+
+**Proved of `restore`:** whatever came before it, even a rebuild, each tree is loaded with the `tree`
+line's pages, and it then makes no call that changes a page. No earlier drawing or deletion is kept
+for judging merges. That the C then holds just those pages, and numbers new ones as it first did, is
+only tested.
 
 **Checked after every operation, in both trees,** whatever the C does: all that the judging covers,
 and that no page leaks and the leaves are at one depth.
