@@ -150,9 +150,8 @@ every drawing was marked, and there was no fault in either tree or in any drawin
 line or a `restore`, which loads just the given pages. One on the new tree never calls the C deletion.
 
 **Proved of `restore`:** whatever came before it, even a rebuild, each tree is loaded with the `tree`
-line's pages, and it then makes no call that changes a page. No earlier drawing or deletion is kept
-for judging merges. That the C then holds just those pages, and numbers new ones as it first did, is
-only tested.
+line's pages, and it then makes no call that changes a page. That the C then holds just those
+pages, and numbers new ones as it first did, is only tested. So is marking each part from the figure.
 
 **Checked after every operation, in both trees,** whatever the C does: all that the judging covers,
 and that no page leaks and the leaves are at one depth.
