@@ -102,13 +102,17 @@ have them all judged, ask for a drawing after each key. A needless merge is foun
 so it goes unnoticed in a drawing that also splits another page.
 
 ## What's proved, and what isn't
-Each proof is about the calls that return. None rules out a panic.
+No proof rules out a panic, or says how long a run takes. None covers the C, reading a workload or
+printing the report.
+
+A tree is *sound* if its keys are in order and a search finds each one, its leaves are linked and at
+one depth, no page leaks or overflows, every page but the root is at least half full, and the root
+hasn't just one child.
 
 **Proved of the new deletion,** for a tree of any size. If the tree is sound, the steps that it plans:
 - leave a tree in which a search finds the same keys, less the one that was deleted. There are no
   steps just when that key wasn't there.
-- leave it sound: the keys are in order, the leaves are linked and at one depth, no page leaks or
-  overflows, and every page but the root is at least half full.
+- leave it sound.
 - merge only when neither sibling can lend, among leaves and among branches.
 - keep each cursor on its key, or move it to the next one if its own was deleted.
 
@@ -116,7 +120,7 @@ That assumes that the C reports its pages and cursors truly. It stops at the pla
 cover writing the steps to the C tree, or a `--mistake`.
 
 **Proved of the sorted list** that both trees are judged against:
-- A given tree sets just the keys in its leaves, and so does each `restore` of it.
+- After a `tree` line or a `restore`, it holds exactly the keys in the given tree's leaves.
 - An insertion adds just its key, a deletion removes just its key, and each answer says whether the
   key was there.
 - A scan returns the smallest key that's ahead of it, and then has only larger keys ahead. No
@@ -134,39 +138,45 @@ cover writing the steps to the C tree, or a `--mistake`.
 - A cursor is never blamed if it's on the key that's due, in a leaf that's under the root, or at the
   end when no key is due. That holds however damaged the rest of the tree is.
 
-A fault is never labeled "same" or "structural", and a run passes just when every operation was run,
-every drawing was marked, and there was no fault in either tree or in any drawing.
+**Proved of the outcome:** a fault is always classed as "visible" or "structural, against the rules".
+A run passes just when every operation was run, every drawing was marked, and there was no fault in
+either tree or in any drawing.
 
 **Proved of a drawing's mark,** once its line has been read into pages:
 - It never passes unless its leaves hold exactly the right keys, in order and at one depth, a search
   finds each key, no page is under half full or overfull, and the root hasn't just one child. Where
   merges are judged, it never passes if it has freed more pages than the deletion had to.
-- A sound drawing of the right keys, with no such merge, always passes.
+- A sound drawing of the right keys always passes, unless it has freed too many pages. They're
+  counted from the tree that its merges are judged from. So a student who split a page differently,
+  and wasn't asked to draw that, can fail for a merge that their own tree needed.
 - It's never called the same as a tree that has a broken link.
 - Marking it leaves every other student's drawings, and what anyone's merges are judged from, as
   they were. It only reads the two trees, which the compiler enforces.
 
-**Also proved:** an operation on the old tree makes no page call that writes, unless it's a `tree`
-line or a `restore`, which loads just the given pages. One on the new tree never calls the C deletion.
+**Proved of the calls to the C:**
+- Apart from loading a figure, no operation writes to the old tree through the page calls. None on
+  the new tree calls the C deletion.
+- Only a `tree` line or a `restore` asks the C to load pages, and only the `tree` line's pages.
+- A `restore` always asks for that, for each tree, whatever came before it, even a rebuild. It makes
+  no other call that changes a page.
 
-**Proved of `restore`:** whatever came before it, even a rebuild, each tree is loaded with the `tree`
-line's pages, and it then makes no call that changes a page. That the C then holds just those
-pages, and numbers new ones as it first did, is only tested. So is marking each part from the figure.
-
-**Checked after every operation, in both trees,** whatever the C does: all that the judging covers,
-and that no page leaks and the leaves are at one depth.
+**Checked after every operation, in both trees,** on the copy that the C gives: all that the judging
+covers, and that no page leaks and the leaves are at one depth.
 
 **Only tested:**
-- All of the C and its glue, including that it builds sound trees, that it loads a given one,
-  that its copies of pages and cursors are true, and that a plan's steps change it as the proof says.
+- All of the C and its glue, including that it builds sound trees, that its copies of pages and
+  cursors are true, and that a plan's steps change it as the proof says.
+- That both trees really have the figure's pages after a `tree` line or a `restore`, and number new
+  pages in the same way each time.
 - That an operation whose pages and answers are right is never blamed for them.
 - Rebuilding the trees after a fault, and telling "same" from "structural".
 - The two trees' checks for a leaked page and for leaves at different depths.
 - Refusing a faulty `tree` line, which uses the check that's proved for drawings.
-- Which drawing or tree a student's merges are judged from, which fault is the worst, and which tree
-  a drawing is the same as.
+- Which drawing or tree a student's merges are judged from, in the first part or after a `restore`.
+- Which fault is the worst, and which tree a drawing is the same as.
 - That checks leave every operation's row, diagram and example as they were.
-- Reading a workload, the report, the diagrams, and turning a pass or a failure into an exit code.
+- Reading a workload, printing the right label on each row, the rest of the report, the diagrams, and
+  turning a pass or a failure into an exit code.
 - That each example is short, shows its fault as it's printed, and needs every one of its operations.
 
 ## Where things are
