@@ -72,3 +72,69 @@ seen.
   `tree`, and the report piped back in. Also a folder as the workload, and a full disk.
 - Large input: capacity 65,535 with a given tree, 500 scans, 5,000 parts and 40,000 drawings. Each took
   a few seconds at most. A drawing nested 500,000 deep panics, as NOTES.md says.
+
+## 2027-01-07, a second look at the same code
+One bug, which is again about time, and may be the one above in another form. No wrong answer, label,
+mark or diagram was found.
+
+### Bug: making an example can take minutes with the default pages too
+    printf 'insert %s\nopen a 5\ndelete 2 1\n' "$(seq -s ' ' 10001 -1 1)" > slow.txt
+    out/twotrees slow.txt --mistake short-copy --draw off
+
+- **Right answer:** the report in about 30 s, which is what the workload takes without the mistake,
+  or with the mistake and no `open` line. Both faults are in the first two leaves, and README.md only
+  warns of the time that it takes to run the workload.
+- **What it did:** the release build took 230 s, and ended with right examples of 7 and 9 operations.
+  With 5,000 keys it took 56 s, against 6 s without the mistake and 10 s with the keys inserted in
+  rising order. So a cure for large pages alone won't be enough. It's rare with small pages, and
+  depends on just where the keys and the scan fall.
+- **It needs neither a scan nor a large tree.** This one never holds more than 5 keys. It takes 3 s,
+  and 42 s with `--mistake short-copy`:
+
+      { echo insert 0 1 2; seq 10 50009 | sed 's/.*/insert &\ndelete &/'
+        echo insert 60000 60001; echo delete 0 1; } > churn.txt
+
+### For the owner to decide
+Each of these keeps to the rules as they're written, but could hurt a user. All were seen.
+
+1. **Folding can hide an exercise's answer.** When both trees agree and have 18 pages or more, only
+   the first and last 6 are drawn, wherever the change was. Here the row says that p13 merges
+   into p12, but p12 and its parent are among the "8 matching lines". No option shows them, not even
+   `--draw always`. The ticket for `restore` asks for each part's answer to be drawn.
+
+       tree <<[1 2] 3 [3 4] 5 [5 6] 7 [7 8]> 9 <[9 10] 11 [11 12] 13 [13 14] 15 [15 16]> 17 <[17 18] 19 [19 20] 21 [21 22] 23 [23 24]> 25 <[25 26] 27 [27 28] 29 [29 30] 31 [31 32]>>
+       delete 17
+
+2. **With `--mistake`, the old tree stops being the exercise's answer after a fault.** It's rebuilt
+   too, with another shape. Without a mistake, ann is "same as both trees". With `short-copy`, she's
+   "unlike either tree", and the old tree is drawn with four leaves, which these deletions can't give.
+
+       tree <[1 2] 3 [3 4] 5 [5 6] 7 [7 8 9 10]>
+       delete 1 9
+       check ann <[2 3 4] 5 [5 6] 7 [7 8 10]>
+
+3. **Is a lost key worse than an extra one?** A row names whichever comes first in the leaves. This
+   drawing has lost 5, 6 and 7, but its row says only that it "has key 3 where it shouldn't".
+
+       tree <[1 2] 3 [3 4] 5 [5 6 7]>
+       delete 3
+       check cy [1 2 3 4]
+
+4. **A name with an accent refuses the whole class's file.** `check José [1 2]` gives exit code 2, and
+   asks for "a letter, and then letters, digits or underscores". Nothing says that only A to Z count.
+
+### What was tried
+- 71,000 diagrams from 600 workloads, read back from the report. Their keys, links, cursors and scan
+  lines were right. The kind of structural difference, whether any line had a `*`, and the notes on
+  borrows and merges all agreed with the pages that were drawn.
+- 4,178 examples from 5,000 workloads, half of them with a given tree. None hit another fault before
+  its last operation, and none was longer than a workload of plain operations that it came from. None
+  needed a `tree` line, so this didn't try the cutting down of a tree.
+- 10,500 timed workloads of about 270 keys, inserted in five orders, with a scan near the deletions.
+- The C alone, for 8 million operations against a plain array, with the address and undefined
+  behavior sanitizers. They found no bad access or leak.
+- Large input: a given tree of 2 million keys (9 s and 1.9 GB), a failing drawing beside a tree of
+  198,000 keys, 30,000 restores at capacity 65,535, and 20,000 rebuilds.
+- The command: repeated and odd options, links to the program and the workload, a pipe as the file,
+  UTF-16, closed input and output, and a missing twotrees.foreign. A run was also paused, killed, and
+  had its file replaced. None gave a wrong report or left a process running.
