@@ -84,6 +84,15 @@ test "the trees serve to judge the merges of the first key deleted, and of no ot
   expect not is_needless(["tree {roomy}", "insert 9", "delete 9", "delete 1"])
 }
 
+test "a student who split a leaf the other way isn't blamed for the merge that it led to" {
+  expect last_mark([
+    "tree <[10 20] 30 [30 40 50 60] 70 [70 80]>",
+    "insert 55",
+    "delete 80",
+    "<[10 20] 30 [30 40 50] 55 [55 60 70]>",
+  ]) is some(:passed(_))
+}
+
 test "a student's last drawing before a deletion outranks the trees" {
   expect not is_needless(["tree {roomy}", tight, "delete 1"])
   expect is_needless(["tree {tight}", roomy, "delete 1"])
