@@ -13,7 +13,7 @@ None.
 7. Once it has its first pages, or has been given them again by `restore`, the old tree is changed by
    the C code alone. The new tree never uses the C deletion.
 8. A drawing that loses or hides a key, or breaks a rule of shape, never passes, and a right one
-   never fails.
+   never fails, whichever way the student split a page.
 9. Checks change nothing else. Every operation's row, diagram and example is as it would be without
    them, apart from line numbers, and no student's drawing affects another's mark.
 10. Straight after `restore`, both trees have exactly the figure's pages, whatever came before it.

@@ -94,8 +94,8 @@ counts drawings separately, and they cause no rebuild and no example.
 
 If the latest change of keys was a deletion, a needless merge is a fault too, the least of them. It's
 judged from that student's last drawing between the deletion and the change before it. If there's
-none, and this is the first key deleted, the trees just before it serve. A `restore` starts all of
-this again, so the next key deleted counts as the first.
+none, the trees just before it serve, but only if this is the first key deleted in this part, and no
+insertion has split a page in it. A part runs from the last `restore`, or else from the start.
 
 **Merges aren't judged if there's still nothing to judge from, or if that drawing failed.** So to
 have them all judged, ask for a drawing after each key. A needless merge is found by counting pages,
@@ -147,8 +147,7 @@ either tree or in any drawing.
   finds each key, no page is under half full or overfull, and the root hasn't just one child. Where
   merges are judged, it never passes if it has freed more pages than the deletion had to.
 - A sound drawing of the right keys always passes, unless it has freed too many pages. They're
-  counted from the tree that its merges are judged from. So a student who split a page differently,
-  and wasn't asked to draw that, can fail for a merge that their own tree needed.
+  counted from the tree that its merges are judged from, and choosing that tree is only tested.
 - It's never called the same as a tree that has a broken link.
 - Marking it leaves every other student's drawings, and what anyone's merges are judged from, as
   they were. It only reads the two trees, which the compiler enforces.
@@ -172,7 +171,8 @@ covers, and that no page leaks and the leaves are at one depth.
 - Rebuilding the trees after a fault, and telling "same" from "structural".
 - The two trees' checks for a leaked page and for leaves at different depths.
 - Refusing a faulty `tree` line, which uses the check that's proved for drawings.
-- Which drawing or tree a student's merges are judged from, in the first part or after a `restore`.
+- Which drawing or tree a student's merges are judged from, in the first part or after a `restore`,
+  and so that a right drawing passes whichever way its student split, borrowed and merged.
 - Which fault is the worst, and which tree a drawing is the same as.
 - That checks leave every operation's row, diagram and example as they were.
 - Reading a workload, printing the right label on each row, the rest of the report, the diagrams, and

@@ -22,7 +22,8 @@ pub type Mark = passed(Likeness) | failed(Fault)
 type Drawings = Map<Text, View?>
 
 // `drawings` are from between this deletion and the change before it. `trees` is how the trees were
-// just before it, if it's the first key deleted. Until then, they're both the same.
+// just before it, if it's the first key deleted and no page has split. Until then, everyone's tree
+// is the same.
 data Deletion { key: Int, drawings: Drawings, trees: View? }
 
 // `deletion` is the latest change of keys, if that was one, and `drawings` are those made since. A
@@ -61,10 +62,18 @@ pub fn Marker.prepare_for(edit self, operation: Operation, comparison: Compariso
     @drawings = Map()
   } else if operation is :delete(key) and comparison.model.has(key) {
     tree = comparison.view(:original)
-    trees: View? = if not @has_deleted and fault_in(tree, comparison) is none { tree } else { none }
+
+    // Before a part's first deletion, only a split changes the number of pages.
+    is_everyones = not @has_deleted and tree.page_count() == first_page_count(comparison)
+    trees: View? = if is_everyones and fault_in(tree, comparison) is none { tree } else { none }
     @deletion = Deletion { key, drawings: replace(edit @drawings, Map()), trees }
     @has_deleted = true
   }
+}
+
+// How many pages each part starts with. Without a figure, that's one empty leaf.
+fn first_page_count(comparison: Comparison) -> Int {
+  if comparison.model.given is some(given) { given.pages.size } else { 1 }
 }
 
 pub fn Marker.mark(edit self, student: Str, take drawing: View, comparison: Comparison) -> Mark {

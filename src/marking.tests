@@ -84,6 +84,19 @@ test "the trees serve to judge the merges of the first key deleted, and of no ot
   expect not is_needless(["tree {roomy}", "insert 9", "delete 9", "delete 1"])
 }
 
+test "the trees serve after an insertion, unless one has split a page in this part" {
+  full = "tree <[1 2] 3 [3 4 5] 6 [6 7 8 9]>"
+  drawing = "<[2 3 4 5] 6 [6 7 8 9]>"
+  expect last_mark(["tree {roomy}", "insert 8 9", "delete 1", drawing]) == :failed(:needless_merge)
+  expect last_mark([full, "insert 10", "restore", "delete 1", drawing]) == :failed(:needless_merge)
+
+  split = "<[1 2] 3 [3 4 5] 6 [6 7 8] 9 [9 10]>"
+  later = "<[2 3 4 5] 6 [6 7 8] 9 [9 10]>"
+  expect last_mark([full, "insert 10", "delete 1", later]) is some(:passed(_))
+  expect last_mark([full, "restore", "insert 10", "delete 1", later]) is some(:passed(_))
+  expect last_mark([full, "insert 10", split, "delete 1", later]) == :failed(:needless_merge)
+}
+
 test "a student who split a leaf the other way isn't blamed for the merge that it led to" {
   expect last_mark([
     "tree <[10 20] 30 [30 40 50 60] 70 [70 80]>",
