@@ -16,6 +16,11 @@ const restore_always_report: Str = embed "golden/restore_always.txt"
 const parts_report: Str = embed "golden/restore_parts.txt"
 const restore_twice_report: Str = embed "golden/restore_twice.txt"
 const restore_merges_report: Str = embed "golden/restore_merges.txt"
+const unjudged_merge_report: Str = embed "golden/unjudged_merge.txt"
+const unjudged_parts_report: Str = embed "golden/unjudged_parts.txt"
+const other_split_report: Str = embed "golden/other_split.txt"
+const own_split_report: Str = embed "golden/own_split.txt"
+const root_split_report: Str = embed "golden/root_split.txt"
 
 fn with_tool(scene: fn()) {
   scenarios.run(main, autostart: false, files: [("borrow.txt", borrow_workload)], scene)
@@ -312,5 +317,85 @@ test "each part's merges are marked from the figure" with scenarios {
   with_tool(() => {
     expect run_command("--draw off", input: input)
       == CommandResult { exit_code: 1, stdout: restore_merges_report }
+  })
+}
+
+test "a pass says so if its merges weren't judged, and no other row does" with scenarios {
+  input = """
+    tree <[1 2 3] 4 [4 5] 6 [6 7 8]>
+    delete 8 5
+    check ann <[1 2 3] 4 [4 6 7]>
+    check bob <[1 2] 3 [3 4] 6 [6 7]>
+    check eve <[1 2 3] 4 [4 6]>
+    """
+  with_tool(() => {
+    expect run_command("--draw off", input: input)
+      == CommandResult { exit_code: 1, stdout: unjudged_merge_report }
+  })
+}
+
+test "it says so from a part's first deletion on, even after an insertion" with scenarios {
+  input = """
+    tree <[1 2 3] 4 [4 5] 6 [6 7 8]>
+    delete 9
+    check ann <[1 2] 3 [3 4 5] 6 [6 7 8]>
+    delete 8
+    check ann <[1 2] 3 [3 4 5] 6 [6 7]>
+    insert 9
+    check ann <[1 2] 3 [3 4 5] 6 [6 7 9]>
+    restore
+    insert 9
+    check ann <[1 2] 3 [3 4 5] 6 [6 7 8 9]>
+    """
+  with_tool(() => {
+    expect run_command("--draw off", input: input)
+      == CommandResult { stdout: unjudged_parts_report }
+  })
+}
+
+test "a drawing that follows from the other split passes, with its merges not judged"
+    with scenarios {
+  input = """
+    tree <[10 20] 30 [30 40 50 60] 70 [70 80]>
+    insert 55
+    delete 80
+    check ann <[10 20] 30 [30 40 50] 55 [55 60 70]>
+    """
+  with_tool(() => {
+    expect run_command("--draw off", input: input) == CommandResult { stdout: other_split_report }
+  })
+}
+
+test "after a split, only a student's own drawing serves to judge their merges" with scenarios {
+  input = """
+    tree <[10 20] 30 [30 40 50 60] 70 [70 80]>
+    insert 55
+    check ann <[10 20] 30 [30 40 50] 55 [55 60] 70 [70 80]>
+    check bob <[10 20] 30 [30 40] 50 [50 55 60] 70 [70 80]>
+    delete 80
+    check ann <[10 20] 30 [30 40 50] 55 [55 60 70]>
+    check bob <[10 20] 30 [30 40] 50 [50 55 60 70]>
+    check cy <[10 20] 30 [30 40] 50 [50 55 60 70]>
+    restore
+    insert 15
+    delete 80
+    check ann <[10 15 20] 30 [30 40] 50 [50 60 70]>
+    check bob <[10 15 20 30] 40 [40 50 60 70]>
+    """
+  with_tool(() => {
+    expect run_command("--draw off", input: input)
+      == CommandResult { exit_code: 1, stdout: own_split_report }
+  })
+}
+
+test "a split counts in a workload that has no figure" with scenarios {
+  input = """
+    insert 1 2 3 4 5
+    delete 5
+    check ann [1 2 3 4]
+    check bob <[1 2] 3 [3 4]>
+    """
+  with_tool(() => {
+    expect run_command("--draw off", input: input) == CommandResult { stdout: root_split_report }
   })
 }
