@@ -42,10 +42,11 @@ pub fn Marker.new() -> Marker { Marker {} }
 // Call this just before the comparison is given the operation.
 pub fn Marker.prepare_for(edit self, operation: Operation, comparison: Comparison) {
   // Only a change of keys or a restore alters what merges are judged from. An insertion leaves
-  // nothing, and a restore leaves no trace of the parts before it.
+  // nothing, but doesn't hide that a key was deleted. A restore leaves no trace of earlier parts.
   claim match operation {
     :restore => @deletion is none and @drawings.is_empty() and not @has_deleted
-    :insert(key) if not comparison.model.keys.has(key) => @deletion is none and @drawings.is_empty()
+    :insert(key) if not comparison.model.keys.has(key) =>
+      @deletion is none and @drawings.is_empty() and @has_deleted == old @has_deleted
     :delete(key) if comparison.model.keys.has(key) => @deletion is some(deletion)
       and deletion.key == key
       and identical(deletion.drawings, old @drawings)
@@ -80,7 +81,13 @@ pub fn Marker.mark(edit self, student: Str, take drawing: View, comparison: Comp
   // The mark depends on no drawing but this one, and the student's own from before the deletion.
   claim result == judge(old drawing, (old self).basis(student), comparison)
 
-  // Nor can it affect another student's, now or after a later deletion.
+  // Once a key has been deleted, a drawing that's unlike either tree gets a plain pass only if its
+  // merges were judged.
+  claim if result == :passed(:neither) and old @has_deleted {
+    (old self).basis(student) is not none
+  }
+
+  // A drawing can't affect another student's mark, now or after a later deletion.
   claim identical(@deletion, old @deletion) and @has_deleted == old @has_deleted
   claim every other: Text {
     other == student or @drawings.get(other) == (old @drawings).get(other)
