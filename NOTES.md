@@ -17,6 +17,8 @@ None.
 9. Checks change nothing else. Every operation's row, diagram and example is as it would be without
    them, apart from line numbers, and no student's drawing affects another's mark.
 10. Straight after `restore`, both trees have exactly the figure's pages, whatever came before it.
+11. Once a key has been deleted in a part, a drawing that's unlike either tree never gets a plain pass
+    there unless its merges were judged.
 
 Rules 1 to 4 are for runs without `--mistake`. All of them hold for a run that starts from a given tree.
 

@@ -97,9 +97,11 @@ judged from that student's last drawing between the deletion and the change befo
 none, the trees just before it serve, but only if this is the first key deleted in this part, and no
 insertion has split a page in it. A part runs from the last `restore`, or else from the start.
 
-**Merges aren't judged if there's still nothing to judge from, or if that drawing failed.** So to
-have them all judged, ask for a drawing after each key. A needless merge is found by counting pages,
-so it goes unnoticed in a drawing that also splits another page.
+**Merges aren't judged if there's still nothing to judge from, if that drawing failed, or if the
+latest change was an insertion.** Once a key has been deleted in this part, the row of such a drawing
+ends `merges not judged` if it passes as unlike either tree. To have every deletion judged, ask for
+a drawing after each key. A needless merge is found by counting pages, so it goes unnoticed in a
+drawing that also splits another page.
 
 ## What's proved, and what isn't
 No proof rules out a panic, or says how long a run takes. None covers the C, reading a workload or
@@ -148,6 +150,8 @@ either tree or in any drawing.
   merges are judged, it never passes if it has freed more pages than the deletion had to.
 - A sound drawing of the right keys always passes, unless it has freed too many pages. They're
   counted from the tree that its merges are judged from, and choosing that tree is only tested.
+- Once a key has been deleted in this part, it never gets a plain pass as unlike either tree unless
+  its merges were judged. It's never marked `merges not judged` if they were, or before that deletion.
 - It's never called the same as a tree that has a broken link.
 - Marking it leaves every other student's drawings, and what anyone's merges are judged from, as
   they were. It only reads the two trees, which the compiler enforces.

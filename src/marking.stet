@@ -14,6 +14,7 @@ pub table Likeness | text: Str {
   original         | "same as the old tree"
   replacement      | "same as the new tree"
   neither          | "structural: unlike either tree"
+  neither_unjudged | "structural: unlike either tree, merges not judged"
 }
 
 pub type Mark = passed(Likeness) | failed(Fault)
@@ -79,7 +80,7 @@ fn first_page_count(comparison: Comparison) -> Int {
 
 pub fn Marker.mark(edit self, student: Str, take drawing: View, comparison: Comparison) -> Mark {
   // The mark depends on no drawing but this one, and the student's own from before the deletion.
-  claim result == judge(old drawing, (old self).basis(student), comparison)
+  claim result == judge(old drawing, (old self).basis(student), old @has_deleted, comparison)
 
   // Once a key has been deleted, a drawing that's unlike either tree gets a plain pass only if its
   // merges were judged.
@@ -93,7 +94,7 @@ pub fn Marker.mark(edit self, student: Str, take drawing: View, comparison: Comp
     other == student or @drawings.get(other) == (old @drawings).get(other)
   }
 
-  mark = judge(drawing, @basis(student), comparison)
+  mark = judge(drawing, @basis(student), @has_deleted, comparison)
   @drawings[student] = if mark is :passed(_) { drawing } else { none }
   mark
 }
@@ -112,7 +113,7 @@ spec fn merges_as_it_must(drawing: View, basis: Basis?, capacity: Int) -> Bool {
 
 spec fn is_linked(tree: View) -> Bool { is_intact(tree.snapshot) and is_chained(tree.snapshot) }
 
-fn judge(drawing: View, basis: Basis?, comparison: Comparison) -> Mark {
+fn judge(drawing: View, basis: Basis?, has_deleted: Bool, comparison: Comparison) -> Mark {
   // A drawing that loses or hides a key never passes, and its fault is called visible.
   claim has_keys(drawing.snapshot, comparison.model.keys)
     or (result is :failed(fault) and fault.symptom().is_visible)
@@ -136,6 +137,9 @@ fn judge(drawing: View, basis: Basis?, comparison: Comparison) -> Mark {
     result is :passed(_)
   }
 
+  // It's only said that merges weren't judged if a key was deleted, and they weren't.
+  claim if result == :passed(:neither_unjudged) { has_deleted and basis is none }
+
   // It's never the same as a tree that has a broken link.
   claim if result is :passed(:both | :original) { is_linked(comparison.view(:original)) }
   claim if result is :passed(:both | :replacement) { is_linked(comparison.view(:replacement)) }
@@ -148,7 +152,11 @@ fn judge(drawing: View, basis: Basis?, comparison: Comparison) -> Mark {
   }
 
   :passed(
-    likeness(is_like(drawing, comparison, :original), is_like(drawing, comparison, :replacement))
+    likeness(
+      is_like(drawing, comparison, :original),
+      is_like(drawing, comparison, :replacement),
+      is_unjudged: has_deleted and basis is none,
+    )
   )
 }
 
@@ -162,9 +170,10 @@ fn is_like(drawing: View, comparison: Comparison, side: Side) -> Bool {
   fault_in(tree, comparison) is none and shape.compare(drawing, tree) is none
 }
 
-table likeness(is_like_original: Bool, is_like_replacement: Bool) -> Likeness {
-  true  | true  => :both
-  true  | false => :original
-  false | true  => :replacement
-  false | false => :neither
+table likeness(is_like_original: Bool, is_like_replacement: Bool, is_unjudged: Bool) -> Likeness {
+  true  | true  | _     => :both
+  true  | false | _     => :original
+  false | true  | _     => :replacement
+  false | false | false => :neither
+  false | false | true  => :neither_unjudged
 }

@@ -14,7 +14,7 @@ fn after(text: Str, mistake: Mistake? = none) -> Comparison {
 }
 
 fn mark_of(drawing: Str, comparison: Comparison) -> Mark {
-  judge(figure_of(drawing).view(), none, comparison)
+  judge(figure_of(drawing).view(), none, false, comparison)
 }
 
 fn mark_after_borrow(drawing: Str) -> Mark {
@@ -103,7 +103,7 @@ test "a student who split a leaf the other way isn't blamed for the merge that i
     "insert 55",
     "delete 80",
     "<[10 20] 30 [30 40 50] 55 [55 60 70]>",
-  ]) is some(:passed(_))
+  ]) == :passed(:neither_unjudged)
 }
 
 test "a student's last drawing before a deletion outranks the trees" {
@@ -135,7 +135,7 @@ test "merges aren't judged after a drawing that failed, even for a needless merg
     "<[1 2 3 4] 5 [5 6] 7 [7 8]>",
     "delete 5",
     "<[1 2 3 4] 6 [6 7 8]>",
-  ]) == :passed(:neither)
+  ]) == :passed(:neither_unjudged)
 }
 
 test "merges are judged until the keys next change" {
@@ -151,7 +151,7 @@ test "merges are judged until the keys next change" {
   ])
   expect not is_needless(["tree <[1 2] 3 [3 4 5] 6 [6 7]>", "delete 1", "delete 2", "insert 2"])
   expect last_mark(["tree {roomy}", "delete 1", "insert 8", "<[2 3 4] 5 [5 6 7 8]>"])
-    == :passed(:neither)
+    == :passed(:neither_unjudged)
 }
 
 test "after a restore, the next key deleted is judged from the figure, whatever came before" {
@@ -362,6 +362,6 @@ test "a drawing passes just when it's a B+ tree of the right keys" (
     for _ in 0..=rng.below(2) { slip(edit tokens, edit rng) }
     drawing = figure.parse(tokens) else continue
     is_right = contents(drawing, 0, capacity) is some((keys, _)) and keys == comparison.model.keys
-    expect (judge(drawing.view(), none, comparison) is :passed(_)) == is_right
+    expect (judge(drawing.view(), none, false, comparison) is :passed(_)) == is_right
   }
 }

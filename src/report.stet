@@ -44,7 +44,7 @@ fn mark_label(mark: Mark) -> Label {
   claim (result is :same | :structural) == (mark is :passed(_))
 
   match mark {
-    :passed(:neither) => :structural
+    :passed(:neither | :neither_unjudged) => :structural
     :passed(_) => :same
     :failed(fault) => fault_label(fault)
   }
