@@ -21,6 +21,7 @@ const unjudged_parts_report: Str = embed "golden/unjudged_parts.txt"
 const other_split_report: Str = embed "golden/other_split.txt"
 const own_split_report: Str = embed "golden/own_split.txt"
 const root_split_report: Str = embed "golden/root_split.txt"
+const unfolded_report: Str = embed "golden/unfolded.txt"
 
 fn with_tool(scene: fn()) {
   scenarios.run(main, autostart: false, files: [("borrow.txt", borrow_workload)], scene)
@@ -397,5 +398,15 @@ test "a split counts in a workload that has no figure" with scenarios {
     """
   with_tool(() => {
     expect run_command("--draw off", input: input) == CommandResult { stdout: root_split_report }
+  })
+}
+
+test "an exercise's answer is drawn in full, though both trees agree" with scenarios {
+  input = """
+    tree <<[1 2] 3 [3 4] 5 [5 6] 7 [7 8]> 9 <[9 10] 11 [11 12] 13 [13 14] 15 [15 16]> 17 <[17 18] 19 [19 20] 21 [21 22] 23 [23 24]> 25 <[25 26] 27 [27 28] 29 [29 30] 31 [31 32]>>
+    delete 17
+    """
+  with_tool(() => {
+    expect run_command("", input: input) == CommandResult { stdout: unfolded_report }
   })
 }
