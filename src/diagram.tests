@@ -1,4 +1,4 @@
-import ./helpers { tree_of }
+import ./helpers { figure_of, tree_of }
 
 fn view_of(capacity: Int, keys: [Int]) -> View {
   View { snapshot: tree_of(capacity, keys).snapshot() }
@@ -79,4 +79,30 @@ test "a long run of matching pages is shortened, and no difference is" {
   drawn = draw(view_of(4, keys), view_of(4, keys + [401]))
   expect drawn.count("matching lines") == 2 and drawn.count("*") == 1
   expect drawn.contains("[400 401 402]") and drawn.lines().size == 28
+}
+
+// A tree that has just this many pages, and one that's been freed. Diagrams don't mind its faults.
+fn view_with_pages(count: Size) -> View {
+  leaves = List.filled_by(count - 1, at => "[{at}]")
+  var view = figure_of(if count == 1 { "[]" } else { "<{leaves.join(" 0 ")}>" }).view()
+  view.snapshot.pages.push(none)
+  view
+}
+
+test "every page and scan is drawn if neither tree has more than 60 pages" {
+  count: Size = each(1..=60)
+  scans = List.filled_by(each(0, 20), at => Scan { name: "s{at}", place: none })
+  views = [count, each(count, 30, 60)].map(pages => View { ..view_with_pages(pages), scans })
+  drawn = draw(views[0], views[1])
+  for id in 0..60 {
+    expect drawn.count("p{id} [") + drawn.count("p{id} <")
+      == views.count(view => view.is_in_use(id))
+  }
+
+  expect drawn.count("at the end") == 2 * scans.size and not drawn.contains("matching lines")
+}
+
+test "a diagram folds if either tree has more than 60 pages" {
+  (left, right) = each((61, 61), (60, 61), (61, 60), (30, 61))
+  expect draw(view_with_pages(left), view_with_pages(right)).count("matching lines") == 1
 }
