@@ -53,7 +53,7 @@ Rules 1 to 4 are for runs without `--mistake`. All of them hold for a run that s
   began. It keeps a `restore` only if the fault doesn't show that way, and then has a `tree` line too.
 - Two pages match in a diagram if they have the same keys, cursors and height, and their links are
   right, or wrong in the same way.
-- A diagram folds a long run of lines that match in both trees, and never a line that differs.
+- A diagram never folds a line that differs. Free pages don't count toward the 60 that it draws in full.
 - Rebuilt trees aren't judged until after the next operation, which is blamed for any fault in them.
 - A check counts as something that `capacity` and `tree` have to come before.
 - A drawing's worst fault is the one that would be named for a tree with those pages. A needless

@@ -47,7 +47,8 @@ line and the reason. So does any malformed line, including a drawing that can't 
 `<…>` is a branch, `[…] → p1` is a leaf and its link, `a▸` is the key that scan `a` returns next, and
 `*` marks the lines that differ. The trees are drawn when a new kind of difference appears, at each
 fault, after the last operation before each `restore` and at the end. `--draw always` and
-`--draw off` change that.
+`--draw off` change that. A diagram is drawn in full if neither tree has more than 60 pages. A larger
+one folds each long run of matching lines, even if the operation changed those pages.
 
 | Label | Meaning |
 |-|-|

@@ -5,6 +5,9 @@ import ./btree { Page, PageId, Place }
 import ./subject { Side }
 import ./view { Scan, View }
 
+// Nothing is folded unless a tree has more pages than this.
+const max_unfolded_pages = 60
+
 // Matching lines are kept if they're this close to a difference, or to an end of the diagram.
 const context = 6
 
@@ -26,8 +29,9 @@ pub fn draw(original: View, replacement: View, title: Str = Side.replacement.tit
   var cells: List<List<Text>> = [["", Side.original.title, title]]
   rows = align(page_lines(original), page_lines(replacement))
     + align(scan_lines(original), scan_lines(replacement))
+  is_large = max(original.page_count(), replacement.page_count()) > max_unfolded_pages
   for run in rows.chunks_by(row => row.differs) {
-    for row in if run[0].differs { run } else { shortened(run) } {
+    for row in if is_large and not run[0].differs { shortened(run) } else { run } {
       cells.push([if row.differs { "*" } else { " " }, row.original + "  ", row.replacement])
     }
   }
