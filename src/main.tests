@@ -22,6 +22,8 @@ const other_split_report: Str = embed "golden/other_split.txt"
 const own_split_report: Str = embed "golden/own_split.txt"
 const root_split_report: Str = embed "golden/root_split.txt"
 const unfolded_report: Str = embed "golden/unfolded.txt"
+const lone_cr_report: Str = embed "golden/lone_cr.txt"
+const mixed_ends_report: Str = embed "golden/mixed_ends.txt"
 
 fn with_tool(scene: fn()) {
   scenarios.run(main, autostart: false, files: [("borrow.txt", borrow_workload)], scene)
@@ -408,5 +410,15 @@ test "an exercise's answer is drawn in full, though both trees agree" with scena
     """
   with_tool(() => {
     expect run_command("", input: input) == CommandResult { stdout: unfolded_report }
+  })
+}
+
+test "a comment ends at a CR, and each kind of line end counts once" with scenarios {
+  with_tool(() => {
+    expect run_command("--draw off", input: "insert 1 # c\rcheck a [2]\r")
+      == CommandResult { exit_code: 1, stdout: lone_cr_report }
+
+    mixed = "# week 3\rinsert 1\r\ninsert 2 # c\r\rfind 2\ncheck ann [1 2]\r\n"
+    expect run_command("--draw off", input: mixed) == CommandResult { stdout: mixed_ends_report }
   })
 }
