@@ -102,3 +102,31 @@ test "what's written reads back the same" (capacity: Capacity, seed: u32) {
   parsed = parse(write(capacity, operations))
   expect parsed.capacity == capacity and parsed.operations() == operations
 }
+
+table LineEnd | text: Str {
+  lf          | "\n"
+  crlf        | "\r\n"
+  cr          | "\r"
+}
+
+table Content | text: Str    | has_entry: Bool {
+  empty       | ""           | false
+  comment     | "# find 2"   | false
+  plain       | "find 1"     | true
+  commented   | "find 1 # 2" | true
+}
+
+test "LF, CR LF and CR each end one line, in any mixture" (lines: List<(Content, LineEnd)>) {
+  var text = "", expected = List<Text>(), line_number = 1
+  for (content, end) in lines {
+    // This LF would only complete the CR before it.
+    if not (content == :empty and end == :lf and text.ends_with("\r")) {
+      text.add("{content.text}{end.text}")
+      if content.has_entry { expected.push("{line_number}: find 1") }
+      line_number += 1
+    }
+  }
+
+  expect parse(text).entries.map(entry => described(entry)) == expected
+  expect refusal(text + "find") == (line_number, :bad_key)
+}
