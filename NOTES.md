@@ -71,7 +71,5 @@ Rules 1 to 4 are for runs without `--mistake`. All of them hold for a run that s
 - A workload may be any size, but every page is checked after every operation, so twice the keys take
   about four times as long. The C isn't trusted to say which pages changed.
 - A crash in the C ends the report with a panic. It gets no label, summary or example.
-- Only LF and CR LF end a line. So a file with just CRs is one line, and if it begins with a comment,
-  it passes as an empty workload.
 - A tree whose brackets are nested some hundreds of thousands deep runs out of stack, which is a
   panic. No tree without a fault is deeper than 64.

@@ -26,7 +26,7 @@ Building needs a C compiler. Keep the folder twotrees.foreign beside the program
 | `next a`, `close a` | Reads the scan's next key, or closes it. |
 | `check ann <[5 10] 20 [20 30]>` | Marks ann's drawing against the keys that should be there now. Names are spelled like scans' names, and are independent of them. |
 
-`#` begins a comment.
+`#` begins a comment. LF, CR LF and a CR alone each end one line, in any mixture.
 
 In a tree, `[5 10]` is a leaf, and `<…>` is a branch: its children, with separators between them.
 Spaces beside brackets are optional. Pages are numbered from p0 in the order of their opening

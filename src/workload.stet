@@ -90,7 +90,8 @@ pub data InvalidLine { line_number: Int, problem: Problem }
 pub fn parse(text: Str) -> Workload {
   var capacity: Capacity? = none
   var entries = List<Entry>(), open_scans = Set<Text>()
-  for index, line in text.trim_prefix("\u{feff}").lines() {
+  with_lf = text.trim_prefix("\u{feff}").replace("\r\n", "\n").replace("\r", "\n")
+  for index, line in with_lf.lines() {
     line_number = index + 1
     content = line.cut('#').0
     words = content.words().list()
