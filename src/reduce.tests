@@ -1,4 +1,5 @@
 import random
+import ./btree { Snapshot, Tree }
 import ./helpers { churn, churn_from, figure_of, random_tree }
 
 // Returns how many operations it takes to show each goal, in the order that they first show.
@@ -187,6 +188,73 @@ test "a fault in a later part gets a short example, with no tree and no restore"
     expect_good(example, setup, goal)
     expect not example.operations.any(operation => operation is :tree(_) | :restore)
   }
+}
+
+fn keys_held(tree: Snapshot) -> Int {
+  tree.pages.sum(slot => if slot is some(page) and page.is_leaf() { page.keys.size } else { 0 })
+}
+
+// Makes the workload's examples, and returns the number of keys in each tree that was judged for
+// them. Those are what take the time, and unlike the time, they're the same on every run.
+fn trees_judged(setup: Setup, operations: [Operation]) -> List<Int> {
+  lengths = first_faults(setup, operations)
+  expect not lengths.is_empty()
+  var sizes = List<Int>()
+  for goal, length in lengths {
+    start = Tree.snapshot.calls.size
+    example = reduce(setup, operations[..length], goal)
+    for call in Tree.snapshot.calls[start..] {
+      sizes.push(keys_held(call.result else panic("the call has returned")))
+    }
+
+    expect_good(example, setup, goal)
+  }
+
+  sizes
+}
+
+// A workload may start with nothing, or in the second part of an exercise.
+fn each_start() -> List<Operation> { each([], [:tree(figure_of("[]")), :restore]) }
+
+test "a large tree is never replayed to make an example, wherever its scan is" {
+  set_time_limit(120s)
+  setup = Setup { capacity: each(4, 99), mistake: each(Mistake.short_copy, :stale_cursor) }
+  var keys = List.filled_by(100, at => at + 1)
+  if each(false, true) { keys.reverse() }
+  scan = Operation.open("a", if setup.capacity == 4 { 5 } else { 100 })
+  operations = each_start()
+    + keys.map(key => Operation.insert(key))
+    + [scan]
+    + [2, 1, 3, 4, 5, 6].map(key => Operation.delete(key))
+
+  sizes = trees_judged(setup, operations)
+  expect sizes.all(size => size <= 64) and sizes.size <= 20_000
+}
+
+// The ways in which a workload can be long while its tree stays small.
+type Padding = new_keys | one_key | searches | scans | reads | parts
+
+fn padding_of(padding: Padding, count: Size) -> List<Operation> {
+  List.filled_by(count, at => at).flat_map(at => match padding {
+    :new_keys => [Operation.insert(10 + at), :delete(10 + at)]
+    :one_key => [Operation.insert(0), :delete(0)]
+    :searches => [Operation.find(1), :find(2)]
+    :scans => [Operation.open("s{at}", 2), :open("t{at}", 3)]
+    :reads => [Operation.next("b"), :next("b")]
+    :parts => [Operation.insert(1), :restore]
+  })
+}
+
+test "making an example takes no more work when a long workload is twice as long" {
+  set_time_limit(120s)
+  setup = Setup { capacity: 4, mistake: each(Mistake.short_copy, :stale_cursor) }
+  start = each_start() + operations_in("open b")
+  padding = each(Padding.all)
+  if padding == :parts and start[0] is not :tree(_) { return }
+  ending = operations_in("insert 1 2 500 501 502\nopen a 502\ndelete 1 2")
+  work =
+    [70, 140].map(count => trees_judged(setup, start + padding_of(padding, count) + ending).size)
+  expect work[1] <= work[0] <= 20_000
 }
 
 expect renumbered([:insert(50), :insert(-3), :open("a", 7), :next("a"), :delete(50)])
