@@ -47,8 +47,11 @@ Rules 1 to 4 are for runs without `--mistake`. All of them hold for a run that s
   symptom, but may have smaller pages, renumbered keys, deletions that the workload didn't have, and
   a scan that's opened at a key which the workload reached by reading.
 - Examples stay short however large a given tree is, and contain no checks. One begins with a `tree`
-  line only if none of 10 operations or fewer was found without it. If inserting the keys near the
-  fault doesn't show it, a few other keys and a scan `a` are tried.
+  line only if none of 10 operations or fewer was found without it.
+- If the operations on the keys near the fault don't show it, or are too many to replay quickly, a few
+  other keys and a scan `a` are tried, and the shortest example that they give is used.
+- With `short-copy` or `stale-cursor`, a workload that has only a few faults takes at most twice as
+  long as it does without the mistake, plus two seconds.
 - An example is made from the part that its fault is in, with the scans that were open as that part
   began. It keeps a `restore` only if the fault doesn't show that way, and then has a `tree` line too.
 - Two pages match in a diagram if they have the same keys, cursors and height, and their links are
@@ -70,6 +73,10 @@ Rules 1 to 4 are for runs without `--mistake`. All of them hold for a run that s
 ## Limits
 - A workload may be any size, but every page is checked after every operation, so twice the keys take
   about four times as long. The C isn't trusted to say which pages changed.
+- Each fault costs a rebuild of both trees, and a diagram. So a workload in which nearly every deletion
+  is a fault takes about three times as long as it does without the mistake.
+- Making an example can still take minutes for a fault that a few keys can't show. No planted mistake
+  is known to give one.
 - A crash in the C ends the report with a panic. It gets no label, summary or example.
 - A tree whose brackets are nested some hundreds of thousands deep runs out of stack, which is a
   panic. No tree without a fault is deeper than 64.

@@ -81,6 +81,7 @@ down to the pages that the fault needs, only if no short example was found witho
 Every page is checked after every operation, so the time grows with both. With pages of 4 keys,
 inserting and deleting 1,000 keys takes half a second, and 5,000 keys about 15 seconds. A given
 tree, or a `restore`, is one operation, so a few steps on one of 200,000 keys take a few seconds.
+Making an example of a planted mistake usually adds less than a second, however long the workload is.
 
 ## Marking drawings
        2  delete 20       deleted        same
@@ -182,7 +183,8 @@ covers, and that no page leaks and the leaves are at one depth.
 - That checks leave every operation's row, diagram and example as they were.
 - Reading a workload, printing the right label on each row, the rest of the report, the diagrams, and
   turning a pass or a failure into an exit code.
-- That each example is short, shows its fault as it's printed, and needs every one of its operations.
+- That each example is short, is quick to make, shows its fault as it's printed, and needs every one
+  of its operations.
 
 ## Where things are
 - course/ is the C module. btree.h is its interface, and src/btree.stet and src/btree.c connect it.

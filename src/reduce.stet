@@ -22,9 +22,9 @@ const max_size_for_pairs = 16
 // An example needs no `tree` line if there's one without it that has at most this many operations.
 const short_size = 10
 
-// The most keys to insert in place of a tree. Each insertion is judged, so inserting all of a large
-// tree would take far longer than the workload did.
-const max_width_for_tree = 48
+// The longest candidate that's quick to cut down, which replays and judges it many times over. It's
+// enough to insert and delete 48 keys.
+const quick_size = 128
 
 // What an example has to show. The keys and pages in it needn't be those of the first fault.
 pub data Goal { side: Side, symptom: Symptom }
@@ -53,8 +53,10 @@ pub fn reduce(
   }
 
   if operations[0] is :tree(given) {
-    search.skip_to_part()
-    if not search.try_without_tree(given, short) { search.shrink_tree() }
+    if not search.try_without_tree(given, short) {
+      search.skip_to_part()
+      search.shrink_tree()
+    }
   } else {
     search.shrink_fully()
   }
@@ -76,7 +78,8 @@ fn Search.shrink_fully(edit self) {
 }
 
 fn Search.shrink(edit self) {
-  _ = @zoom_in(@best.operations)
+  // A long replay is the last resort, for a fault that a few keys can't show.
+  _ = @zoom_in(@best.operations, quick_size) or @try_drills() or @zoom_in(@best.operations)
   loop {
     size = @best.operations.size
     _ = @try_operations(with_sorted_insertions(@best.operations))
@@ -118,8 +121,9 @@ fn Search.try_operations(edit self, operations: [Operation]) -> Bool {
 }
 
 // Tries just the keys near the last one, in a window that widens. A fault is usually local, and a
-// small tree is far quicker to replay than a large one with a few operations dropped.
-fn Search.zoom_in(edit self, whole: [Operation], max_width: Int = Int.max_value()) -> Bool {
+// small tree is far quicker to replay than a large one with a few operations dropped. It gives up
+// at a candidate of more than `max_size` operations.
+fn Search.zoom_in(edit self, whole: [Operation], max_size: Int = Int.max_value()) -> Bool {
   operations = with_scans_opened_late(whole)
   keys = distinct_keys(operations)
   last = operations.filter_map(operation => operation.key()).last() else return false
@@ -130,8 +134,9 @@ fn Search.zoom_in(edit self, whole: [Operation], max_width: Int = Int.max_value(
   loop {
     window = keys[max(min(center - width / 2, keys.size - width), 0)..].first_items(width)
     candidate = focused(operations, window)
+    if candidate.size > max_size { return false }
     if capacities.any(small => @try_example(small, candidate)) { return true }
-    if width >= min(keys.size, max_width) { return false }
+    if width >= keys.size { return false }
     width *= 2
   }
 }
@@ -208,19 +213,21 @@ fn Search.drop_pair(edit self) {
 }
 
 // Leaves out all that comes between the tree and the last `restore`. Only its scans outlast that.
+fn last_part(operations: [Operation]) -> List<Operation> {
+  at = operations.find_last_where(operation => operation is :restore) else return operations
+  operations[..1] + openings_before(operations, at) + operations[at + 1..]
+}
+
 fn Search.skip_to_part(edit self) {
-  operations = @best.operations
-  at = operations.find_last_where(operation => operation is :restore) else return
-  _ = @try_operations(operations[..1] + openings_before(operations, at) + operations[at + 1..])
+  if @best.operations.has(:restore) { _ = @try_operations(last_part(@best.operations)) }
 }
 
 // Looks for an example that inserts its keys, and keeps it if it has at most `short` operations.
 fn Search.try_without_tree(edit self, given: Figure, short: Int) -> Bool {
-  inserted = given.keys().map(key => Operation.insert(key))
-    + @best.operations[1..].filter(operation => operation != :restore)
+  inserted = given.keys().map(key => Operation.insert(key)) + last_part(@best.operations)[1..]
   var nearby = copy self, drill = copy self
   if not inserted.is_empty()
-      and nearby.zoom_in(inserted, max_width_for_tree)
+      and nearby.zoom_in(inserted, quick_size)
       and @try_short(nearby, short) {
     return true
   }
@@ -235,20 +242,31 @@ fn Search.try_short(edit self, take other: Search, short: Int) -> Bool {
   true
 }
 
-// A tree may have too few keys for insertions to split a page, or have its scan far from the last
-// key. So this tries a few keys of its own, with a scan on each one and each one deleted first.
+// The keys near the fault may be too few to split a page, or have a long history, or be far from
+// its scan. So this tries a few keys of its own, and keeps the shortest example that they give.
 fn Search.try_drills(edit self) -> Bool {
-  keys = List.filled_by(first_width, at => at + 1)
+  var shortest: Int? = none
   for small in capacities_to_try(@best.capacity) {
-    for from in keys {
-      for first in keys {
-        drill = keys.map(key => Operation.insert(key)) + [:open("a", from), :delete(first)]
-        if @try_example(small, focused(drill, keys)) { return true }
+    for key_count in min(small + 1, first_width)..=first_width {
+      for drill in drills(key_count) {
+        // It has to get as far as its first deletion, and beat the shortest so far.
+        size = (shortest else drill.size + 1) - 1
+        if size >= key_count + 2 and @try_example(small, drill.first_items(size)) {
+          shortest = @best.operations.size
+        }
       }
     }
   }
 
-  false
+  shortest is not none
+}
+
+// Inserts the keys and deletes them all, with a scan on each one and each one deleted first.
+fn drills(key_count: Size) -> List<List<Operation>> {
+  keys = List.filled_by(key_count, at => at + 1)
+  keys.flat_map(from => keys.map(first => {
+    focused(keys.map(key => Operation.insert(key)) + [:open("a", from), :delete(first)], keys)
+  }))
 }
 
 // Cuts down an example that begins with a tree, and keeps that line.

@@ -257,5 +257,11 @@ test "making an example takes no more work when a long workload is twice as long
   expect work[1] <= work[0] <= 20_000
 }
 
+test "with no limit, zooming in goes on past what's quick to replay" {
+  var search = search_of("insert 1 2 3 4 5\nopen a 5\n{"find 1\n".repeat(quick_size)}delete 1")
+  operations = copy search.best.operations
+  expect not search.zoom_in(operations, quick_size) and search.zoom_in(operations)
+}
+
 expect renumbered([:insert(50), :insert(-3), :open("a", 7), :next("a"), :delete(50)])
   == [:insert(3), :insert(1), :open("a", 2), :next("a"), :delete(3)]
