@@ -35,17 +35,21 @@ Rules 1 to 4 are for runs without `--mistake`. All of them hold for a run that s
 - A scan keeps how far it has come through a `restore`. It sees the restored keys that are ahead of
   it, and doesn't go back for those behind it.
 - Page numbers are no part of a tree's shape. A separator may be a key that has been deleted.
+- The letters in a scan's or a student's name are A to Z, in either case. Any other refuses the workload.
 - A workload is refused before any of it runs if a line is wrong, or uses a scan that isn't open.
 - A cursor is misplaced as soon as it's on the wrong record, whether or not the scan is read again.
   So is one that's on the right key in a leaf that isn't under the root, or that's missing.
 - A branch whose separators are out of order counts as a key that a search misses.
 - An empty leaf that another links to is visible, whether or not a scan has reached it yet.
 - For each operation and tree, the report names the worst fault in the pages, and every misplaced cursor.
+- Of a lost key and an extra one, the row names the first in the leaves.
 - After a fault, both trees are rebuilt by inserting the right keys in order, and their scans are put
-  back, so that later faults are found too. Their shapes start the same again.
+  back, so that later faults are found too. Their shapes start the same again. So until the next
+  `restore`, the old tree is no longer the exercise's answer, and a right drawing may be unlike it.
 - There's one example for each symptom in each tree, made from its first occurrence. It shows the same
   symptom, but may have smaller pages, renumbered keys, deletions that the workload didn't have, and
   a scan that's opened at a key which the workload reached by reading.
+- An example needs all of its operations, but may have more than 10.
 - Examples stay short however large a given tree is, and contain no checks. One begins with a `tree`
   line only if none of 10 operations or fewer was found without it.
 - If the operations on the keys near the fault don't show it, or are too many to replay quickly, a few

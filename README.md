@@ -103,7 +103,7 @@ insertion has split a page in it. A part runs from the last `restore`, or else f
 latest change was an insertion.** Once a key has been deleted in this part, the row of such a drawing
 ends `merges not judged` if it passes as unlike either tree. To have every deletion judged, ask for
 a drawing after each key. A needless merge is found by counting pages, so it goes unnoticed in a
-drawing that also splits another page.
+drawing that also splits another page, or that avoids a merge that was due.
 
 ## What's proved, and what isn't
 No proof rules out a panic, or says how long a run takes. None covers the C, reading a workload or

@@ -1,4 +1,6 @@
 # Reviews
+The bugs below are fixed, and the owner has settled the questions. README.md and NOTES.md have today's
+rules.
 
 ## 2027-01-07, after `restore` was added
 One bug, which is about time. No wrong answer, label or mark was found, and no lost key.
