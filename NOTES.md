@@ -1,7 +1,8 @@
 # Notes
 
 ## Open questions about the spec
-None.
+- Does the time limit for `short-copy` and `stale-cursor` also cover a workload with thousands of
+  faults? It's taken to be for making examples. The faults' own cost is under Limits.
 
 ## Rules that must always hold
 1. Both trees hold exactly the same keys after every operation.
@@ -42,7 +43,8 @@ Rules 1 to 4 are for runs without `--mistake`. All of them hold for a run that s
 - A branch whose separators are out of order counts as a key that a search misses.
 - An empty leaf that another links to is visible, whether or not a scan has reached it yet.
 - For each operation and tree, the report names the worst fault in the pages, and every misplaced cursor.
-- Of a lost key and an extra one, the row names the first in the leaves.
+- Of a lost key and an extra one, the row names the first in the leaves. If the extra key is just
+  where the lost one should be, it names the lost one.
 - After a fault, both trees are rebuilt by inserting the right keys in order, and their scans are put
   back, so that later faults are found too. Their shapes start the same again. So until the next
   `restore`, the old tree is no longer the exercise's answer, and a right drawing may be unlike it.

@@ -179,6 +179,7 @@ covers, and that no page leaks and the leaves are at one depth.
 - Refusing a faulty `tree` line, which uses the check that's proved for drawings.
 - Which drawing or tree a student's merges are judged from, in the first part or after a `restore`,
   and so that a right drawing passes whichever way its student split, borrowed and merged.
+- That marking is told of every operation, which is how it knows that a key was deleted.
 - Which fault is the worst, and which tree a drawing is the same as.
 - That checks leave every operation's row, diagram and example as they were.
 - Reading a workload, printing the right label on each row, the rest of the report, the diagrams, and
