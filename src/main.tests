@@ -1,38 +1,33 @@
-// These tests run the real main, and the real C code.
+// These tests run the real main, and the real C code. Their subjects are, in order: the report,
+// reading a workload, figures and parts, mistakes and examples, marking, and judging merges.
 import server/scenarios { CommandResult, run_command }
 
 const borrow_workload: Str = embed "../workloads/borrow.txt"
-const term_workload: Str = embed "../workloads/term.txt"
-const example_report: Str = embed "golden/stale_cursor.txt"
-const borrow_report: Str = embed "golden/borrow.txt"
 const figure_workload: Str = embed "../workloads/figure.txt"
-const figure_report: Str = embed "golden/figure.txt"
-const marks_report: Str = embed "golden/check_marks.txt"
-const merges_report: Str = embed "golden/check_merges.txt"
-const beside_report: Str = embed "golden/check_beside.txt"
-const faults_report: Str = embed "golden/check_faults.txt"
-const restore_report: Str = embed "golden/restore.txt"
-const restore_always_report: Str = embed "golden/restore_always.txt"
-const parts_report: Str = embed "golden/restore_parts.txt"
-const restore_twice_report: Str = embed "golden/restore_twice.txt"
-const restore_merges_report: Str = embed "golden/restore_merges.txt"
-const unjudged_merge_report: Str = embed "golden/unjudged_merge.txt"
-const unjudged_parts_report: Str = embed "golden/unjudged_parts.txt"
-const other_split_report: Str = embed "golden/other_split.txt"
-const own_split_report: Str = embed "golden/own_split.txt"
-const root_split_report: Str = embed "golden/root_split.txt"
-const unfolded_report: Str = embed "golden/unfolded.txt"
-const lone_cr_report: Str = embed "golden/lone_cr.txt"
-const mixed_ends_report: Str = embed "golden/mixed_ends.txt"
+const term_workload: Str = embed "../workloads/term.txt"
+const golden_files = embed "golden/"
+
+// The report that's saved under this name in golden/.
+fn golden(name: Str) -> Text {
+  (_, bytes) = golden_files.first_where(file => file.0 == name) else panic("the file is there")
+  bytes.utf8_lossy()
+}
 
 fn with_tool(scene: fn()) {
   scenarios.run(main, autostart: false, files: [("borrow.txt", borrow_workload)], scene)
 }
 
+fn expect_refused(input: Str, reason: Str) {
+  expect run_command("", input: input)
+    == CommandResult { exit_code: 2, stderr: "twotrees: {reason}\n" }
+}
+
+// The report and its diagrams
+
 test "a harmless difference is labeled and drawn" with scenarios {
   with_tool(() => {
-    expect run_command("borrow.txt") == CommandResult { stdout: borrow_report }
-    expect run_command("", input: borrow_workload) == CommandResult { stdout: borrow_report }
+    expect run_command("borrow.txt") == CommandResult { stdout: golden("borrow.txt") }
+    expect run_command("", input: borrow_workload) == CommandResult { stdout: golden("borrow.txt") }
   })
 }
 
@@ -44,10 +39,33 @@ test "--draw chooses when the trees are drawn" with scenarios {
   })
 }
 
+test "an exercise's answer is drawn in full, though both trees agree" with scenarios {
+  input = """
+    tree <<[1 2] 3 [3 4] 5 [5 6] 7 [7 8]> 9 <[9 10] 11 [11 12] 13 [13 14] 15 [15 16]> 17 <[17 18] 19 [19 20] 21 [21 22] 23 [23 24]> 25 <[25 26] 27 [27 28] 29 [29 30] 31 [31 32]>>
+    delete 17
+    """
+  with_tool(() => {
+    expect run_command("", input: input) == CommandResult { stdout: golden("unfolded.txt") }
+  })
+}
+
+// Reading a workload
+
 test "a workload may be empty" with scenarios {
   with_tool(() => {
     result = run_command("", input: "")
     expect result.exit_code == 0 and result.stdout.ends_with("0 operations\n")
+  })
+}
+
+test "a comment ends at a CR, and each kind of line end counts once" with scenarios {
+  with_tool(() => {
+    expect run_command("--draw off", input: "insert 1 # c\rcheck a [2]\r")
+      == CommandResult { exit_code: 1, stdout: golden("lone_cr.txt") }
+
+    mixed = "# week 3\rinsert 1\r\ninsert 2 # c\r\rfind 2\ncheck ann [1 2]\r\n"
+    expect run_command("--draw off", input: mixed)
+      == CommandResult { stdout: golden("mixed_ends.txt") }
   })
 }
 
@@ -59,6 +77,107 @@ test "a bad workload is refused before any of it runs" with scenarios {
       == CommandResult { exit_code: 2, stderr: "twotrees: \"x\": no such file or folder\n" }
   })
 }
+
+test "a tree that has a fault, or comes late, is refused with the reason" with scenarios {
+  with_tool(() => {
+    expect_refused(
+      "capacity 4\ntree <[5] 20 [20 30]>\ninsert 6\n",
+      "line 2: the tree leaves p1 less than half full",
+    )
+    expect_refused(
+      "insert 1\nfind 1\ntree [1 2]\n",
+      "line 3: the tree has to come before everything but the capacity, and only once",
+    )
+  })
+}
+
+test "a restore with no tree before it, or more words after it, is refused" with scenarios {
+  with_tool(() => {
+    expect_refused(
+      "insert 1 2 3\nrestore\n",
+      "line 2: there's no tree to restore, since no tree line comes before this",
+    )
+    expect_refused("tree [1 2]\ndelete 1\nrestore 1\n", "line 3: there are too many words")
+  })
+}
+
+test "a malformed drawing refuses the workload" with scenarios {
+  with_tool(() => {
+    expect_refused(
+      "tree [1 2 3]\ncheck ann <[1 2] [3]>\n",
+      "line 2: expected one tree, such as [5 10] or <[5 10] 20 [20 30]>",
+    )
+  })
+}
+
+// Figures and parts
+
+test "a run can start from a textbook's figure" with scenarios {
+  with_tool(() => {
+    expect run_command("", input: figure_workload) == CommandResult { stdout: golden("figure.txt") }
+  })
+}
+
+test "a restore is an operation, which puts the figure back" with scenarios {
+  input = """
+    tree <[5 10] 20 [20 30] 40 [40 50 60 70]>
+    delete 20
+    find 20
+    restore
+    find 20
+    insert 25
+    restore
+    find 25
+    delete 5
+    """
+  with_tool(() => {
+    expect run_command("--draw off", input: input)
+      == CommandResult { stdout: golden("restore.txt") }
+    expect run_command("--draw always", input: "tree [1 2 3 4]\ninsert 5\nrestore\n")
+      == CommandResult { stdout: golden("restore_always.txt") }
+  })
+}
+
+test "each part's answer is drawn" with scenarios {
+  input = """
+    capacity 4
+    tree <[5 10] 20 [20 30] 40 [40 50 60 70]>
+    # part a
+    delete 5
+    restore
+    # part b
+    insert 80
+    """
+  with_tool(() => {
+    expect run_command("", input: input) == CommandResult { stdout: golden("restore_parts.txt") }
+  })
+}
+
+test "a part's last operation is drawn even if a check follows it, or it's a restore"
+    with scenarios {
+  input = """
+    tree <[1 2] 3 [3 4]>
+    delete 1
+    check ann [2 3 4]
+    restore
+    restore  # twice does no harm
+    """
+  with_tool(() => {
+    expect run_command("", input: input) == CommandResult { stdout: golden("restore_twice.txt") }
+  })
+}
+
+test "a part's last operation is drawn once, even if it would be drawn anyway" with scenarios {
+  (options, drawn) =
+    each(("", 2), ("--mistake no-refill", 2), ("--draw always", 3), ("--draw off", 0))
+  with_tool(() => {
+    report =
+      run_command(options, input: "tree <[1 2 3] 4 [4 5] 6 [6 7 8]>\ndelete 5\nrestore").stdout
+    expect report.cut_text("Example:").0.count("  old tree  ") == drawn
+  })
+}
+
+// Mistakes and examples
 
 test "each mistake gets its label, and the same workload passes without one" with scenarios {
   with_tool(() => {
@@ -79,10 +198,10 @@ test "each mistake gets its label, and the same workload passes without one" wit
 test "a visible difference ends in an example, which can be run as it's printed" with scenarios {
   with_tool(() => {
     expect run_command("--mistake stale-cursor --draw off", input: term_workload)
-      == CommandResult { exit_code: 1, stdout: example_report }
+      == CommandResult { exit_code: 1, stdout: golden("stale_cursor.txt") }
 
     (_, some(from_example)) =
-      example_report.cut_text("    capacity") else panic("there's an example")
+      golden("stale_cursor.txt").cut_text("    capacity") else panic("there's an example")
     rerun =
       run_command("--mistake stale-cursor", input: "capacity" + from_example.cut_text("\n\n").0)
     expect rerun.exit_code == 1 and rerun.stdout.contains("Example: a misplaced cursor")
@@ -114,29 +233,17 @@ test "every example that a report prints shows its own symptom when it's run" wi
   })
 }
 
-test "a run can start from a textbook's figure" with scenarios {
+test "a fault in an earlier part is still counted, and gets its example and exit code"
+    with scenarios {
   with_tool(() => {
-    expect run_command("", input: figure_workload) == CommandResult { stdout: figure_report }
+    input = "tree <[1 2] 3 [3 4]>\ndelete 1\nrestore\ninsert 5"
+    result = run_command("--mistake short-copy", input: input)
+    expect result.exit_code == 1 and result.stdout.contains("4 operations\n  3 same\n  1 visible\n")
+    expect result.stdout.contains("Example: a lost key, first seen in the new tree at line 2\n")
   })
 }
 
-fn expect_refused(input: Str, reason: Str) {
-  expect run_command("", input: input)
-    == CommandResult { exit_code: 2, stderr: "twotrees: {reason}\n" }
-}
-
-test "a tree that has a fault, or comes late, is refused with the reason" with scenarios {
-  with_tool(() => {
-    expect_refused(
-      "capacity 4\ntree <[5] 20 [20 30]>\ninsert 6\n",
-      "line 2: the tree leaves p1 less than half full",
-    )
-    expect_refused(
-      "insert 1\nfind 1\ntree [1 2]\n",
-      "line 3: the tree has to come before everything but the capacity, and only once",
-    )
-  })
-}
+// Marking drawings
 
 test "each drawing gets a mark, with its worst fault" with scenarios {
   input = """
@@ -152,37 +259,7 @@ test "each drawing gets a mark, with its worst fault" with scenarios {
     """
   with_tool(() => {
     expect run_command("--draw off", input: input)
-      == CommandResult { exit_code: 1, stdout: marks_report }
-  })
-}
-
-test "a student's merges are judged from their own last drawing" with scenarios {
-  input = """
-    tree <[1 2 3] 4 [4 5] 6 [6 7 8]>
-    delete 5
-    check ann <[1 2] 3 [3 4] 6 [6 7 8]>
-    check bob <[1 2 3] 4 [4 6] 7 [7 8]>
-    delete 1
-    check ann <[2 3 4] 6 [6 7 8]>
-    check bob <[2 3 4] 6 [6 7 8]>
-    check cy <[2 3 4] 6 [6 7 8]>
-    """
-  with_tool(() => {
-    expect run_command("--draw off", input: input)
-      == CommandResult { exit_code: 1, stdout: merges_report }
-  })
-}
-
-test "a drawing that fails is drawn beside the old tree" with scenarios {
-  input = """
-    insert 10 20 30 40 50
-    open ann 40
-    delete 10
-    check ann <[20 30] 30 [40 50]>
-    check bob < [ 20 30 ]40[40 50] >
-    """
-  with_tool(() => {
-    expect run_command("", input: input) == CommandResult { exit_code: 1, stdout: beside_report }
+      == CommandResult { exit_code: 1, stdout: golden("check_marks.txt") }
   })
 }
 
@@ -200,16 +277,21 @@ test "a drawing fails for any broken rule of shape" with scenarios {
     """
   with_tool(() => {
     expect run_command("--draw off", input: input)
-      == CommandResult { exit_code: 1, stdout: faults_report }
+      == CommandResult { exit_code: 1, stdout: golden("check_faults.txt") }
   })
 }
 
-test "a malformed drawing refuses the workload" with scenarios {
+test "a drawing that fails is drawn beside the old tree" with scenarios {
+  input = """
+    insert 10 20 30 40 50
+    open ann 40
+    delete 10
+    check ann <[20 30] 30 [40 50]>
+    check bob < [ 20 30 ]40[40 50] >
+    """
   with_tool(() => {
-    expect_refused(
-      "tree [1 2 3]\ncheck ann <[1 2] [3]>\n",
-      "line 2: expected one tree, such as [5 10] or <[5 10] 20 [20 30]>",
-    )
+    expect run_command("", input: input)
+      == CommandResult { exit_code: 1, stdout: golden("check_beside.txt") }
   })
 }
 
@@ -227,81 +309,22 @@ test "--draw chooses which drawings are drawn, and the summary follows one blank
   })
 }
 
-test "a restore is an operation, which puts the figure back" with scenarios {
+// Judging a drawing's merges
+
+test "a student's merges are judged from their own last drawing" with scenarios {
   input = """
-    tree <[5 10] 20 [20 30] 40 [40 50 60 70]>
-    delete 20
-    find 20
-    restore
-    find 20
-    insert 25
-    restore
-    find 25
+    tree <[1 2 3] 4 [4 5] 6 [6 7 8]>
     delete 5
-    """
-  with_tool(() => {
-    expect run_command("--draw off", input: input) == CommandResult { stdout: restore_report }
-    expect run_command("--draw always", input: "tree [1 2 3 4]\ninsert 5\nrestore\n")
-      == CommandResult { stdout: restore_always_report }
-  })
-}
-
-test "a restore with no tree before it, or more words after it, is refused" with scenarios {
-  with_tool(() => {
-    expect_refused(
-      "insert 1 2 3\nrestore\n",
-      "line 2: there's no tree to restore, since no tree line comes before this",
-    )
-    expect_refused("tree [1 2]\ndelete 1\nrestore 1\n", "line 3: there are too many words")
-  })
-}
-
-test "a fault in an earlier part is still counted, and gets its example and exit code"
-    with scenarios {
-  with_tool(() => {
-    input = "tree <[1 2] 3 [3 4]>\ndelete 1\nrestore\ninsert 5"
-    result = run_command("--mistake short-copy", input: input)
-    expect result.exit_code == 1 and result.stdout.contains("4 operations\n  3 same\n  1 visible\n")
-    expect result.stdout.contains("Example: a lost key, first seen in the new tree at line 2\n")
-  })
-}
-
-test "each part's answer is drawn" with scenarios {
-  input = """
-    capacity 4
-    tree <[5 10] 20 [20 30] 40 [40 50 60 70]>
-    # part a
-    delete 5
-    restore
-    # part b
-    insert 80
-    """
-  with_tool(() => {
-    expect run_command("", input: input) == CommandResult { stdout: parts_report }
-  })
-}
-
-test "a part's last operation is drawn even if a check follows it, or it's a restore"
-    with scenarios {
-  input = """
-    tree <[1 2] 3 [3 4]>
+    check ann <[1 2] 3 [3 4] 6 [6 7 8]>
+    check bob <[1 2 3] 4 [4 6] 7 [7 8]>
     delete 1
-    check ann [2 3 4]
-    restore
-    restore  # twice does no harm
+    check ann <[2 3 4] 6 [6 7 8]>
+    check bob <[2 3 4] 6 [6 7 8]>
+    check cy <[2 3 4] 6 [6 7 8]>
     """
   with_tool(() => {
-    expect run_command("", input: input) == CommandResult { stdout: restore_twice_report }
-  })
-}
-
-test "a part's last operation is drawn once, even if it would be drawn anyway" with scenarios {
-  (options, drawn) =
-    each(("", 2), ("--mistake no-refill", 2), ("--draw always", 3), ("--draw off", 0))
-  with_tool(() => {
-    report =
-      run_command(options, input: "tree <[1 2 3] 4 [4 5] 6 [6 7 8]>\ndelete 5\nrestore").stdout
-    expect report.cut_text("Example:").0.count("  old tree  ") == drawn
+    expect run_command("--draw off", input: input)
+      == CommandResult { exit_code: 1, stdout: golden("check_merges.txt") }
   })
 }
 
@@ -319,7 +342,7 @@ test "each part's merges are marked from the figure" with scenarios {
     """
   with_tool(() => {
     expect run_command("--draw off", input: input)
-      == CommandResult { exit_code: 1, stdout: restore_merges_report }
+      == CommandResult { exit_code: 1, stdout: golden("restore_merges.txt") }
   })
 }
 
@@ -333,7 +356,7 @@ test "a pass says so if its merges weren't judged, and no other row does" with s
     """
   with_tool(() => {
     expect run_command("--draw off", input: input)
-      == CommandResult { exit_code: 1, stdout: unjudged_merge_report }
+      == CommandResult { exit_code: 1, stdout: golden("unjudged_merge.txt") }
   })
 }
 
@@ -352,7 +375,7 @@ test "it says so from a part's first deletion on, even after an insertion" with 
     """
   with_tool(() => {
     expect run_command("--draw off", input: input)
-      == CommandResult { stdout: unjudged_parts_report }
+      == CommandResult { stdout: golden("unjudged_parts.txt") }
   })
 }
 
@@ -365,7 +388,8 @@ test "a drawing that follows from the other split passes, with its merges not ju
     check ann <[10 20] 30 [30 40 50] 55 [55 60 70]>
     """
   with_tool(() => {
-    expect run_command("--draw off", input: input) == CommandResult { stdout: other_split_report }
+    expect run_command("--draw off", input: input)
+      == CommandResult { stdout: golden("other_split.txt") }
   })
 }
 
@@ -387,7 +411,7 @@ test "after a split, only a student's own drawing serves to judge their merges" 
     """
   with_tool(() => {
     expect run_command("--draw off", input: input)
-      == CommandResult { exit_code: 1, stdout: own_split_report }
+      == CommandResult { exit_code: 1, stdout: golden("own_split.txt") }
   })
 }
 
@@ -399,26 +423,7 @@ test "a split counts in a workload that has no figure" with scenarios {
     check bob <[1 2] 3 [3 4]>
     """
   with_tool(() => {
-    expect run_command("--draw off", input: input) == CommandResult { stdout: root_split_report }
-  })
-}
-
-test "an exercise's answer is drawn in full, though both trees agree" with scenarios {
-  input = """
-    tree <<[1 2] 3 [3 4] 5 [5 6] 7 [7 8]> 9 <[9 10] 11 [11 12] 13 [13 14] 15 [15 16]> 17 <[17 18] 19 [19 20] 21 [21 22] 23 [23 24]> 25 <[25 26] 27 [27 28] 29 [29 30] 31 [31 32]>>
-    delete 17
-    """
-  with_tool(() => {
-    expect run_command("", input: input) == CommandResult { stdout: unfolded_report }
-  })
-}
-
-test "a comment ends at a CR, and each kind of line end counts once" with scenarios {
-  with_tool(() => {
-    expect run_command("--draw off", input: "insert 1 # c\rcheck a [2]\r")
-      == CommandResult { exit_code: 1, stdout: lone_cr_report }
-
-    mixed = "# week 3\rinsert 1\r\ninsert 2 # c\r\rfind 2\ncheck ann [1 2]\r\n"
-    expect run_command("--draw off", input: mixed) == CommandResult { stdout: mixed_ends_report }
+    expect run_command("--draw off", input: input)
+      == CommandResult { stdout: golden("root_split.txt") }
   })
 }
