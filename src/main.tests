@@ -1,6 +1,6 @@
 // These tests run the real main, and the real C code. Their subjects are, in order: the report,
 // reading a workload, figures and parts, mistakes and examples, marking, and judging merges.
-import server/scenarios { CommandResult, run_command }
+import server/scenarios { CommandResult, run_command, write_file }
 
 const borrow_workload: Str = embed "../workloads/borrow.txt"
 const figure_workload: Str = embed "../workloads/figure.txt"
@@ -49,6 +49,16 @@ test "an exercise's answer is drawn in full, though both trees agree" with scena
   })
 }
 
+test "a diagram of 61 pages is folded" with scenarios {
+  input = """
+    tree <<<[1 2] 3 [3 4] 5 [5 6] 7 [7 8]> 9 <[9 10] 11 [11 12] 13 [13 14] 15 [15 16]> 17 <[17 18] 19 [19 20] 21 [21 22] 23 [23 24]> 25 <[25 26] 27 [27 28] 29 [29 30] 31 [31 32]>> 33 <<[33 34] 35 [35 36] 37 [37 38] 39 [39 40]> 41 <[41 42] 43 [43 44] 45 [45 46] 47 [47 48]> 49 <[49 50] 51 [51 52] 53 [53 54] 55 [55 56]> 57 <[57 58] 59 [59 60] 61 [61 62] 63 [63 64]>> 65 <<[65 66] 67 [67 68] 69 [69 70] 71 [71 72]> 73 <[73 74] 75 [75 76] 77 [77 78]> 79 <[79 80] 81 [81 82] 83 [83 84]> 85 <[85 86] 87 [87 88] 89 [89 90]>>>
+    insert 0
+    """
+  with_tool(() => {
+    expect run_command("", input: input) == CommandResult { stdout: golden("folded.txt") }
+  })
+}
+
 // Reading a workload
 
 test "a workload may be empty" with scenarios {
@@ -75,6 +85,16 @@ test "a bad workload is refused before any of it runs" with scenarios {
       == CommandResult { exit_code: 2, stderr: "twotrees: line 2: that scan isn't open\n" }
     expect run_command("x")
       == CommandResult { exit_code: 2, stderr: "twotrees: \"x\": no such file or folder\n" }
+  })
+}
+
+test "a bracket may come straight after tree or a name, but after no other first word"
+    with scenarios {
+  with_tool(() => {
+    expect_refused(
+      "tree[1 2]\ncheck a[1 2]\ninsert[3]\n",
+      "line 3: expected capacity, tree, restore, insert, delete, find, open, next, close or check",
+    )
   })
 }
 
@@ -138,6 +158,30 @@ test "a restore is an operation, which puts the figure back" with scenarios {
   })
 }
 
+test "a scan goes on across a restore, in a workload that's read from a file" with scenarios {
+  week = """
+    capacity 3
+    tree <<[-9223372036854775808 2] 3 [3 4]> 5 <[5 6] 7 [7 8] 9 [9 9223372036854775807]>>
+    open a 3
+    next a
+    delete 4 5
+    next a
+    restore
+    next a
+    open z 10
+    next z
+    next z
+    close z
+    insert 8
+    delete 11 7
+    """
+  with_tool(() => {
+    write_file("week.txt", week)
+    expect run_command("week.txt --draw off")
+      == CommandResult { stdout: golden("restore_scans.txt") }
+  })
+}
+
 test "each part's answer is drawn" with scenarios {
   input = """
     capacity 4
@@ -192,6 +236,74 @@ test "each mistake gets its label, and the same workload passes without one" wit
       result = run_command("--mistake {name}", input: term_workload)
       expect result.exit_code == 1 and result.stdout.contains(words)
     }
+  })
+}
+
+test "short-copy gets examples of a lost key and a misplaced cursor" with scenarios {
+  input = """
+    insert 10 20 30 40 50 60 70
+    open roll 40
+    delete 70 10
+    next roll
+    """
+  with_tool(() => {
+    expect run_command("--mistake short-copy --draw off", input: input)
+      == CommandResult { exit_code: 1, stdout: golden("short_copy.txt") }
+  })
+}
+
+test "stale-cursor gets an example with smaller pages than its figure has" with scenarios {
+  input = """
+    capacity 6
+    tree <[1 2 3] 10 [10 11 12 13 14 15]>
+    open b 14
+    delete 2
+    next b
+    """
+  with_tool(() => {
+    expect run_command("--mistake stale-cursor --draw off", input: input)
+      == CommandResult { exit_code: 1, stdout: golden("stale_cursor_figure.txt") }
+  })
+}
+
+test "stale-separator gets an example of a key that a search misses" with scenarios {
+  input = """
+    capacity 3
+    insert 10 20 30 40 50
+    delete 10
+    find 30
+    """
+  with_tool(() => {
+    expect run_command("--mistake stale-separator --draw off", input: input)
+      == CommandResult { exit_code: 1, stdout: golden("stale_separator.txt") }
+  })
+}
+
+test "stale-link gets an example of a broken link, from the part that it shows in" with scenarios {
+  input = """
+    tree <[10 20] 30 [30 40] 50 [50 60]>
+    insert 70
+    restore
+    delete 10
+    check ann <[20 30 40] 50 [50 60]>
+    """
+  with_tool(() => {
+    expect run_command("--mistake stale-link", input: input)
+      == CommandResult { exit_code: 1, stdout: golden("stale_link.txt") }
+  })
+}
+
+test "no-refill gets examples of an empty leaf and a page that's short of keys" with scenarios {
+  input = """
+    capacity 2
+    tree <[10] 20 [20]>
+    delete 20
+    restore
+    delete 10
+    """
+  with_tool(() => {
+    expect run_command("--mistake no-refill --draw off", input: input)
+      == CommandResult { exit_code: 1, stdout: golden("no_refill.txt") }
   })
 }
 
