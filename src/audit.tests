@@ -1,14 +1,11 @@
 import ./btree { PageId, Place }
-import ./helpers { tree_of }
+import ./helpers { view_of }
 
 const keys: List<Int> = [10, 20, 30, 40, 50, 60, 70]
 
 // The root is p2, and the leaves are p0 [10 20], p1 [30 40] and p3 [50 60 70]. Scan a is at 30.
 fn sound_view() -> View {
-  View {
-    snapshot: tree_of(4, keys).snapshot(),
-    scans: [Scan { name: "a", place: Place { page: 1, slot: 0 } }],
-  }
+  View { ..view_of(4, keys), scans: [Scan { name: "a", place: Place { page: 1, slot: 0 } }] }
 }
 
 fn faults_in(view: View, capacity: Capacity = 4) -> List<Text> {
@@ -130,15 +127,15 @@ test "a merge is needless if the page, or a sibling beside it, has a key to spar
 }
 
 test "merges may climb to the root, and free that too" {
-  view = View { snapshot: tree_of(2, [1, 2, 3, 4, 5]).snapshot() }
+  view = view_of(2, [1, 2, 3, 4, 5])
   expect pages_to_free(view, 1, 2) == 3
   expect pages_to_free(view, 3, 2) == 0
 }
 
 test "a merge of two branches is needless if one of them, or a sibling, has a child to spare" {
   // In both, the leaves [1] and [2] have to merge. The root's second child has 2 leaves, or 3.
-  tight = View { snapshot: tree_of(2, [1, 2, 3, 4, 5]).snapshot() }
-  roomy = View { snapshot: tree_of(2, [1, 2, 3, 4, 5, 6]).snapshot() }
+  tight = view_of(2, [1, 2, 3, 4, 5])
+  roomy = view_of(2, [1, 2, 3, 4, 5, 6])
   expect pages_to_free(roomy, 1, 2) == 1
   expect pages_to_free(roomy, 3, 2) == 1
 

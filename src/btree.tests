@@ -12,7 +12,7 @@ test "a full leaf splits, and the halves are linked" {
 }
 
 test "a full branch splits, and its middle key moves up" {
-  expect outline(tree_of(2, [1, 2, 3, 4, 5])) == "(([1] 2 [2]) 3 ([3] 4 [4 5]))"
+  expect outline(tree_of(2, [1, 2, 3, 4, 5])) == "<<[1] 2 [2]> 3 <[3] 4 [4 5]>>"
 }
 
 test "a key is found once it's inserted, and is inserted only once" (
@@ -72,14 +72,14 @@ fn after_deleting(capacity: Capacity, keys: [Int], deleted: [Int]) -> Text {
 
 test "the old deletion borrows one key, and tries the left first" {
   keys = [10, 20, 30, 40, 50, 60, 70, 80]
-  expect after_deleting(4, keys + [5], []) == "([5 10 20] 30 [30 40] 50 [50 60 70 80])"
-  expect after_deleting(4, keys + [5], [30]) == "([5 10] 20 [20 40] 50 [50 60 70 80])"
-  expect after_deleting(4, keys, [30]) == "([10 20] 30 [40 50] 60 [60 70 80])"
+  expect after_deleting(4, keys + [5], []) == "<[5 10 20] 30 [30 40] 50 [50 60 70 80]>"
+  expect after_deleting(4, keys + [5], [30]) == "<[5 10] 20 [20 40] 50 [50 60 70 80]>"
+  expect after_deleting(4, keys, [30]) == "<[10 20] 30 [40 50] 60 [60 70 80]>"
 }
 
 test "the old deletion merges to the left, and drops a root that has one child" {
-  expect after_deleting(4, [1, 2, 3, 4, 5, 6, 7], [7, 3]) == "([1 2 4] 5 [5 6])"
-  expect after_deleting(2, [1, 2, 3, 4, 5], [1]) == "([2] 3 [3] 4 [4 5])"
+  expect after_deleting(4, [1, 2, 3, 4, 5, 6, 7], [7, 3]) == "<[1 2 4] 5 [5 6]>"
+  expect after_deleting(2, [1, 2, 3, 4, 5], [1]) == "<[2] 3 [3] 4 [4 5]>"
   expect after_deleting(2, [1, 2, 3, 4, 5], [1, 2, 3, 4, 5]) == "[]"
 }
 
@@ -101,7 +101,7 @@ test "a tree that's loaded has just the given pages" {
 
 test "the C carries on from a tree that's loaded" {
   var tree = Tree.load(2, figure_of("<[1] 5 [6 7]>").pages)
-  expect tree.insert(5) and outline(tree) == "([1] 5 [5] 6 [6 7])"
+  expect tree.insert(5) and outline(tree) == "<[1] 5 [5] 6 [6 7]>"
   expect tree.read_page(2).next == 3
-  expect tree.delete(1) and outline(tree) == "([5] 6 [6 7])"
+  expect tree.delete(1) and outline(tree) == "<[5] 6 [6 7]>"
 }

@@ -1,5 +1,6 @@
 import ./helpers {
-  SmallCapacity, churn, churn_from, churn_in_parts, figure_of, outline_of, random_tree,
+  SmallCapacity, churn, churn_from, churn_in_parts, figure_of, outline_of, random_figure,
+  random_tree,
 }
 import ./mistake { Mistake }
 
@@ -38,7 +39,7 @@ test "both trees start with just a given tree's pages" (capacity: SmallCapacity,
 }
 
 test "both trees keep every rule from a given tree on" (capacity: SmallCapacity, seed: u32) {
-  given = figure_of(random_tree(seed, capacity, height: seed % 3))
+  given = random_figure(seed, capacity)
   expect_no_fault(capacity, churn_from(given, seed, 120))
 }
 
@@ -47,7 +48,7 @@ test "after a restore, the trees go on just as they did from the figure, whateve
   mistake: Mistake?,
   seed: u32,
 ) {
-  given = figure_of(random_tree(seed, capacity, height: seed % 3))
+  given = random_figure(seed, capacity)
   setup = Setup { capacity, mistake }
   var comparison = Comparison(setup), fresh = Comparison(setup)
   for operation in churn_from(given, seed, seed % 40) { _ = comparison.apply(operation) }
@@ -70,7 +71,7 @@ test "both trees keep every rule, with scans open, from part to part" (
   capacity: SmallCapacity,
   seed: u32,
 ) {
-  given = figure_of(random_tree(seed, capacity, height: seed % 3))
+  given = random_figure(seed, capacity)
   expect_no_fault(capacity, churn_in_parts(given, seed, 80))
 }
 

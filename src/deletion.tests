@@ -11,19 +11,19 @@ test "a missing key changes nothing, and a leaf with keys to spare just loses on
   var tree = tree_of(4, [1, 2, 3, 4, 5])
   expect delete(edit tree, 4, 9) == []
   expect delete(edit tree, 4, 3) == [:remove(1)]
-  expect outline(tree) == "([1 2] 3 [4 5])"
+  expect outline(tree) == "<[1 2] 3 [4 5]>"
 }
 
 test "a borrow can move several keys" {
   var tree = tree_of(6, [1, 2, 3, 4, 5, 6, 7, 8, 9])
   expect delete(edit tree, 6, 1) == [:remove(0), :borrow(0, 1, 2)]
-  expect outline(tree) == "([2 3 4 5] 6 [6 7 8 9])"
+  expect outline(tree) == "<[2 3 4 5] 6 [6 7 8 9]>"
 }
 
 test "merges climb to the root, and their pages are freed" {
   var tree = tree_of(2, [1, 2, 3, 4, 5])
   expect delete(edit tree, 2, 1) == [:remove(0), :merge(0, 1), :merge(2, 5), :replace_root(2, 6)]
-  expect outline(tree) == "([2] 3 [3] 4 [4 5])"
+  expect outline(tree) == "<[2] 3 [3] 4 [4 5]>"
   expect tree.snapshot().pages.count(page => page is not none) == 4
 }
 

@@ -1,8 +1,4 @@
-import ./helpers { figure_of, tree_of }
-
-fn view_of(capacity: Int, keys: [Int]) -> View {
-  View { snapshot: tree_of(capacity, keys).snapshot() }
-}
+import ./helpers { figure_of, view_of }
 
 test "matching pages line up, and the others are starred" {
   expect draw(view_of(2, [1, 2, 3, 4, 5]), view_of(2, [5, 1, 4, 3, 2])) == """

@@ -32,7 +32,7 @@ test "any tree of the C's reads back as it's written" (
   capacity: SmallCapacity,
   keys: List<SmallKey>,
 ) {
-  text = outline(tree_of(capacity, keys)).replace("(", "<").replace(")", ">")
+  text = outline(tree_of(capacity, keys))
   expect reread(text) == text
 }
 

@@ -2,6 +2,7 @@
 import random
 import ./btree { Bound, Capacity, PageId, Snapshot, Tree }
 import ./figure { Figure }
+import ./view { View }
 import ./workload { Operation, track_scans }
 
 // With small pages and few keys, generated steps often meet, and trees grow several levels.
@@ -14,8 +15,20 @@ pub fn tree_of(capacity: Capacity, keys: [Int]) -> Tree {
   tree
 }
 
+// The pages that the C has once it has inserted and deleted these keys.
+pub fn view_of(capacity: Capacity, inserted: [Int], deleted: [Int] = []) -> View {
+  var tree = tree_of(capacity, inserted)
+  for key in deleted { _ = tree.delete(key) }
+  View { snapshot: tree.snapshot() }
+}
+
 pub fn figure_of(text: Str) -> Figure {
   figure.parse(figure.tokens(text)) else panic("the test's tree is well formed")
+}
+
+// A sound tree of one, two or three levels.
+pub fn random_figure(seed: u32, capacity: Capacity) -> Figure {
+  figure_of(random_tree(seed, capacity, height: seed % 3))
 }
 
 // Writes a sound tree whose pages are anything from half full to full. Its keys are spaced out from
@@ -49,7 +62,7 @@ fn random_page(
   if height == 0 { "[{parts.join(" ")}]" } else { "<{parts.join(" ")}>" }
 }
 
-// Writes a tree on one line, such as "([1 2] 3 [3 4 5])".
+// Writes a tree as a workload would, such as "<[1 2] 3 [3 4 5]>".
 pub fn outline(tree: Tree) -> Text { outline_of(tree.snapshot()) }
 
 pub fn outline_of(snapshot: Snapshot) -> Text { outline_below(snapshot, snapshot.root) }
@@ -57,12 +70,12 @@ pub fn outline_of(snapshot: Snapshot) -> Text { outline_below(snapshot, snapshot
 fn outline_below(snapshot: Snapshot, id: PageId) -> Text {
   page = snapshot.pages[id] else return "free"
   if page.is_leaf() { return "[" + page.keys.map(key => "{key}").join(" ") + "]" }
-  var text = "(" + outline_below(snapshot, page.children[0])
+  var text = "<" + outline_below(snapshot, page.children[0])
   for slot, key in page.keys {
     text.add(" {key} {outline_below(snapshot, page.children[slot + 1])}")
   }
 
-  text + ")"
+  text + ">"
 }
 
 // Opens a scan at every key of a tree, deletes some keys, and then reads each scan to its end.

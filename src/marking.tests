@@ -1,7 +1,9 @@
 import random
 import ./btree { Capacity, PageId }
 import ./figure { Figure }
-import ./helpers { SmallCapacity, churn_from, churn_in_parts, figure_of, random_tree }
+import ./helpers {
+  SmallCapacity, churn_from, churn_in_parts, figure_of, random_figure, random_tree,
+}
 import ./mistake { Mistake }
 import ./subject { Setup }
 import ./workload
@@ -180,7 +182,7 @@ test "a student who always draws what one of the deletions does never fails" (
   capacity: SmallCapacity,
   seed: u32,
 ) {
-  given = figure_of(random_tree(seed, capacity, height: seed % 3))
+  given = random_figure(seed, capacity)
   expect_both_deletions_pass(capacity, churn_from(given, seed, 60))
 }
 
@@ -188,7 +190,7 @@ test "nor does such a student fail in an exercise of many parts" (
   capacity: SmallCapacity,
   seed: u32,
 ) {
-  given = figure_of(random_tree(seed, capacity, height: seed % 3))
+  given = random_figure(seed, capacity)
   expect_both_deletions_pass(capacity, churn_in_parts(given, seed, 40))
 }
 
@@ -272,7 +274,7 @@ test "a right drawing never fails, however its student splits, borrows and merge
   capacity: SmallCapacity,
   seed: u32,
 ) {
-  given = figure_of(random_tree(seed, capacity, height: seed % 3))
+  given = random_figure(seed, capacity)
   var rng = random.new(seed), comparison = Comparison(Setup { capacity }), marker = Marker.new()
 
   // Each part begins with a few insertions, and students are asked to draw only now and then.

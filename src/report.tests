@@ -49,7 +49,7 @@ fn with_checks(seed: Int) -> List<Text> {
     _ = comparison.apply(operation)
     for student in ["s0", "ann", "bob"] {
       outlines = Side.all.map(side => outline_of(comparison.view(side).snapshot))
-      drawn = (outlines.get(rng.below(3)) else "{given}").replace("(", "<").replace(")", ">")
+      drawn = outlines.get(rng.below(3)) else "{given}"
       if rng.below(2) == 0 { lines.push("check {student} {drawn}") }
     }
   }

@@ -1,10 +1,4 @@
-import ./helpers { tree_of }
-
-fn view_of(capacity: Int, inserted: [Int], deleted: [Int] = []) -> View {
-  var tree = tree_of(capacity, inserted)
-  for key in deleted { _ = tree.delete(key) }
-  View { snapshot: tree.snapshot() }
-}
+import ./helpers { view_of }
 
 test "page numbers don't count" {
   reused = view_of(2, [7, 8, 9, 1, 2, 3], deleted: [1, 2, 3])

@@ -1,6 +1,6 @@
 // A proof about sound trees says nothing unless the C builds them, so this checks that it does.
 import ./btree { Tree }
-import ./helpers { SmallCapacity, churn, figure_of, random_tree }
+import ./helpers { SmallCapacity, churn, random_figure }
 
 fn label(edit spans: [Span], tree: Snapshot, id: PageId, low: i128, high: i128) {
   page = tree.pages[id] else panic("a child is in use")
@@ -29,7 +29,7 @@ test "the C code's trees are sound" (capacity: SmallCapacity, seed: u32, has_end
 
 // So the proof that a sound drawing passes is about the trees that people write.
 test "a right tree is sound as it's read from its brackets" (capacity: SmallCapacity, seed: u32) {
-  snapshot = figure_of(random_tree(seed, capacity, height: seed % 3)).view().snapshot
+  snapshot = random_figure(seed, capacity).view().snapshot
   var spans = List.filled(snapshot.pages.size, Span { height: 0, low: 0, high: 0 })
   label(edit spans, snapshot, snapshot.root, lowest, beyond)
   claim is_ordered(snapshot, spans) and is_filled(snapshot, capacity)
