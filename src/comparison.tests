@@ -1,25 +1,20 @@
 import ./helpers {
   SmallCapacity, churn, churn_from, churn_in_parts, figure_of, outline_of, random_figure,
-  random_tree,
+  random_tree, replay, replay_text,
 }
 import ./mistake { Mistake }
 
-fn verdicts(text: Str) -> List<Verdict> {
-  parsed = workload.parse(text)
-  var comparison = Comparison(Setup { capacity: parsed.capacity })
-  parsed.operations().map(operation => comparison.apply(operation).verdict)
-}
-
 fn expect_no_fault(capacity: Capacity, operations: [Operation]) {
-  var comparison = Comparison(Setup { capacity })
-  for operation in operations { expect comparison.apply(operation).verdict is not :faulty(_) }
+  for verdict in replay(Setup { capacity }, operations).verdicts {
+    expect verdict is not :faulty(_)
+  }
 }
 
 test "the trees part when they borrow from different siblings, and can meet again" {
-  found = verdicts("insert 10 20 30 40 50 60 70 5\ndelete 30\ndelete 5 10 20 40 50")
-  expect found[..8].all(verdict => verdict == :same)
-  expect found[8] == :structural(:leaves)
-  expect found.last() == :same
+  run = replay_text("insert 10 20 30 40 50 60 70 5\ndelete 30\ndelete 5 10 20 40 50")
+  expect run.verdicts[..8].all(verdict => verdict == :same)
+  expect run.verdicts[8] == :structural(:leaves)
+  expect run.verdicts.last() == :same
 }
 
 test "both trees keep every rule as they grow and drain" (capacity: SmallCapacity, seed: u32) {
@@ -50,8 +45,8 @@ test "after a restore, the trees go on just as they did from the figure, whateve
 ) {
   given = random_figure(seed, capacity)
   setup = Setup { capacity, mistake }
-  var comparison = Comparison(setup), fresh = Comparison(setup)
-  for operation in churn_from(given, seed, seed % 40) { _ = comparison.apply(operation) }
+  var comparison = replay(setup, churn_from(given, seed, seed % 40)).comparison
+  var fresh = Comparison(setup)
   expect comparison.apply(:restore) == Outcome { answer: :restored, actions: [], verdict: :same }
   for side in Side.all {
     expect comparison.view(side).snapshot == given.view().snapshot
@@ -88,7 +83,7 @@ test "a restore straight after a fault brings back the figure, and not the rebui
 
 test "a scan that has returned the largest key doesn't return it again after a restore" {
   text = "tree [1 {Int.max_value()}]\nopen a 2\nnext a\nrestore\nnext a"
-  expect verdicts(text).all(verdict => verdict == :same)
+  expect replay_text(text).verdicts.all(verdict => verdict == :same)
 }
 
 test "the trees are called the same just when they'd be written out the same" {
@@ -128,7 +123,7 @@ test "the smallest and largest keys are like any others" {
   ends = "{Int.min_value()} {Int.max_value()}"
   scans = "open a\nopen b {Int.max_value()}\nnext a\nnext b\n"
   text = "capacity 2\ninsert 0 1 {ends}\n{scans}delete {ends}\ninsert {ends}\nnext a\nnext b"
-  expect verdicts(text).all(verdict => verdict is not :faulty(_))
+  expect replay_text(text).verdicts.all(verdict => verdict is not :faulty(_))
 }
 
 test "a fault in the old tree is blamed on it, and both trees are then rebuilt" {

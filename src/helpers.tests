@@ -1,9 +1,12 @@
 // What the tests of several modules share.
 import random
 import ./btree { Bound, Capacity, PageId, Snapshot, Tree }
+import ./comparison { Comparison, Verdict }
 import ./figure { Figure }
+import ./mistake { Mistake }
+import ./subject { Setup }
 import ./view { View }
-import ./workload { Operation, track_scans }
+import ./workload { Operation, operations_among, track_scans }
 
 // With small pages and few keys, generated steps often meet, and trees grow several levels.
 pub type SmallCapacity = Int where 2 <= it <= 5
@@ -96,6 +99,24 @@ pub fn expect_scans_survive(
 
     expect tree.next(cursor) is none
   }
+}
+
+pub fn operations_in(text: Str) -> List<Operation> {
+  operations_among(workload.parse(text).entries)
+}
+
+// The trees as the last operation left them, and each operation's verdict.
+pub data Replay { comparison: Comparison, verdicts: List<Verdict> }
+
+pub fn replay(setup: Setup, operations: [Operation]) -> Replay {
+  var comparison = Comparison(setup)
+  verdicts = operations.map(operation => comparison.apply(operation).verdict)
+  Replay { comparison, verdicts }
+}
+
+pub fn replay_text(text: Str, mistake: Mistake? = none) -> Replay {
+  parsed = workload.parse(text)
+  replay(Setup { capacity: parsed.capacity, mistake }, operations_among(parsed.entries))
 }
 
 // A workload that grows and drains a tree by turns, with up to three scans open on it.

@@ -2,25 +2,18 @@ import random
 import ./btree { Capacity, PageId }
 import ./figure { Figure }
 import ./helpers {
-  SmallCapacity, churn_from, churn_in_parts, figure_of, random_figure, random_tree,
+  SmallCapacity, churn_from, churn_in_parts, figure_of, operations_in, random_figure, random_tree,
+  replay_text,
 }
 import ./mistake { Mistake }
 import ./subject { Setup }
-import ./workload
-
-fn after(text: Str, mistake: Mistake? = none) -> Comparison {
-  parsed = workload.parse(text)
-  var comparison = Comparison(Setup { capacity: parsed.capacity, mistake })
-  for operation in parsed.operations() { _ = comparison.apply(operation) }
-  comparison
-}
 
 fn mark_of(drawing: Str, comparison: Comparison) -> Mark {
   judge(figure_of(drawing).view(), none, false, comparison)
 }
 
 fn mark_after_borrow(drawing: Str) -> Mark {
-  mark_of(drawing, after("tree <[1 2 3] 4 [4 5] 6 [6 7 8]>\ndelete 5"))
+  mark_of(drawing, replay_text("tree <[1 2 3] 4 [4 5] 6 [6 7 8]>\ndelete 5").comparison)
 }
 
 test mark_after_borrow {
@@ -35,7 +28,8 @@ test mark_after_borrow {
 test "a drawing is judged by the right keys, and compared with the trees before their rebuild" {
   // A rebuild would make both trees <[2 3] 4 [4 5 6]>.
   mistake = each(Mistake.all)
-  comparison = after("tree <[1 2] 3 [3 4] 5 [5 6]>\nopen a 4\ndelete 1", mistake)
+  run = replay_text("tree <[1 2] 3 [3 4] 5 [5 6]>\nopen a 4\ndelete 1", mistake)
+  comparison = run.comparison
   is_whole = mistake is :stale_cursor | :stale_separator
   expect mark_of("<[2 3 4] 5 [5 6]>", comparison)
     == :passed(if is_whole { :both } else { :original })
@@ -53,11 +47,7 @@ fn last_mark(steps: [Str]) -> Mark? {
     }
 
     // A `restore` can't be read without the tree before it.
-    operations: List<Operation> = if step == "restore" {
-      [:restore]
-    } else {
-      workload.parse(step).operations()
-    }
+    operations: List<Operation> = if step == "restore" { [:restore] } else { operations_in(step) }
 
     for operation in operations {
       marker.prepare_for(operation, comparison)
@@ -355,7 +345,8 @@ test "a drawing passes just when it's a B+ tree of the right keys" (
   seed: u32,
 ) {
   right = random_tree(seed, capacity, height: seed % 3)
-  comparison = after("capacity {capacity}\ntree {right}")
+  run = replay_text("capacity {capacity}\ntree {right}")
+  comparison = run.comparison
   expect mark_of(right, comparison) == :passed(:both)
 
   var rng = random.new(seed)

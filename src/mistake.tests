@@ -1,15 +1,11 @@
 import ./comparison { Comparison, Finding }
 import ./fault { Symptom }
-import ./helpers { SmallCapacity, churn }
+import ./helpers { SmallCapacity, churn, replay }
 import ./subject { Setup }
 
 fn findings(mistake: Mistake, capacity: Int, seed: Int, size: Int) -> List<Finding> {
-  var comparison = Comparison(Setup { capacity, mistake }), found = List<Finding>()
-  for operation in churn(seed, size, key_count: 30) {
-    if comparison.apply(operation).verdict is :faulty(latest) { found.extend(latest) }
-  }
-
-  found
+  run = replay(Setup { capacity, mistake }, churn(seed, size, key_count: 30))
+  run.verdicts.flat_map(verdict => if verdict is :faulty(found) { copy found } else { [] })
 }
 
 fn symptoms(mistake: Mistake) -> List<Symptom> {

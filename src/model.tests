@@ -1,8 +1,8 @@
-import ./workload
+import ./helpers { operations_in }
 
 fn answers(text: Str) -> Text {
   var model = Model.new()
-  workload.parse(text).operations().map(operation => "{model.apply(operation)}").join(", ")
+  operations_in(text).map(operation => "{model.apply(operation)}").join(", ")
 }
 
 test answers {

@@ -1,17 +1,23 @@
 import random
 import ./btree { Snapshot, Tree }
-import ./helpers { churn, churn_from, figure_of, random_tree }
+import ./helpers { churn, churn_from, figure_of, operations_in, random_tree, replay }
 
 // Returns how many operations it takes to show each goal, in the order that they first show.
 fn first_faults(setup: Setup, operations: [Operation]) -> Map<Goal, Size> {
-  var comparison = Comparison(setup), open_scans = Set<Text>(), lengths = Map<Goal, Size>()
-  for at, operation in operations {
-    if track_scans(edit open_scans, operation) is not none { continue }
-    :faulty(findings) = comparison.apply(operation).verdict else continue
+  var lengths = Map<Goal, Size>()
+  for at, verdict in replay(setup, operations).verdicts {
+    :faulty(findings) = verdict else continue
     for finding in findings { _ = lengths.get_or_insert(goal_of(finding), at + 1) }
   }
 
   lengths
+}
+
+// Leaves out one operation, and any on a scan that can't be run without it.
+fn without(operations: [Operation], at: Size) -> List<Operation> {
+  var open_scans = Set<Text>()
+  rest = operations[..at] + operations[at + 1..]
+  rest.filter(operation => track_scans(edit open_scans, operation) is none)
 }
 
 fn expect_good_example(setup: Setup, operations: [Operation], goal: Goal) {
@@ -22,10 +28,10 @@ fn expect_good(example: Example, setup: Setup, goal: Goal) {
   expect example.operations.size <= 10
   written = workload.parse(workload.write(example.capacity, example.operations))
   small_setup = Setup { ..setup, capacity: written.capacity }
-  replayed = written.operations()
+  replayed = workload.operations_among(written.entries)
   expect first_faults(small_setup, replayed).get(goal) == replayed.size
   for at in 0..replayed.size {
-    expect not first_faults(small_setup, replayed[..at] + replayed[at + 1..]).has(goal)
+    expect not first_faults(small_setup, without(replayed, at)).has(goal)
   }
 }
 
@@ -63,8 +69,6 @@ test "an example is small wherever the fault is, and however far a scan was read
     expect_good_example(setup, operations[..length], goal)
   }
 }
-
-fn operations_in(text: Str) -> List<Operation> { workload.parse(text).operations() }
 
 test "a symptom that's first seen after a rebuild gets an example of its own" {
   setup = Setup { capacity: 3, mistake: :short_copy }

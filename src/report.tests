@@ -1,9 +1,9 @@
 import random
-import ./helpers { churn_from, figure_of, outline_of, random_tree }
+import ./helpers { churn_from, figure_of, operations_in, outline_of, random_tree }
 import ./subject { Side }
 
 test "an example's first diagram shows the trees that its last operation really gets" {
-  operations = workload.parse("insert 1 2 3 4 5 6 7 8 9\ndelete 1 2").operations()
+  operations = operations_in("insert 1 2 3 4 5 6 7 8 9\ndelete 1 2")
   (before, after) = lesson(Example { capacity: 4, operations }, :short_copy).cut_text("After")
   expect not before.contains("*") and after is some(rest) and rest.contains("has lost key 5")
 }

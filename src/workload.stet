@@ -45,8 +45,6 @@ pub type Request = operation(Operation) | check(student: Text, drawing: Figure)
 pub data Entry { line_number: Int, request: Request }
 pub data Workload { capacity: Capacity, entries: List<Entry> }
 
-pub fn Workload.operations(self) -> List<Operation> { operations_among(@entries) }
-
 pub fn operations_among(entries: [Entry]) -> List<Operation> {
   entries.filter_map(entry => if entry.request is :operation(operation) { operation } else { none })
 }

@@ -1,4 +1,4 @@
-import ./helpers { churn }
+import ./helpers { churn, operations_in }
 
 fn described(entry: Entry) -> Text {
   match entry.request {
@@ -57,7 +57,7 @@ test "a tree comes once, after any capacity and before everything else" {
 }
 
 test "a restore comes anywhere after the tree, alone on its line, and leaves scans open" {
-  expect parse("tree []\nrestore\nopen a\ncheck a []\n\trestore# again\nnext a").operations()[1..]
+  expect operations_in("tree []\nrestore\nopen a\ncheck a []\n\trestore# again\nnext a")[1..]
     == [:restore, :open("a", none), :restore, :next("a")]
   expect refusal("restore\ntree []") == (1, :no_tree)
   expect refusal(each("capacity 4", "insert 1", "check a []") + "\nrestore") == (2, :no_tree)
@@ -94,13 +94,13 @@ test tree_refusal {
 
 test "a tree is written so that it reads back the same" {
   text = "capacity 2\ntree <[1] 2 [3 4]>\ninsert 5 6\nrestore\ninsert 7"
-  expect write(2, parse(text).operations()) == text
+  expect write(2, operations_in(text)) == text
 }
 
 test "what's written reads back the same" (capacity: Capacity, seed: u32) {
   operations = churn(seed, 60, key_count: 5)
   parsed = parse(write(capacity, operations))
-  expect parsed.capacity == capacity and parsed.operations() == operations
+  expect parsed.capacity == capacity and operations_among(parsed.entries) == operations
 }
 
 table LineEnd | text: Str {
