@@ -1,6 +1,7 @@
 #!/bin/sh
 # Runs the built program, $PROGRAM, on workloads far larger than a class would write.
 set -eu
+. "$(dirname "$0")/helpers.sh"
 
 # Prints a workload that inserts $2 keys in a scattered order, and deletes them all in another,
 # while two scans are open.
@@ -23,9 +24,7 @@ for capacity in 2 5 64 65535; do
 done
 
 # A fault among large pages still comes down to a few keys in small ones.
-code=0
-workload 64 2000 | "$PROGRAM" --mistake stale-separator --draw off > out || code=$?
-test $code = 1
+workload 64 2000 | expect_exit 1 "$PROGRAM" --mistake stale-separator --draw off
 grep -qx '    insert 1 2 3 4 5' out
 
 # So does one under a scan that has been read almost to the end.
@@ -35,9 +34,7 @@ awk 'BEGIN {
   for (i = 1; i <= 996; i++) print "next a"
   print "delete 1000 999 998"
 }' > far
-code=0
-"$PROGRAM" far --mistake stale-cursor --draw off > out || code=$?
-test $code = 1
+expect_exit 1 "$PROGRAM" far --mistake stale-cursor --draw off
 grep -qx '    insert 1 2 3 4 5' out
 
 # Prints a tree of 3^$1 leaves with nothing to spare, which hold the keys from 0 up.
@@ -59,9 +56,7 @@ tree 10 > given
   printf 'check ann '; cat given
   printf 'open a 60003\ndelete 60000\ncheck bob '; cat given
 } > exercise
-code=0
-"$PROGRAM" exercise --mistake short-copy --draw off > out || code=$?
-test $code = 1
+expect_exit 1 "$PROGRAM" exercise --mistake short-copy --draw off
 grep -q 'check ann  *passes  *same as both trees$' out
 grep -q "bob's tree has key 60000 where it shouldn't" out
 test "$(grep -c '^Example:' out)" = 2
@@ -74,9 +69,7 @@ test "$(wc -c < out)" -lt 5000
   printf 'open a 60002\nnext a\ninsert -1 -2 -3\nrestore\ninsert -1\nrestore\ncheck ann '; cat given
   printf 'delete 60000\nrestore\nnext a\n'
 } > parts
-code=0
-"$PROGRAM" parts --mistake short-copy --draw off > out || code=$?
-test $code = 1
+expect_exit 1 "$PROGRAM" parts --mistake short-copy --draw off
 test "$(grep -c 'restore  *restored  *same$' out)" = 3
 grep -q 'check ann  *passes  *same as both trees$' out
 grep -q 'next a  *60003  *same$' out
@@ -91,7 +84,5 @@ awk 'BEGIN {
   printf "[]"
   for (i = 0; i < 20000; i++) printf ">"
 }' > deep
-code=0
-"$PROGRAM" deep --draw off > out || code=$?
-test $code = 1
+expect_exit 1 "$PROGRAM" deep --draw off
 grep -q "ann's tree leaves p1 less than half full" out

@@ -1,31 +1,40 @@
 #!/bin/sh
 # With a mistake, the built program, $PROGRAM, may take twice as long as without, plus two seconds.
 set -eu
+. "$(dirname "$0")/helpers.sh"
 
 now_ms() { echo $(($(date +%s%N) / 1000000)); }
 
-# Runs the workload $1 with the mistake $2. Its examples may have at most the sizes that follow.
+# Prints how many operations each example has in the report $1. An example's workload runs from its
+# capacity, which isn't an operation, to the heading "Before". A line of insertions has one for each
+# key, and any other line has just one.
+example_sizes() {
+  awk '
+    /^    capacity / { size = 0; next }
+    /^    insert / { size += NF - 1; next }
+    /^    [a-z]/ { size += 1 }
+    /^  Before / { print size }
+  ' "$1"
+}
+
+# Runs the workload $1 with the mistake $2. It has to give one example for each size that follows,
+# with at most that many operations. Going over the time limit gives the exit code 124.
 expect_examples() {
   workload=$1 mistake=$2
   shift 2
-  code=0
-  timeout "${limit_ms}e-3" "$PROGRAM" "$workload" --mistake "$mistake" > out || code=$?
-  if [ $code != $(($# > 0)) ]; then
-    echo "$workload with $mistake: exit code $code, where 124 means over $limit_ms ms"
-    exit 1
-  fi
+
+  # With no example there's no fault, so the run passes.
+  if [ $# = 0 ]; then due_code=0; else due_code=1; fi
+  expect_exit $due_code timeout "${limit_ms}e-3" "$PROGRAM" "$workload" --mistake "$mistake"
 
   test "$(grep -c '^Example:' out)" = $#
-  for size in $(awk '
-    /^    capacity / { size = 0 }
-    /^    [a-z]/ { size += $1 == "insert" ? NF - 1 : $1 != "capacity" }
-    /^  Before / { print size }
-  ' out); do
+  for size in $(example_sizes out); do
     test "$size" -le "$1"
     shift
   done
 }
 
+# Sets the time limit from a run of the workload $1 without a mistake.
 set_limit() {
   start=$(now_ms)
   "$PROGRAM" "$1" > out
