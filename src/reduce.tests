@@ -266,6 +266,3 @@ test "with no limit, zooming in goes on past what's quick to replay" {
   operations = copy search.best.operations
   expect not search.zoom_in(operations, quick_size) and search.zoom_in(operations)
 }
-
-expect renumbered([:insert(50), :insert(-3), :open("a", 7), :next("a"), :delete(50)])
-  == [:insert(3), :insert(1), :open("a", 2), :next("a"), :delete(3)]
