@@ -116,7 +116,7 @@ test "an example begins with a tree, and a small one, only if none is short enou
     expect_good(plain, setup, goal)
     expect plain.operations[0] is not :tree(_)
 
-    example = reduce(setup, operations[..length], goal, short: 0)
+    example = reduce(setup, operations[..length], goal, max_without_tree: 0)
     expect_good(example, setup, goal)
     expect example.operations[0] is :tree(given) and given.keys().size <= 8
   }
@@ -135,7 +135,7 @@ test "an example's tree is small even if its fault is far above the leaves" {
   operations = operations_in("capacity 2\ntree <{bare_tree(0, 6)} 64 {lender}>\ndelete 9")
   setup = Setup { capacity: 2, mistake: :stale_separator }
   goal = Goal { side: :replacement, symptom: :hidden_key }
-  example = reduce(setup, operations, goal, short: 0)
+  example = reduce(setup, operations, goal, max_without_tree: 0)
   expect_good(example, setup, goal)
   expect example.operations[0] is :tree(given) and given.keys().size == 5
 }
@@ -172,10 +172,10 @@ test "an example can be cut down with a restore still in it, which never outlast
   expect not search.try_operations(
     operations_in("insert 1 2 3 4 5\nopen a 5\ndelete 1") + [:restore]
   )
-  search.shrink_tree()
+  search.cut_down_keeping_tree()
   expect_good(search.best, setup, search.goal)
 
-  expect other.best.operations[0] is :tree(given) and other.try_without_tree(given, short_size)
+  expect other.best.operations[0] is :tree(_) and other.try_replacing_tree(short_size)
   expect_good(other.best, setup, other.goal)
 }
 
@@ -264,5 +264,6 @@ test "making an example takes no more work when a long workload is twice as long
 test "with no limit, zooming in goes on past what's quick to replay" {
   var search = search_of("insert 1 2 3 4 5\nopen a 5\n{"find 1\n".repeat(quick_size)}delete 1")
   operations = copy search.best.operations
-  expect not search.zoom_in(operations, quick_size) and search.zoom_in(operations)
+  expect not search.try_zooming_in(operations, max_size: quick_size)
+  expect search.try_zooming_in(operations, max_size: none)
 }

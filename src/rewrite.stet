@@ -5,6 +5,9 @@ import ./figure { Figure }
 import ./model { Model }
 import ./workload { Operation }
 
+// Where to open a scan that has passed every key, so that it starts at the end.
+const end_of_keys = Int.max_value()
+
 // Opens each scan just before the last operation, at the place that it had come to. A scan that
 // gets there by reading needs every key on the way, and a read for each.
 pub fn with_scans_opened_late(operations: [Operation]) -> List<Operation> {
@@ -22,7 +25,7 @@ pub fn openings_before(operations: [Operation], at: Size) -> List<Operation> {
   keys = distinct_keys(operations)
   model.scans.map((scan, bound) => {
     from = keys.first_where(key => key > bound.key or (key == bound.key and bound.is_inclusive))
-    Operation.open(scan, from else Int.max_value())
+    Operation.open(scan, from else end_of_keys)
   })
 }
 
@@ -41,6 +44,12 @@ pub fn focused(operations: [Operation], window: [Int]) -> List<Operation> {
 pub fn last_part(operations: [Operation]) -> List<Operation> {
   at = operations.find_last_where(operation => operation is :restore) else return operations
   operations[..1] + openings_before(operations, at) + operations[at + 1..]
+}
+
+// Inserts the keys of any `tree` line, in place of that line.
+pub fn with_tree_inserted(operations: [Operation]) -> List<Operation> {
+  some(:tree(given)) = operations.first() else return operations
+  given.keys().map(key => Operation.insert(key)) + operations[1..]
 }
 
 pub fn distinct_keys(operations: [Operation]) -> List<Int> {

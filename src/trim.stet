@@ -38,14 +38,14 @@ pub fn path_to(view: View, top: PageId, key: Int) -> List<PageId> {
 }
 
 // Copies the page `top` and those below it, with at most `limit` entries in each. The tree has to
-// be sound, and the copy is too if those limits suit its capacity. Below `height` levels of
-// branches, each subtree is replaced by its nearest leaf.
+// be sound, and the copy is too if those limits suit its capacity. If there's a `height`, each
+// subtree below that many levels of branches is replaced by its nearest leaf.
 pub fn trimmed(
   view: View,
   top: PageId,
   focus: Focus,
   limit: fn(Page) -> Int,
-  height: Int = Int.max_value(),
+  height: Int? = none,
 ) -> Figure {
   var pages = List<Page>()
   add_subtree(edit pages, view, top, focus, limit, height)
@@ -58,11 +58,11 @@ fn add_subtree(
   top: PageId,
   focus: Focus,
   limit: fn(Page) -> Int,
-  height: Int,
+  height: Int?,
 ) {
   id: PageId = pages.size
   path = path_to(view, top, focus.key)
-  page = view.page(if height > 0 { top } else { path[path.size - 1] })
+  page = view.page(if height == 0 { path[path.size - 1] } else { top })
   slots = kept_slots(page, focus, limit(page))
   if page.is_leaf() {
     pages.push(Page { id, keys: slots.map(slot => page.keys[slot]) })
@@ -73,7 +73,14 @@ fn add_subtree(
   for slot in slots {
     child: PageId = pages.size
     pages[id].children.push(child)
-    add_subtree(edit pages, view, page.children[slot], focus, limit, height - 1)
+    add_subtree(
+      edit pages,
+      view,
+      page.children[slot],
+      focus,
+      limit,
+      height.map(levels => levels - 1),
+    )
   }
 }
 

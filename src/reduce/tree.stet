@@ -1,12 +1,13 @@
 // Cuts down the `tree` line of an example that can't do without one.
 part of reduce
 
+// Leaves out the earlier parts of an exercise, if the last shows the goal without them.
 fn Search.skip_to_part(edit self) {
   if @best.operations.has(:restore) { _ = @try_operations(last_part(@best.operations)) }
 }
 
 // Cuts down an example that begins with a tree, and keeps that line.
-fn Search.shrink_tree(edit self) {
+fn Search.cut_down_keeping_tree(edit self) {
   @skip_to_last()
   @drop_runs()
   @scale_down()
