@@ -14,29 +14,29 @@ pub table Likeness | text: Str {
   original         | "same as the old tree"
   replacement      | "same as the new tree"
   neither          | "structural: unlike either tree"
-  neither_unjudged | "structural: unlike either tree, merges not judged"
 }
 
-pub type Mark = passed(Likeness) | failed(Fault)
+// `passed_unjudged` is for a drawing that's unlike either tree, when its merges are `unjudged`.
+pub type Mark = passed(Likeness) | passed_unjudged | failed(Fault)
 
-// Each student's last drawing in a stretch with no change of keys, or none if that drawing failed.
-type Drawings = Map<Text, View?>
+// Whether a drawing's merges are judged.
+type Merges =
+  | nothing_deleted                     // No key has been deleted in this part.
+  | unjudged                            // One has, but there's nothing to judge from.
+  | judged(before: View, deleted: Int)  // The latest change deleted this key from this sound tree.
 
-// `drawings` are from between this deletion and the change before it. `trees` is how the trees were
-// just before it, if it's the first key deleted and no page has split. Until then, everyone's tree
-// is the same.
-data Deletion { key: Int, drawings: Drawings, trees: View? }
-
-// `deletion` is the latest change of keys, if that was one, and `drawings` are those made since. A
-// `restore` starts all of this again.
+// `own_merges` is for the students who drew just before the latest change of keys, if that was a
+// deletion, and `default_merges` is for everyone else. `drawings` has each student's last drawing
+// since that change, or none if it failed. A `restore` starts all of this again.
 pub type Marker {
-  deletion: Deletion? = none,
-  drawings: Drawings = Map(),
-  has_deleted: Bool = false,
+  default_merges: Merges = :nothing_deleted,
+  own_merges: Map<Text, Merges> = Map(),
+  drawings: Map<Text, View?> = Map(),
 }
-
-// What a drawing's merges are judged from: a sound tree, and the key that was then deleted from it.
-data Basis { before: View, deleted: Int }
+  // Whether a key has been deleted is the same for everyone.
+  claim every _, merges in @own_merges {
+    merges is not :nothing_deleted and @default_merges is not :nothing_deleted
+  }
 
 pub fn Marker.new() -> Marker { Marker {} }
 
@@ -44,33 +44,74 @@ pub fn Marker.new() -> Marker { Marker {} }
 pub fn Marker.prepare_for(edit self, operation: Operation, comparison: Comparison) {
   // Only a change of keys or a restore alters what merges are judged from. An insertion leaves
   // nothing, but doesn't hide that a key was deleted. A restore leaves no trace of earlier parts.
+  spec had_deleted = (old self).has_deleted()
   claim match operation {
-    :restore => @deletion is none and @drawings.is_empty() and not @has_deleted
-    :insert(key) if not comparison.model.keys.has(key) =>
-      @deletion is none and @drawings.is_empty() and @has_deleted == old @has_deleted
-    :delete(key) if comparison.model.keys.has(key) => @deletion is some(deletion)
-      and deletion.key == key
-      and identical(deletion.drawings, old @drawings)
-      and (deletion.trees is none or not old @has_deleted)
+    :restore => not @has_deleted() and @own_merges.is_empty() and @drawings.is_empty()
+    :insert(key) if not comparison.model.keys.has(key) => @has_deleted() == had_deleted
+      and @default_merges is not :judged(_, _)
+      and @own_merges.is_empty()
       and @drawings.is_empty()
-      and @has_deleted
+    :delete(key) if comparison.model.keys.has(key) => @has_deleted()
+      and (if @default_merges is :judged(_, deleted) { deleted == key and not had_deleted })
+      and are_judged_from(@own_merges, old @drawings, key)
+      and @drawings.is_empty()
     else => identical(self, old self)
   }
 
   if operation is :restore {
-    self = Marker.new()
+    self = Marker {}
   } else if operation is :insert(key) and not comparison.model.has(key) {
-    @deletion = none
-    @drawings = Map()
+    self = Marker { default_merges: if @has_deleted() { :unjudged } else { :nothing_deleted } }
   } else if operation is :delete(key) and comparison.model.has(key) {
-    tree = comparison.view(:original)
-
-    // Before a part's first deletion, only a split changes the number of pages.
-    is_everyones = not @has_deleted and tree.page_count() == first_page_count(comparison)
-    trees: View? = if is_everyones and fault_in(tree, comparison) is none { tree } else { none }
-    @deletion = Deletion { key, drawings: replace(edit @drawings, Map()), trees }
-    @has_deleted = true
+    tree = if @has_deleted() { none } else { everyones_tree(comparison) }
+    self = Marker {
+      default_merges: merges_from(tree, key),
+      own_merges: merges_from_each(@drawings, key),
+    }
   }
+}
+
+fn Marker.has_deleted(self) -> Bool { @default_merges is not :nothing_deleted }
+
+fn merges_from(take tree: View?, deleted: Int) -> Merges {
+  if take tree is some(before) { :judged(before, deleted) } else { :unjudged }
+}
+
+fn merges_from_each(drawings: Map<Text, View?>, deleted: Int) -> Map<Text, Merges> {
+  claim are_judged_from(result, drawings, deleted)
+
+  var merges = Map<Text, Merges>()
+  for student, drawing in drawings {
+    invariant every other: Text {
+      merges.get(other)
+        == if _rest.has(other) { none } else { own_merges_of(other, drawings, deleted) }
+    }
+
+    merges[student] = merges_from(drawing, deleted)
+  }
+
+  merges
+}
+
+// A student who drew is judged from their own drawing, or not at all if it failed.
+spec fn own_merges_of(student: Text, drawings: Map<Text, View?>, deleted: Int) -> Merges? {
+  match drawings.get(student) {
+    some(some(before)) => Merges.judged(before, deleted)
+    some(none) => Merges.unjudged
+    none => none
+  }
+}
+
+spec fn are_judged_from(merges: Map<Text, Merges>, drawings: Map<Text, View?>, key: Int) -> Bool {
+  every student: Text { merges.get(student) == own_merges_of(student, drawings, key) }
+}
+
+// Before a part's first deletion, everyone's tree is the same unless a page has split, and only a
+// split changes the number of pages.
+fn everyones_tree(comparison: Comparison) -> View? {
+  tree = comparison.view(:original)
+  has_split = tree.page_count() != first_page_count(comparison)
+  if not has_split and fault_in(tree, comparison) is none { tree } else { none }
 }
 
 // How many pages each part starts with. Without a figure, that's one empty leaf.
@@ -80,40 +121,40 @@ fn first_page_count(comparison: Comparison) -> Int {
 
 pub fn Marker.mark(edit self, student: Str, take drawing: View, comparison: Comparison) -> Mark {
   // The mark depends on no drawing but this one, and the student's own from before the deletion.
-  claim result == judge(old drawing, (old self).basis(student), old @has_deleted, comparison)
+  claim result == judge(old drawing, (old self).merges_for(student), comparison)
 
   // Once a key has been deleted, a drawing that's unlike either tree gets a plain pass only if its
-  // merges were judged.
-  claim if result == :passed(:neither) and old @has_deleted {
-    (old self).basis(student) is not none
+  // merges were judged. Until then, it's never said that they weren't.
+  claim if (old self).has_deleted() {
+    result != :passed(:neither) or (old self).merges_for(student) is :judged(_, _)
+  } else {
+    result != :passed_unjudged
   }
 
   // A drawing can't affect another student's mark, now or after a later deletion.
-  claim identical(@deletion, old @deletion) and @has_deleted == old @has_deleted
+  claim identical(@default_merges, old @default_merges) and identical(@own_merges, old @own_merges)
   claim every other: Text {
     other == student or @drawings.get(other) == (old @drawings).get(other)
   }
 
-  mark = judge(drawing, @basis(student), @has_deleted, comparison)
-  @drawings[student] = if mark is :passed(_) { drawing } else { none }
+  mark = judge(drawing, @merges_for(student), comparison)
+  @drawings[student] = if mark is :failed(_) { none } else { drawing }
   mark
 }
 
-fn Marker.basis(self, student: Str) -> Basis? {
-  deletion = try @deletion
-  before = if deletion.drawings.get(student) is some(own) { own } else { deletion.trees }
-  Basis { before: try before, deleted: deletion.key }
+fn Marker.merges_for(self, student: Str) -> read Merges {
+  @own_merges.get(student) else @default_merges
 }
 
-spec fn merges_as_it_must(drawing: View, basis: Basis?, capacity: Int) -> Bool {
-  from = basis else return true
-  leaf_for(from.before.snapshot, from.deleted) is not none
-    and not merged_needlessly(from.before.snapshot, drawing.snapshot, from.deleted, capacity)
+spec fn merges_as_it_must(drawing: View, merges: Merges, capacity: Int) -> Bool {
+  :judged(before, deleted) = merges else return true
+  leaf_for(before.snapshot, deleted) is not none
+    and not merged_needlessly(before.snapshot, drawing.snapshot, deleted, capacity)
 }
 
 spec fn is_linked(tree: View) -> Bool { is_intact(tree.snapshot) and is_chained(tree.snapshot) }
 
-fn judge(drawing: View, basis: Basis?, has_deleted: Bool, comparison: Comparison) -> Mark {
+fn judge(drawing: View, merges: Merges, comparison: Comparison) -> Mark {
   // A drawing that loses or hides a key never passes, and its fault is called visible.
   claim has_keys(drawing.snapshot, comparison.model.keys)
     or (result is :failed(fault) and fault.symptom().is_visible)
@@ -124,40 +165,33 @@ fn judge(drawing: View, basis: Basis?, has_deleted: Bool, comparison: Comparison
     or result is :failed(_)
 
   // Nor does one that has fewer pages than the deletion had to leave.
-  claim if basis is some(from) and result is :passed(_) {
-    not merged_needlessly(
-      from.before.snapshot, drawing.snapshot, from.deleted, comparison.setup.capacity,
-    )
+  claim if merges is :judged(before, deleted) and result is not :failed(_) {
+    not merged_needlessly(before.snapshot, drawing.snapshot, deleted, comparison.setup.capacity)
   }
 
   // A right one never fails.
   claim if is_sound(drawing.snapshot, comparison.setup.capacity)
       and all_keys(drawing.snapshot) == comparison.model.keys
-      and merges_as_it_must(drawing, basis, comparison.setup.capacity) {
-    result is :passed(_)
+      and merges_as_it_must(drawing, merges, comparison.setup.capacity) {
+    result is not :failed(_)
   }
 
   // It's only said that merges weren't judged if a key was deleted, and they weren't.
-  claim if result == :passed(:neither_unjudged) { has_deleted and basis is none }
+  claim if result == :passed_unjudged { merges is :unjudged }
 
   // It's never the same as a tree that has a broken link.
   claim if result is :passed(:both | :original) { is_linked(comparison.view(:original)) }
   claim if result is :passed(:both | :replacement) { is_linked(comparison.view(:replacement)) }
 
   if fault_in(drawing, comparison) is some(fault) { return :failed(fault) }
-  if basis is some(from)
-      and audit.merge_fault(from.before, drawing, from.deleted, comparison.setup.capacity)
-        is some(fault) {
+  if merges is :judged(before, deleted)
+      and audit.merge_fault(before, drawing, deleted, comparison.setup.capacity) is some(fault) {
     return :failed(fault)
   }
 
-  :passed(
-    likeness(
-      is_like(drawing, comparison, :original),
-      is_like(drawing, comparison, :replacement),
-      is_unjudged: has_deleted and basis is none,
-    )
-  )
+  like =
+    likeness(is_like(drawing, comparison, :original), is_like(drawing, comparison, :replacement))
+  if like == :neither and merges is :unjudged { :passed_unjudged } else { :passed(like) }
 }
 
 fn fault_in(view: View, comparison: Comparison) -> Fault? {
@@ -170,10 +204,9 @@ fn is_like(drawing: View, comparison: Comparison, side: Side) -> Bool {
   fault_in(tree, comparison) is none and shape.compare(drawing, tree) is none
 }
 
-table likeness(is_like_original: Bool, is_like_replacement: Bool, is_unjudged: Bool) -> Likeness {
-  true  | true  | _     => :both
-  true  | false | _     => :original
-  false | true  | _     => :replacement
-  false | false | false => :neither
-  false | false | true  => :neither_unjudged
+table likeness(is_like_original: Bool, is_like_replacement: Bool) -> Likeness {
+  true  | true  => :both
+  true  | false => :original
+  false | true  => :replacement
+  false | false => :neither
 }

@@ -10,7 +10,7 @@ import ./sketch { sketch_of }
 import ./subject { Setup }
 
 fn mark_of(drawing: Str, comparison: Comparison) -> Mark {
-  judge(figure_of(drawing).view(), none, false, comparison)
+  judge(figure_of(drawing).view(), :nothing_deleted, comparison)
 }
 
 fn mark_after_borrow(drawing: Str) -> Mark {
@@ -66,7 +66,7 @@ const merged = "<[2 3 4] 5 [5 6 7]>"
 
 fn is_needless(steps: [Str]) -> Bool {
   mark = last_mark(steps.map(step => step) + [merged])
-  expect mark is some(:passed(_) | :failed(:needless_merge))
+  expect mark is some(:passed(_) | :passed_unjudged | :failed(:needless_merge))
   mark == :failed(:needless_merge)
 }
 
@@ -85,8 +85,8 @@ test "the trees serve after an insertion, unless one has split a page in this pa
 
   split = "<[1 2] 3 [3 4 5] 6 [6 7 8] 9 [9 10]>"
   later = "<[2 3 4 5] 6 [6 7 8] 9 [9 10]>"
-  expect last_mark([full, "insert 10", "delete 1", later]) is some(:passed(_))
-  expect last_mark([full, "restore", "insert 10", "delete 1", later]) is some(:passed(_))
+  expect last_mark([full, "insert 10", "delete 1", later]) == :passed_unjudged
+  expect last_mark([full, "restore", "insert 10", "delete 1", later]) == :passed_unjudged
   expect last_mark([full, "insert 10", split, "delete 1", later]) == :failed(:needless_merge)
 }
 
@@ -96,7 +96,7 @@ test "a student who split a leaf the other way isn't blamed for the merge that i
     "insert 55",
     "delete 80",
     "<[10 20] 30 [30 40 50] 55 [55 60 70]>",
-  ]) == :passed(:neither_unjudged)
+  ]) == :passed_unjudged
 }
 
 test "a student's last drawing before a deletion outranks the trees" {
@@ -128,7 +128,7 @@ test "merges aren't judged after a drawing that failed, even for a needless merg
     "<[1 2 3 4] 5 [5 6] 7 [7 8]>",
     "delete 5",
     "<[1 2 3 4] 6 [6 7 8]>",
-  ]) == :passed(:neither_unjudged)
+  ]) == :passed_unjudged
 }
 
 test "merges are judged until the keys next change" {
@@ -144,7 +144,7 @@ test "merges are judged until the keys next change" {
   ])
   expect not is_needless(["tree <[1 2] 3 [3 4 5] 6 [6 7]>", "delete 1", "delete 2", "insert 2"])
   expect last_mark(["tree {roomy}", "delete 1", "insert 8", "<[2 3 4] 5 [5 6 7 8]>"])
-    == :passed(:neither_unjudged)
+    == :passed_unjudged
 }
 
 test "after a restore, the next key deleted is judged from the figure, whatever came before" {
@@ -225,7 +225,7 @@ test "a right drawing never fails, however its student splits, borrows and merge
         if operation.key() is some(key) { sketch.toggle(key, capacity, edit rng) }
         if rng.below(2) == 0 { continue }
         drawing = figure_of(sketch.written()).view()
-        expect marker.mark("s{student}", drawing, comparison) is :passed(_)
+        expect marker.mark("s{student}", drawing, comparison) is not :failed(_)
       }
     }
   }
@@ -291,6 +291,6 @@ test "a drawing passes just when it's a B+ tree of the right keys" (
     for _ in 0..=rng.below(2) { slip(edit tokens, edit rng) }
     drawing = figure.parse(tokens) else continue
     is_right = contents(drawing, 0, capacity) is some((keys, _)) and keys == comparison.model.keys
-    expect (judge(drawing.view(), none, false, comparison) is :passed(_)) == is_right
+    expect (judge(drawing.view(), :nothing_deleted, comparison) is not :failed(_)) == is_right
   }
 }

@@ -4,7 +4,7 @@ import ./comparison { Comparison, Finding, Outcome, Verdict }
 import ./deletion { Action }
 import ./diagram
 import ./fault { Fault }
-import ./marking { Mark, Marker }
+import ./marking { Likeness, Mark, Marker }
 import ./mistake { Mistake }
 import ./reduce { Example, Goal, goal_of, reduce }
 import ./subject { Setup }
@@ -41,10 +41,10 @@ fn fault_label(fault: Fault) -> Label {
 }
 
 fn mark_label(mark: Mark) -> Label {
-  claim (result is :same | :structural) == (mark is :passed(_))
+  claim (result is :same | :structural) == (mark is not :failed(_))
 
   match mark {
-    :passed(:neither | :neither_unjudged) => :structural
+    :passed(:neither) | :passed_unjudged => :structural
     :passed(_) => :same
     :failed(fault) => fault_label(fault)
   }
@@ -62,7 +62,7 @@ pub fn write<E>(
   claim if succeeds {
     result
       == ((every Comparison.apply(_, _) returned outcome { outcome.verdict is not :faulty(_) })
-        and every Marker.mark(_, _, _, _) returned mark { mark is :passed(_) })
+        and every Marker.mark(_, _, _, _) returned mark { mark is not :failed(_) })
   }
 
   claim if succeeds and result {
@@ -229,6 +229,7 @@ fn describe(line_number: Int, operation: Operation, outcome: Outcome) -> Text {
 fn describe_mark(line_number: Int, student: Str, mark: Mark) -> Text {
   (answer, difference): (Str, Text) = match mark {
     :passed(likeness) => ("passes", likeness.text)
+    :passed_unjudged => ("passes", "{Likeness.neither.text}, merges not judged")
     :failed(fault) => ("fails", "{fault_label(fault).text}: {student}'s tree {fault}")
   }
 
