@@ -1,11 +1,11 @@
-// Marks students' drawings. It only reads the comparison, so a mark can't change the run.
+// Marks students' drawings as a workload runs.
 import ./audit { has_keys }
-import ./comparison { Comparison }
+import ./comparison { Comparison, Outcome }
 import ./fault { Fault }
 import ./meaning { all_keys, is_chained, is_intact, is_level, leaf_for, merged_needlessly }
 import ./shape
 import ./soundness { is_filled, is_sound }
-import ./subject { Side }
+import ./subject { Setup, Side }
 import ./view { View }
 import ./workload { Operation }
 
@@ -19,6 +19,21 @@ pub table Likeness | text: Str {
 // `passed_unjudged` is for a drawing that's unlike either tree, when its merges are `unjudged`.
 pub type Mark = passed(Likeness) | passed_unjudged | failed(Fault)
 
+// A comparison that drawings can be marked against. Other modules can only give it an operation
+// through `apply`, so the marker never misses one.
+pub type Exercise { pub readonly comparison: Comparison, marker: Marker = Marker {} }
+
+pub fn Exercise.new(setup: Setup) -> Exercise { Exercise { comparison: Comparison(setup) } }
+
+pub fn Exercise.apply(edit self, operation: Operation) -> Outcome {
+  @marker.prepare_for(operation, @comparison)
+  @comparison.apply(operation)
+}
+
+pub fn Exercise.mark(edit self, student: Str, take drawing: View) -> Mark {
+  @marker.mark(student, drawing, @comparison)
+}
+
 // Whether a drawing's merges are judged.
 type Merges =
   | nothing_deleted                     // No key has been deleted in this part.
@@ -28,7 +43,7 @@ type Merges =
 // `own_merges` is for the students who drew just before the latest change of keys, if that was a
 // deletion, and `default_merges` is for everyone else. `drawings` has each student's last drawing
 // since that change, or none if it failed. A `restore` starts all of this again.
-pub type Marker {
+type Marker {
   default_merges: Merges = :nothing_deleted,
   own_merges: Map<Text, Merges> = Map(),
   drawings: Map<Text, View?> = Map(),
@@ -38,10 +53,8 @@ pub type Marker {
     merges is not :nothing_deleted and @default_merges is not :nothing_deleted
   }
 
-pub fn Marker.new() -> Marker { Marker {} }
-
-// Call this just before the comparison is given the operation.
-pub fn Marker.prepare_for(edit self, operation: Operation, comparison: Comparison) {
+// The comparison has to be as the operation will find it.
+fn Marker.prepare_for(edit self, operation: Operation, comparison: Comparison) {
   // Only a change of keys or a restore alters what merges are judged from. An insertion leaves
   // nothing, but doesn't hide that a key was deleted. A restore leaves no trace of earlier parts.
   spec had_deleted = (old self).has_deleted()
@@ -119,7 +132,8 @@ fn first_page_count(comparison: Comparison) -> Int {
   if comparison.model.given is some(given) { given.pages.size } else { 1 }
 }
 
-pub fn Marker.mark(edit self, student: Str, take drawing: View, comparison: Comparison) -> Mark {
+// It only reads the comparison, so a mark can't change the run.
+fn Marker.mark(edit self, student: Str, take drawing: View, comparison: Comparison) -> Mark {
   // The mark depends on no drawing but this one, and the student's own from before the deletion.
   claim result == judge(old drawing, (old self).merges_for(student), comparison)
 

@@ -7,7 +7,6 @@ import ./helpers {
 }
 import ./mistake { Mistake }
 import ./sketch { sketch_of }
-import ./subject { Setup }
 
 fn mark_of(drawing: Str, comparison: Comparison) -> Mark {
   judge(figure_of(drawing).view(), :nothing_deleted, comparison)
@@ -40,20 +39,16 @@ test "a drawing is judged by the right keys, and compared with the trees before 
 
 // Each step is an operation, or a drawing of ann's. Returns the mark for her last.
 fn last_mark(steps: [Str]) -> Mark? {
-  var comparison = Comparison(Setup { capacity: 4 }), marker = Marker.new(), mark: Mark? = none
+  var exercise = Exercise(Setup { capacity: 4 }), mark: Mark? = none
   for step in steps {
     if step.starts_with("<") {
-      mark = marker.mark("ann", figure_of(step).view(), comparison)
+      mark = exercise.mark("ann", figure_of(step).view())
       continue
     }
 
     // A `restore` can't be read without the tree before it.
     operations: List<Operation> = if step == "restore" { [:restore] } else { operations_in(step) }
-
-    for operation in operations {
-      marker.prepare_for(operation, comparison)
-      _ = comparison.apply(operation)
-    }
+    for operation in operations { _ = exercise.apply(operation) }
   }
 
   mark
@@ -186,12 +181,11 @@ test "nor does such a student fail in an exercise of many parts" (
 }
 
 fn expect_both_deletions_pass(capacity: Capacity, operations: [Operation]) {
-  var comparison = Comparison(Setup { capacity }), marker = Marker.new()
+  var exercise = Exercise(Setup { capacity })
   for operation in operations {
-    marker.prepare_for(operation, comparison)
-    _ = comparison.apply(operation)
-    expect marker.mark("ann", comparison.view(:original), comparison) is :passed(:both | :original)
-    expect marker.mark("bob", comparison.view(:replacement), comparison)
+    _ = exercise.apply(operation)
+    expect exercise.mark("ann", exercise.comparison.view(:original)) is :passed(:both | :original)
+    expect exercise.mark("bob", exercise.comparison.view(:replacement))
       is :passed(:both | :replacement)
   }
 }
@@ -201,7 +195,7 @@ test "a right drawing never fails, however its student splits, borrows and merge
   seed: u32,
 ) {
   given = random_figure(seed, capacity)
-  var rng = random.new(seed), comparison = Comparison(Setup { capacity }), marker = Marker.new()
+  var rng = random.new(seed), exercise = Exercise(Setup { capacity })
 
   // Each part begins with a few insertions, and students are asked to draw only now and then.
   for part in 0..8 {
@@ -219,13 +213,12 @@ test "a right drawing never fails, however its student splits, borrows and merge
     }
 
     for operation in operations {
-      marker.prepare_for(operation, comparison)
-      _ = comparison.apply(operation)
+      _ = exercise.apply(operation)
       for student, edit sketch in sketches {
         if operation.key() is some(key) { sketch.toggle(key, capacity, edit rng) }
         if rng.below(2) == 0 { continue }
         drawing = figure_of(sketch.written()).view()
-        expect marker.mark("s{student}", drawing, comparison) is not :failed(_)
+        expect exercise.mark("s{student}", drawing) is not :failed(_)
       }
     }
   }

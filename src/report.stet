@@ -4,7 +4,7 @@ import ./comparison { Comparison, Finding, Outcome, Verdict }
 import ./deletion { Action }
 import ./diagram
 import ./fault { Fault }
-import ./marking { Likeness, Mark, Marker }
+import ./marking { Exercise, Likeness, Mark }
 import ./mistake { Mistake }
 import ./reduce { Example, Goal, goal_of, reduce }
 import ./subject { Setup }
@@ -62,35 +62,35 @@ pub fn write<E>(
   claim if succeeds {
     result
       == ((every Comparison.apply(_, _) returned outcome { outcome.verdict is not :faulty(_) })
-        and every Marker.mark(_, _, _, _) returned mark { mark is not :failed(_) })
+        and every marking.Marker.mark(_, _, _, _) returned mark { mark is not :failed(_) })
   }
 
   claim if succeeds and result {
     Comparison.apply.calls.size == workload.entries.count(entry => entry.request is :operation(_))
-      and Marker.mark.calls.size == workload.entries.count(entry => entry.request is :check(_, _))
+      and marking.Marker.mark.calls.size
+        == workload.entries.count(entry => entry.request is :check(_, _))
   }
 
   setup = Setup { capacity: workload.capacity, mistake }
   print(heading(setup))
 
-  var comparison = Comparison(setup), previous = Verdict.same, counts = Map<Label, Int>()
+  var exercise = Exercise(setup), previous = Verdict.same, counts = Map<Label, Int>()
   var first_seen = Map<Goal, Size>()
-  var marker = Marker.new(), marks = Map<Label, Int>(), have_all_passed = true
+  var marks = Map<Label, Int>(), have_all_passed = true
   var needs_gap = drawing == :off  // A diagram ends with a blank line of its own.
   for at, entry in workload.entries {
     invariant Comparison.apply.calls.size
       == workload.entries[..at].count(done => done.request is :operation(_))
-    invariant Marker.mark.calls.size
+    invariant marking.Marker.mark.calls.size
       == workload.entries[..at].count(done => done.request is :check(_, _))
 
     match entry.request {
       :operation(operation) => {
-        marker.prepare_for(operation, comparison)
-        outcome = comparison.apply(operation)
+        outcome = exercise.apply(operation)
         print(describe(entry.line_number, operation, outcome))
         is_last = ends_part(workload.entries[at + 1..])
         needs_gap = not should_draw(drawing, previous, outcome.verdict, is_last)
-        if not needs_gap { print("\n{picture(comparison)}\n") }
+        if not needs_gap { print("\n{picture(exercise.comparison)}\n") }
 
         counts.increment(label(outcome.verdict))
         if outcome.verdict is :faulty(findings) {
@@ -100,11 +100,11 @@ pub fn write<E>(
         previous = outcome.verdict
       }
       :check(student, figure) => {
-        mark = marker.mark(student, figure.view(), comparison)
+        mark = exercise.mark(student, figure.view())
         print(describe_mark(entry.line_number, student, mark))
         needs_gap = not should_draw_check(drawing, mark)
         if not needs_gap {
-          print("\n{beside_original(comparison, student, figure.view())}\n")
+          print("\n{beside_original(exercise.comparison, student, figure.view())}\n")
         }
 
         marks.increment(mark_label(mark))
