@@ -1,4 +1,4 @@
-// Draws the two trees side by side, with a line for each page and each open scan.
+// Draws two trees side by side, with a line for each page and each open scan.
 import diff
 import unicode
 import ./btree { Page, PageId, Place }
@@ -22,17 +22,16 @@ data Outline {
   drawn: Set<PageId> = Set(),
 }
 
-data Row { original: Text, replacement: Text, differs: Bool }
+data Row { left: Text, right: Text, differs: Bool }
 
-// `title` heads the second tree, which may be a student's in place of the new one.
-pub fn draw(original: View, replacement: View, title: Str = Side.replacement.title) -> Text {
-  var cells: List<List<Text>> = [["", Side.original.title, title]]
-  rows = align(page_lines(original), page_lines(replacement))
-    + align(scan_lines(original), scan_lines(replacement))
-  is_large = max(original.page_count(), replacement.page_count()) > max_unfolded_pages
+// The old tree is always on the left. On the right is the new one, or a student's.
+pub fn draw(left: View, right: View, right_title: Str = Side.replacement.title) -> Text {
+  var cells: List<List<Text>> = [["", Side.original.title, right_title]]
+  rows = align(page_lines(left), page_lines(right)) + align(scan_lines(left), scan_lines(right))
+  is_large = max(left.page_count(), right.page_count()) > max_unfolded_pages
   for run in rows.chunks_by(row => row.differs) {
     for row in if is_large and not run[0].differs { shortened(run) } else { run } {
-      cells.push([if row.differs { "*" } else { " " }, row.original + "  ", row.replacement])
+      cells.push([if row.differs { "*" } else { " " }, row.left + "  ", row.right])
     }
   }
 
@@ -48,8 +47,8 @@ fn align(left: [Line], right: [Line]) -> List<Row> {
     right_count = run.count(change => change is not :removed(_))
     for at in 0..max(left_count, right_count) {
       rows.push(Row {
-        original: cell(left_rest, left_count, at),
-        replacement: cell(right_rest, right_count, at),
+        left: cell(left_rest, left_count, at),
+        right: cell(right_rest, right_count, at),
         differs: run[0] is not :same(_, _),
       })
     }
@@ -71,7 +70,7 @@ fn cell(lines: [Line], count: Size, at: Size) -> Text {
 fn shortened(run: [Row]) -> List<Row> {
   hidden = run.size - 2 * context
   if hidden < context { return copy run }
-  gap = Row { original: "... {hidden} matching lines", replacement: "...", differs: false }
+  gap = Row { left: "... {hidden} matching lines", right: "...", differs: false }
   run.first_items(context) + [gap] + run.last_items(context)
 }
 

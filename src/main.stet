@@ -6,18 +6,18 @@ import cli
 import io
 import system
 import ./mistake { Mistake }
-import ./report { Drawing }
+import ./report { DrawWhen }
 import ./workload
 
 // Compares a B+ tree's old deletion with its new one. Reads standard input if there's no WORKLOAD.
 data Options {
   file: cli.File?,
-  drawing: Drawing = :changes,  // when to draw the trees
-  mistake: Mistake?,            // plant a mistake in the new deletion
+  draw: DrawWhen = :changes,  // when to draw the trees
+  mistake: Mistake?,          // plant a mistake in the new deletion
 }
 
 Options is cli.Cli {
-  file as "WORKLOAD", drawing as "--draw WHEN", mistake as "--mistake"
+  file as "WORKLOAD", draw as "--draw WHEN", mistake as "--mistake"
 }
 
 fn main() -> u8 {
@@ -32,7 +32,7 @@ fn main() -> u8 {
     return io.report(2, "twotrees: line {e.line_number}: {reason}")
   }
 
-  if report.write(parsed, options.mistake, options.drawing, line => Console.print(line)) {
+  if report.write(parsed, options.mistake, options.draw, line => Console.print(line)) {
     0
   } else {
     1

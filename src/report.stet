@@ -12,7 +12,7 @@ import ./view { View }
 import ./workload { Entry, Operation, Workload, operations_among }
 
 // When to draw the trees.
-pub type Drawing = changes | always | off
+pub type DrawWhen = changes | always | off
 
 pub table Label | text: Str {
   same          | "same"
@@ -54,7 +54,7 @@ fn mark_label(mark: Mark) -> Label {
 pub fn write<E>(
   workload: Workload,
   mistake: Mistake?,
-  drawing: Drawing,
+  when: DrawWhen,
   print: fn(Str) fails E,
 ) -> Bool {
   // It passes just when every operation was run and every drawing marked, and there was no fault in
@@ -77,7 +77,7 @@ pub fn write<E>(
   var exercise = Exercise(setup), previous = Verdict.same, counts = Map<Label, Int>()
   var first_seen = Map<Goal, Size>()
   var marks = Map<Label, Int>(), have_all_passed = true
-  var needs_gap = drawing == :off  // A diagram ends with a blank line of its own.
+  var needs_gap = when == :off  // A diagram ends with a blank line of its own.
   for at, entry in workload.entries {
     invariant Comparison.apply.calls.size
       == workload.entries[..at].count(done => done.request is :operation(_))
@@ -89,7 +89,7 @@ pub fn write<E>(
         outcome = exercise.apply(operation)
         print(describe(entry.line_number, operation, outcome))
         is_last = ends_part(workload.entries[at + 1..])
-        needs_gap = not should_draw(drawing, previous, outcome.verdict, is_last)
+        needs_gap = not should_draw(when, previous, outcome.verdict, is_last)
         if not needs_gap { print("\n{picture(exercise.comparison)}\n") }
 
         counts.increment(label(outcome.verdict))
@@ -99,12 +99,12 @@ pub fn write<E>(
 
         previous = outcome.verdict
       }
-      :check(student, figure) => {
-        mark = exercise.mark(student, figure.view())
+      :check(student, drawing) => {
+        mark = exercise.mark(student, drawing.view())
         print(describe_mark(entry.line_number, student, mark))
-        needs_gap = not should_draw_check(drawing, mark)
+        needs_gap = not should_draw_check(when, mark)
         if not needs_gap {
-          print("\n{beside_original(exercise.comparison, student, figure.view())}\n")
+          print("\n{beside_original(exercise.comparison, student, drawing.view())}\n")
         }
 
         marks.increment(mark_label(mark))
@@ -177,8 +177,8 @@ fn ends_part(later: [Entry]) -> Bool {
   next.request is :operation(:restore)
 }
 
-fn should_draw(drawing: Drawing, previous: Verdict, verdict: Verdict, is_last: Bool) -> Bool {
-  match drawing {
+fn should_draw(when: DrawWhen, previous: Verdict, verdict: Verdict, is_last: Bool) -> Bool {
+  match when {
     :always => true
     :off => false
     :changes =>
@@ -186,8 +186,8 @@ fn should_draw(drawing: Drawing, previous: Verdict, verdict: Verdict, is_last: B
   }
 }
 
-fn should_draw_check(drawing: Drawing, mark: Mark) -> Bool {
-  match drawing {
+fn should_draw_check(when: DrawWhen, mark: Mark) -> Bool {
+  match when {
     :always => true
     :off => false
     :changes => mark is :failed(_)

@@ -31,9 +31,9 @@ test "a verdict is visible if any of its findings is" {
   expect label(:faulty([underfull, lost])) == :visible
 }
 
-fn report_of(lines: [Text], mistake: Mistake?, drawing: Drawing) -> List<Text> {
+fn report_of(lines: [Text], mistake: Mistake?, when: DrawWhen) -> List<Text> {
   var printed = List<Text>()
-  _ = write(workload.parse(lines.join("\n")), mistake, drawing, text => printed.push(text))
+  _ = write(workload.parse(lines.join("\n")), mistake, when, text => printed.push(text))
   printed
 }
 
@@ -64,9 +64,9 @@ fn without(lines: [Text], start: Str) -> List<Text> {
 
 test "checks change no operation's row, diagram or example" {
   mistake: Mistake? = if each(false, true) { each(Mistake.all) } else { none }
-  drawing = each(Drawing.all)
+  when = each(DrawWhen.all)
   lines = with_checks(seed: 1)
-  rest = report_of(lines, mistake, drawing).filter(text => {
+  rest = report_of(lines, mistake, when).filter(text => {
     not (text.is_empty()
       or text.contains("  check ")
       or text.contains("'s tree")
@@ -74,7 +74,7 @@ test "checks change no operation's row, diagram or example" {
   })
 
   expect rest
-    == report_of(without(lines, "check"), mistake, drawing).filter(text => not text.is_empty())
+    == report_of(without(lines, "check"), mistake, when).filter(text => not text.is_empty())
   expect rest.any(text => text.contains("Example:")) == (mistake is not none)
 }
 
