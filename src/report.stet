@@ -1,53 +1,32 @@
-// Replays a workload, and prints each operation with a label for how the trees then differ, and
-// each student's drawing with its mark.
+// Prints the report on a workload: a heading, a row for each operation and each drawing, a summary,
+// and an example of each kind of fault.
+part report/rows, report/examples
+
 import ./comparison { Comparison, Finding, Outcome, Verdict }
 import ./deletion { Action }
 import ./diagram
-import ./fault { Fault }
+import ./figure { Figure }
 import ./marking { Exercise, Likeness, Mark }
 import ./mistake { Mistake }
-import ./reduce { Example, Goal, goal_of, reduce }
+import ./reduce { Example, Goal, reduce }
 import ./subject { Setup }
+import ./tally { Label, Tally, fault_label }
 import ./view { View }
 import ./workload { Entry, Operation, Workload, operations_among }
 
 // When to draw the trees.
 pub type DrawWhen = changes | always | off
 
-pub table Label | text: Str {
-  same          | "same"
-  structural    | "structural"
-  broken_rule   | "structural, against the rules"
-  visible       | "visible"
+// Whether no operation so far has shown a fault, and no drawing has failed.
+spec fn have_all_passed() -> Bool {
+  (every Comparison.apply(_, _) returned outcome { outcome.verdict is not :faulty(_) })
+    and every marking.Marker.mark(_, _, _, _) returned mark { mark is not :failed(_) }
 }
 
-fn label(verdict: Verdict) -> Label {
-  claim (result == :visible) == verdict.is_visible()
-
-  // No fault is given a label that says it's harmless.
-  claim (result is :same | :structural) == (verdict is not :faulty(_))
-
-  match verdict {
-    :same => :same
-    :structural(_) => :structural
-    :faulty(_) => if verdict.is_visible() { :visible } else { :broken_rule }
-  }
-}
-
-fn fault_label(fault: Fault) -> Label {
-  claim result == label(:faulty([Finding { side: :original, fault }]))
-
-  if fault.symptom().is_visible { :visible } else { :broken_rule }
-}
-
-fn mark_label(mark: Mark) -> Label {
-  claim (result is :same | :structural) == (mark is not :failed(_))
-
-  match mark {
-    :passed(:neither) | :passed_unjudged => :structural
-    :passed(_) => :same
-    :failed(fault) => fault_label(fault)
-  }
+// Whether as many operations have been run, and as many drawings marked, as these entries have.
+spec fn have_all_run(entries: [Entry]) -> Bool {
+  Comparison.apply.calls.size == entries.count(entry => entry.request is :operation(_))
+    and marking.Marker.mark.calls.size == entries.count(entry => entry.request is :check(_, _))
 }
 
 // Returns whether both trees, and every drawing, were free of faults.
@@ -59,73 +38,19 @@ pub fn write<E>(
 ) -> Bool {
   // It passes just when every operation was run and every drawing marked, and there was no fault in
   // either tree or in any drawing.
-  claim if succeeds {
-    result
-      == ((every Comparison.apply(_, _) returned outcome { outcome.verdict is not :faulty(_) })
-        and every marking.Marker.mark(_, _, _, _) returned mark { mark is not :failed(_) })
-  }
-
-  claim if succeeds and result {
-    Comparison.apply.calls.size == workload.entries.count(entry => entry.request is :operation(_))
-      and marking.Marker.mark.calls.size
-        == workload.entries.count(entry => entry.request is :check(_, _))
-  }
+  claim if succeeds { result == have_all_passed() }
+  claim if succeeds and result { have_all_run(workload.entries) }
 
   setup = Setup { capacity: workload.capacity, mistake }
   print(heading(setup))
 
-  var exercise = Exercise(setup), previous = Verdict.same, counts = Map<Label, Int>()
-  var first_seen = Map<Goal, Size>()
-  var marks = Map<Label, Int>(), have_all_passed = true
-  var needs_gap = when == :off  // A diagram ends with a blank line of its own.
-  for at, entry in workload.entries {
-    invariant Comparison.apply.calls.size
-      == workload.entries[..at].count(done => done.request is :operation(_))
-    invariant marking.Marker.mark.calls.size
-      == workload.entries[..at].count(done => done.request is :check(_, _))
-
-    match entry.request {
-      :operation(operation) => {
-        outcome = exercise.apply(operation)
-        print(describe(entry.line_number, operation, outcome))
-        is_last = ends_part(workload.entries[at + 1..])
-        needs_gap = not should_draw(when, previous, outcome.verdict, is_last)
-        if not needs_gap { print("\n{picture(exercise.comparison)}\n") }
-
-        counts.increment(label(outcome.verdict))
-        if outcome.verdict is :faulty(findings) {
-          for finding in findings { _ = first_seen.get_or_insert(goal_of(finding), at) }
-        }
-
-        previous = outcome.verdict
-      }
-      :check(student, drawing) => {
-        mark = exercise.mark(student, drawing.view())
-        print(describe_mark(entry.line_number, student, mark))
-        needs_gap = not should_draw_check(when, mark)
-        if not needs_gap {
-          print("\n{beside_original(exercise.comparison, student, drawing.view())}\n")
-        }
-
-        marks.increment(mark_label(mark))
-        if mark is :failed(_) { have_all_passed = false }
-      }
-    }
+  tally = write_rows(workload.entries, setup, when, print)
+  for summary in tally.summaries() { print(summary) }
+  for goal, at in tally.first_faults {
+    write_example(workload.entries[..at + 1], setup, goal, print)
   }
 
-  if needs_gap { print("") }
-  print(summary(counts, "operation", "operations"))
-  if not marks.is_empty() { print(summary(marks, "drawing", "drawings")) }
-
-  for goal, at in first_seen {
-    example = reduce(setup, operations_among(workload.entries[..at + 1]), goal)
-    print(
-      "\nExample: {goal.symptom.title}, first seen in the {goal.side.title} at line {workload.entries[at].line_number}\n"
-    )
-    print(lesson(example, mistake))
-  }
-
-  first_seen.is_empty() and have_all_passed
+  tally.has_no_fault()
 }
 
 fn heading(setup: Setup) -> Text {
@@ -137,104 +62,11 @@ fn heading(setup: Setup) -> Text {
   text + "\n" + row("line", "operation", "answer", "difference")
 }
 
-fn summary(counts: Map<Label, Int>, singular: Str, plural: Str) -> Text {
-  var text = counts.values().sum().with_noun(singular, plural)
-  for kind in Label.all {
-    if counts.get(kind) is some(count) { text.add("\n  {count} {kind.text}") }
-  }
-
-  text
-}
-
-// Shows an example's workload, and the trees before and after its last operation.
-fn lesson(example: Example, mistake: Mistake?) -> Text {
-  last = example.operations.last() else panic("an example ends with the operation that fails")
-  var comparison = Comparison(Setup { capacity: example.capacity, mistake })
-  for operation in example.operations[..example.operations.size - 1] {
-    _ = comparison.apply(operation)
-  }
-
-  comparison.recover()
-  before = picture(comparison)
-  outcome = comparison.apply(last)
-  :faulty(findings) = outcome.verdict else panic("an example shows its fault on every run")
-
-  sections = [
-    indented(workload.write(example.capacity, example.operations)),
-    "  Before {last}:",
-    before,
-    (["  After {last}:"] + refills(outcome).map(refill => "    {refill}")).join("\n"),
-    picture(comparison),
-    findings.map(finding => "  {describe_finding(finding)}").join("\n"),
-  ]
-
-  sections.join("\n\n")
-}
-
-// Whether the operation that these entries follow is the last before a `restore`, or of them all.
-fn ends_part(later: [Entry]) -> Bool {
-  next = later.first_where(entry => entry.request is :operation(_)) else return true
-  next.request is :operation(:restore)
-}
-
-fn should_draw(when: DrawWhen, previous: Verdict, verdict: Verdict, is_last: Bool) -> Bool {
-  match when {
-    :always => true
-    :off => false
-    :changes =>
-      is_last or verdict is :faulty(_) or (verdict is :structural(_) and verdict != previous)
-  }
-}
-
-fn should_draw_check(when: DrawWhen, mark: Mark) -> Bool {
-  match when {
-    :always => true
-    :off => false
-    :changes => mark is :failed(_)
-  }
-}
-
-fn beside_original(comparison: Comparison, student: Str, drawn: View) -> Text {
-  without_scans = View { snapshot: comparison.view(:original).snapshot }
-  indented(diagram.draw(without_scans, drawn, "{student}'s tree"))
-}
-
 fn picture(comparison: Comparison) -> Text {
   indented(diagram.draw(comparison.view(:original), comparison.view(:replacement)))
 }
 
 fn indented(text: Str) -> Text { text.lines().map(line => "    {line}").join("\n") }
-
-fn row(line: Str, operation: Str, answer: Str, difference: Str) -> Text {
-  "{line.pad_start(4)}  {operation.pad_end(14)}  {answer.pad_end(13)}  {difference}"
-}
-
-fn describe(line_number: Int, operation: Operation, outcome: Outcome) -> Text {
-  differences: List<Text> = match outcome.verdict {
-    :same => [Label.same.text]
-    :structural(difference) => ["{Label.structural.text}: {difference.text}"]
-    :faulty(findings) => findings.map(finding => describe_finding(finding))
-  }
-
-  var lines: List<Text> = [row("{line_number}", "{operation}", "{outcome.answer}", differences[0])]
-  for difference in differences[1..] { lines.push(row("", "", "", difference)) }
-  for refill in refills(outcome) { lines.push("        {refill}") }
-  if outcome.verdict is :faulty(_) {
-    lines.push("        before going on, both trees are rebuilt with the right keys and scans")
-  }
-
-  lines.join("\n")
-}
-
-fn describe_mark(line_number: Int, student: Str, mark: Mark) -> Text {
-  (answer, difference): (Str, Text) = match mark {
-    :passed(likeness) => ("passes", likeness.text)
-    :passed_unjudged => ("passes", "{Likeness.neither.text}, merges not judged")
-    :failed(fault) => ("fails", "{fault_label(fault).text}: {student}'s tree {fault}")
-  }
-
-  row("{line_number}", "check {student}", answer, difference)
-}
 
 fn describe_finding(finding: Finding) -> Text {
   "{fault_label(finding.fault).text}: the {finding.side.title} {finding.fault}"

@@ -1,4 +1,5 @@
 import random
+import ./fault { Fault }
 import ./helpers { churn_from, figure_of, operations_in, outline_of, random_tree }
 import ./subject { Side }
 
@@ -22,13 +23,6 @@ test "the faults that no planted mistake shows get their labels too" {
   expect described(:needless_merge) == "{harmless} merges pages when a sibling could lend"
   expect described(:uneven_depth) == "{harmless} has leaves at different depths"
   expect described(:leaked_page) == "{harmless} keeps a page that nothing links to"
-}
-
-test "a verdict is visible if any of its findings is" {
-  underfull = Finding { side: :original, fault: :underfull_page(1) }
-  lost = Finding { side: :replacement, fault: :lost_key(1) }
-  expect label(:faulty([underfull])) == :broken_rule
-  expect label(:faulty([underfull, lost])) == :visible
 }
 
 fn report_of(lines: [Text], mistake: Mistake?, when: DrawWhen) -> List<Text> {
