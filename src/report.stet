@@ -62,6 +62,11 @@ fn heading(setup: Setup) -> Text {
   text + "\n" + row("line", "operation", "answer", "difference")
 }
 
+// A figure may be of any size, so the report names its line without it.
+fn title_of(operation: Operation) -> Text {
+  if operation is :tree(_) { "tree" } else { "{operation}" }
+}
+
 fn picture(comparison: Comparison) -> Text {
   indented(diagram.draw(comparison.view(:original), comparison.view(:replacement)))
 }

@@ -39,7 +39,7 @@ fn with_checks(seed: Int) -> List<Text> {
   draining = given.keys().map(key => Operation.delete(key))
   first_part = churn_from(given, seed, 15) + [:open("a", 14)] + draining
   for operation in first_part + [:restore] + draining[..3] + [:restore, :restore] {
-    lines.push(if operation is :tree(_) { "tree {given}" } else { "{operation}" })
+    lines.push("{operation}")
     _ = comparison.apply(operation)
     for student in ["s0", "ann", "bob"] {
       outlines = Side.all.map(side => outline_of(comparison.view(side).snapshot))

@@ -4,6 +4,7 @@ import ./fault { Fault }
 import ./figure { Figure }
 
 const default_capacity = 4
+const brackets = ascii_set("[]<>")
 
 // A `tree` is only ever the first operation, and has no fault. A `restore` only comes after one.
 pub type Operation =
@@ -16,10 +17,11 @@ pub type Operation =
   | next(scan: Text)
   | close(scan: Text)
 
+// The text is a line that `parse` reads back.
 pub Operation is Shown {
   fn text(self) -> Text {
     match self {
-      :tree(_) => "tree"
+      :tree(given) => "tree {given}"
       :restore => "restore"
       :insert(key) => "insert {key}"
       :delete(key) => "delete {key}"
@@ -85,51 +87,77 @@ pub fn Problem.message(self) -> Text {
 
 pub data InvalidLine { line_number: Int, problem: Problem }
 
+// A workload as far as it has been read.
+type Reader { capacity: Capacity? = none, entries: List<Entry> = [], open_scans: Set<Text> = Set() }
+
 pub fn parse(text: Str) -> Workload {
-  var capacity: Capacity? = none
-  var entries = List<Entry>(), open_scans = Set<Text>()
+  var reader = Reader {}
   with_lf = text.trim_prefix("\u{feff}").replace("\r\n", "\n").replace("\r", "\n")
   for index, line in with_lf.lines() {
     line_number = index + 1
-    content = line.cut('#').0
-    words = content.words().list()
-    verb = words.first() else continue
-    tokens = figure.tokens(content)  // A tree needs no space before its first bracket.
-    {
-      if verb == "capacity" {
-        if capacity is not none or not entries.is_empty() { fail Problem.late_capacity }
-        capacity = parse_capacity(words[1..]) else fail Problem.bad_capacity
-      } else if tokens[0] == "tree" {
-        if not entries.is_empty() { fail Problem.late_tree }
-        given = figure.parse(tokens[1..]) else fail Problem.bad_tree
-        if given.fault(capacity else default_capacity) is some(fault) {
-          fail Problem.faulty_tree(fault)
-        }
-
-        entries.push(Entry { line_number, request: :operation(:tree(given)) })
-      } else if verb == "restore" {
-        if words.size > 1 { fail Problem.extra_words }
-        if entries.first()?.request is not some(:operation(:tree(_))) { fail Problem.no_tree }
-        entries.push(Entry { line_number, request: :operation(:restore) })
-      } else if tokens[0] == "check" {
-        entries.push(Entry { line_number, request: parse_check(tokens[1..]) })
-      } else {
-        for operation in parse_operations(verb, words[1..]) {
-          if track_scans(edit open_scans, operation) is some(problem) { fail problem }
-          entries.push(Entry { line_number, request: :operation(operation) })
-        }
-      }
-    } catch problem {
+    (verb, rest) = cut_verb(line.cut('#').0) else continue
+    reader.read_line(line_number, verb, rest) catch problem {
       fail InvalidLine { line_number, problem }
     }
   }
 
-  Workload { capacity: capacity else default_capacity, entries }
+  Workload { capacity: reader.page_capacity(), entries: reader.entries }
 }
+
+// Returns the line's first word and what follows it, or none if it's blank. A bracket ends the word
+// only on a line that has a tree.
+fn cut_verb(line: Str) -> (Str, Str)? {
+  word = try line.words().first()
+  unbracketed = word[..word.find_in(brackets) else word.size]
+  verb = if unbracketed is "tree" | "check" { unbracketed } else { word }
+  (verb, line.trim_start()[verb.size..])
+}
+
+fn Reader.read_line(edit self, line_number: Int, verb: Str, rest: Str) {
+  @refuse_if_late(verb)
+  match verb {
+    "capacity" => @capacity = parse_capacity(rest.words().list()) else fail Problem.bad_capacity
+    "tree" => @add(line_number, :operation(parse_tree(figure.tokens(rest), @page_capacity())))
+    "check" => @add(line_number, parse_check(figure.tokens(rest)))
+    else => for operation in parse_operations(verb, rest.words().list()) {
+      @admit(operation)
+      @add(line_number, :operation(operation))
+    }
+  }
+}
+
+// A line that comes too late is refused for that, whatever else is wrong with it.
+fn Reader.refuse_if_late(self, verb: Str) {
+  has_begun = not @entries.is_empty()
+  if verb == "capacity" and (has_begun or @capacity is not none) { fail Problem.late_capacity }
+  if verb == "tree" and has_begun { fail Problem.late_tree }
+}
+
+// Refuses an operation that the earlier lines don't allow, and notes a scan that it opens or
+// closes.
+fn Reader.admit(edit self, operation: Operation) {
+  if operation is :restore and @entries.first()?.request is not some(:operation(:tree(_))) {
+    fail Problem.no_tree
+  }
+
+  if track_scans(edit @open_scans, operation) is some(problem) { fail problem }
+}
+
+fn Reader.add(edit self, line_number: Int, take request: Request) {
+  @entries.push(Entry { line_number, request })
+}
+
+fn Reader.page_capacity(self) -> Capacity { @capacity else default_capacity }
 
 fn parse_capacity(words: [Str]) -> Capacity? {
   [word] = words else return none
   Capacity.of(try word.to_int())
+}
+
+fn parse_tree(tokens: [Text], capacity: Capacity) -> Operation {
+  given = figure.parse(tokens) else fail Problem.bad_tree
+  if given.fault(capacity) is some(fault) { fail Problem.faulty_tree(fault) }
+  :tree(given)
 }
 
 fn parse_check(tokens: [Text]) -> Request {
@@ -140,6 +168,7 @@ fn parse_check(tokens: [Text]) -> Request {
 
 fn parse_operations(verb: Str, words: [Str]) -> List<Operation> {
   match verb {
+    "restore" => if words.is_empty() { [:restore] } else { fail Problem.extra_words }
     "insert" => parse_keys(words).map(key => Operation.insert(key))
     "delete" => parse_keys(words).map(key => Operation.delete(key))
     "find" => parse_keys(words).map(key => Operation.find(key))
@@ -186,8 +215,6 @@ pub fn write(capacity: Capacity, operations: [Operation]) -> Text {
   for at, operation in operations {
     if operation is :insert(key) and operations.get(at - 1) is some(:insert(_)) {
       text.add(" {key}")
-    } else if operation is :tree(given) {
-      text.add("\ntree {given}")
     } else {
       text.add("\n{operation}")
     }

@@ -77,6 +77,19 @@ test "a check has a name of its own, and a drawing that may have any fault" {
   expect refusal("check a []\ntree []") == (2, :late_tree)
 }
 
+test "of two things that are wrong with a line, the same one is always named" {
+  expect refusal("insert 1\ncapacity x") == (2, :late_capacity)
+  expect refusal("insert 1\ntree x") == (2, :late_tree)
+  expect refusal("restore 1") == (1, :extra_words)
+}
+
+test "a bracket ends a word only on a line that has a tree" {
+  expect refusal(each("capacity[4]", "restore[]", "insert[3]", "[1]")) == (1, :unknown_word)
+  expect refusal("open a[1]") == (1, :bad_scan)
+  expect refusal("tree]") == (1, :bad_tree)
+  expect refusal("check[1]") == (1, :bad_student)
+}
+
 fn tree_refusal(tree: Str) -> Text? { (try refusal("capacity 2\ntree {tree}")).1.message() }
 
 test tree_refusal {

@@ -24,9 +24,9 @@ fn lesson(example: Example, mistake: Mistake?) -> Text {
 
   sections = [
     indented(workload.write(example.capacity, example.operations)),
-    "  Before {last}:",
+    "  Before {title_of(last)}:",
     before,
-    (["  After {last}:"] + refills(outcome).map(refill => "    {refill}")).join("\n"),
+    (["  After {title_of(last)}:"] + refills(outcome).map(refill => "    {refill}")).join("\n"),
     picture(comparison),
     findings.map(finding => "  {describe_finding(finding)}").join("\n"),
   ]

@@ -104,7 +104,9 @@ fn describe(line_number: Int, operation: Operation, outcome: Outcome) -> Text {
     :faulty(findings) => findings.map(finding => describe_finding(finding))
   }
 
-  var lines: List<Text> = [row("{line_number}", "{operation}", "{outcome.answer}", differences[0])]
+  var lines: List<Text> = [
+    row("{line_number}", title_of(operation), "{outcome.answer}", differences[0]),
+  ]
   for difference in differences[1..] { lines.push(row("", "", "", difference)) }
   for refill in refills(outcome) { lines.push("        {refill}") }
   if outcome.verdict is :faulty(_) {
