@@ -1,5 +1,7 @@
 // Finds what's wrong with one tree. It shares no code with either deletion, so that it can't share
 // their mistakes.
+part audit_rules, proofs/audit
+
 import ./btree { Capacity, Page, Snapshot }
 import ./fault { Fault }
 import ./meaning {
@@ -12,44 +14,6 @@ import ./soundness { Span, is_filled, is_ordered, is_sound }
 import ./view {
   Scan, Target, View, Visit, Walk, depths_among, is_on_route, is_smooth, is_walk_of, is_whole_walk,
   leaves_are_chained, leaves_among, reaches_every_leaf,
-}
-
-// Whether someone who only searches and scans would find just what the model has.
-pub spec fn agrees(view: View, model: Model) -> Bool {
-  has_keys(view.snapshot, model.keys)
-    and (every scan in view.scans { is_due(view.snapshot, scan, model) })
-    and every name, _ in model.scans {
-      any scan in view.scans { scan.name == name }
-    }
-}
-
-pub spec fn has_keys(tree: Snapshot, keys: [Int]) -> Bool {
-  is_intact(tree)
-    and all_keys(tree) == keys
-    and is_chained(tree)
-    and is_scannable(tree)
-    and every key in keys { finds(tree, key) }
-}
-
-// Whether the scan is on the key that's next for it, in one of the tree's own leaves.
-spec fn is_due(tree: Snapshot, scan: Scan, model: Model) -> Bool {
-  model.scans.get(scan.name) is some(bound) and match scan.place {
-    some(place) => all_leaves(tree).has(place.page)
-      and key_at(tree, place) is some(key)
-      and model.upcoming(bound) == key
-    none => model.upcoming(bound) is none
-  }
-}
-
-// Whether the fault, if it's about a cursor, names a scan that's missing or isn't where it's due.
-pub spec fn is_fair_to_cursors(fault: Fault, view: View, model: Model) -> Bool {
-  match fault {
-    :misplaced_cursor(name, _, _) | :stranded_cursor(name, _) => any scan in view.scans {
-      scan.name == name and not is_due(view.snapshot, scan, model)
-    }
-    :lost_scan(name) => every scan in view.scans { scan.name != name }
-    else => true
-  }
 }
 
 // Returns the worst fault in the pages, if they have any, and then one for each misplaced cursor.
@@ -250,31 +214,6 @@ fn scan_fault(view: View, leaves: [Visit]) -> Fault? {
   }
 
   none
-}
-
-proof fn only_a_root_is_empty(tree: Snapshot, capacity: Capacity) {
-  claim if is_filled(tree, capacity) and all_leaves(tree).size > 1 {
-    every id in 0..tree.pages.size {
-      if is_leaf_at(tree, id) { keys_at(tree, id).size > 0 }
-    }
-  }
-}
-
-proof fn searches_find_all(tree: Snapshot, leaves: [Visit]) {
-  require every leaf in leaves {
-    is_leaf_at(tree, leaf.id)
-      and leaf.depth < tree.pages.size
-      and is_on_route(tree, leaf)
-      and every key in keys_at(tree, leaf.id) { leaf.is_searched_for(key) }
-  }
-
-  claim every key in leaves.map(leaf => leaf.id).flat_map(id => keys_at(tree, id)) {
-    finds(tree, key)
-  }
-
-  prove every leaf in leaves {
-    every key in keys_at(tree, leaf.id) { finds(tree, key) }
-  }
 }
 
 fn balance_fault(view: View, walk: Walk, leaves: [Visit], capacity: Capacity) -> Fault? {

@@ -1,5 +1,32 @@
-// What a walk finds in a tree that's in order. It's why a sound tree is never blamed.
+// Why `View.walk` finds what it claims to. First, it reaches every leaf of any tree. Then, it finds
+// nothing wrong in a tree that's in order, which is why a sound tree is never blamed.
 part of view
+
+// Whether each of the page's children is marked, unless it's free.
+spec fn has_marked_children(tree: Snapshot, is_reached: [Bool], id: Int) -> Bool {
+  page = page_at(tree, id) else return true
+  every child in page.children {
+    page_at(tree, child) is none or is_reached.get(child) == true
+  }
+}
+
+proof fn leaves_are_marked(tree: Snapshot, is_reached: [Bool], id: PageId, levels: Int) {
+  require every other, is_marked in is_reached {
+    if is_marked { has_marked_children(tree, is_reached, other) }
+  }
+
+  require page_at(tree, id) is none or is_reached.get(id) == true
+  claim every leaf in leaves_below(tree, id, levels) { is_reached.get(leaf) == true }
+  decreases levels
+
+  if levels > 0 and page_at(tree, id) is some(page) {
+    prove every child in page.children {
+      every leaf in leaves_below(tree, child, levels - 1) { is_reached.get(leaf) == true }
+    } by {
+      leaves_are_marked(tree, is_reached, child, levels - 1)
+    }
+  }
+}
 
 // Whether the visit has the range and the depth of its page's span.
 pub spec fn is_in_span(tree: Snapshot, spans: [Span], visit: Visit) -> Bool {
