@@ -2,7 +2,7 @@
 // their mistakes.
 part audit_rules, proofs/audit
 
-import ./btree { Capacity, Page, Snapshot }
+import ./btree { Capacity, Page, PageId, Snapshot }
 import ./fault { Fault }
 import ./meaning {
   all_keys, all_leaves, finds, forced_frees, is_chained, is_intact, is_leaf_at, is_level,
@@ -65,12 +65,7 @@ fn page_fault(view: View, walk: Walk, keys: [Int], capacity: Capacity) -> Fault?
   }
 
   leaves = leaves_of(view, walk)
-  prove every spans: List<Span> {
-    if is_ordered(view.snapshot, spans) { is_chained(view.snapshot) }
-  } by {
-    leaves_are_chained(view.snapshot, spans)
-  }
-
+  proof order_gives_chain(view.snapshot)
   proof only_a_root_is_empty(view.snapshot, capacity)
   visible = key_fault(keys_in(view, leaves), keys)
     else link_fault(view, walk, leaves)
@@ -273,17 +268,7 @@ fn pages_to_free(view: View, deleted: Int, capacity: Capacity) -> Int {
 
   var id = view.snapshot.root, merges = 0, levels = 0
   while not view.page(id).is_leaf() {
-    // The last `merges` branches on the way have to shrink if this page does, and no others.
-    invariant 0 <= merges <= levels
-    invariant if leaf_for(tree, deleted) is not none {
-      left = tree.pages.size - levels
-      shrinks = must_shrink(tree, id, deleted, capacity, left)
-      leaf_below(tree, id, deleted, left) is not none
-        and must_shrink(tree, tree.root, deleted, capacity, tree.pages.size)
-          == (shrinks and merges == levels)
-        and merges_below(tree, tree.root, deleted, capacity, tree.pages.size)
-          == merges_below(tree, id, deleted, capacity, left) + if shrinks { merges } else { 0 }
-    }
+    invariant counts_merges(tree, deleted, capacity, id, levels, merges)
 
     branch = view.page(id)
     slot = branch.keys.find_where(separator => deleted < separator) else branch.keys.size

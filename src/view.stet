@@ -69,44 +69,10 @@ pub fn View.walk(self) -> Walk {
 }
 
 fn View.walk_below(self, edit walk: Walk, visit: Visit) {
-  proved require is_record_of(@snapshot, walk) and 0 <= visit.depth <= walk.visits.size
-  proved require visit.depth > 0 or visit.id == @snapshot.root
-  proved require has_true_ranges(@snapshot, walk)
-  proved require if walk.disordered.is_empty() { is_on_route(@snapshot, visit) }
-
-  claim is_record_of(@snapshot, walk) and walk.visits.size >= old walk.visits.size
-  claim has_true_ranges(@snapshot, walk) and walk.disordered.size >= old walk.disordered.size
-  spec levels = @snapshot.pages.size - visit.depth
-  claim if walk.dead_ends.is_empty() {
-    old walk.dead_ends.is_empty()
-      and is_intact_below(@snapshot, visit.id, levels)
-      and leaves_among(@snapshot, walk.visits)
-        == leaves_among(@snapshot, old walk.visits) + leaves_below(@snapshot, visit.id, levels)
-  }
-
-  claim if walk.dead_ends.is_empty() {
-    depths_among(@snapshot, walk.visits)
-      == depths_among(@snapshot, old walk.visits)
-        + depths_below(@snapshot, visit.id, visit.depth, levels)
-  }
-
-  // No mark is lost, and a page that's marked here gets its children marked too.
-  claim page_at(@snapshot, visit.id) is none or walk.is_reached[visit.id]
-  claim every id, was_reached in old walk.is_reached {
-    if was_reached {
-      walk.is_reached[id]
-    } else {
-      not walk.is_reached[id] or has_marked_children(@snapshot, walk.is_reached, id)
-    }
-  }
-
-  claim every spans: List<Span> {
-    if is_next_visit(@snapshot, spans, old walk, visit) {
-      is_smooth(@snapshot, spans, walk) and every id, is_reached in walk.is_reached {
-        is_reached == ((old walk).is_reached[id] or is_below(@snapshot, spans, id, visit.id))
-      }
-    }
-  }
+  proved require may_visit(@snapshot, walk, visit)
+  claim has_recorded_subtree(@snapshot, old walk, walk, visit)
+  claim has_marked_subtree(@snapshot, old walk, walk, visit)
+  claim has_covered_span(@snapshot, old walk, walk, visit)
 
   if not @is_in_use(visit.id) or walk.is_reached[visit.id] {
     walk.dead_ends.push(visit.id)
@@ -115,58 +81,14 @@ fn View.walk_below(self, edit walk: Walk, visit: Visit) {
 
   walk.is_reached[visit.id] = true
   walk.visits.push(visit)
-  prove levels > 0
+  prove visit.depth < @snapshot.pages.size
   page = @page(visit.id)
   if not page.is_leaf() and not page.keys.is_sorted() { walk.disordered.push(visit.id) }
-  spec so_far = leaves_among(@snapshot, walk.visits)
-  spec depths_so_far = depths_among(@snapshot, walk.visits)
+  spec entered = walk
   for slot in 0..page.children.size {
-    invariant if walk.dead_ends.is_empty() {
-      old walk.dead_ends.is_empty()
-        and (every child in page.children[..slot] { is_intact_below(@snapshot, child, levels - 1) })
-        and leaves_among(@snapshot, walk.visits)
-          == so_far
-            + page.children[..slot].flat_map(child => leaves_below(@snapshot, child, levels - 1))
-    }
-
-    invariant if walk.dead_ends.is_empty() {
-      depths_among(@snapshot, walk.visits)
-        == depths_so_far + page.children[..slot].flat_map(
-          child => depths_below(@snapshot, child, visit.depth + 1, levels - 1)
-        )
-    }
-
-    invariant walk.is_reached.size == @snapshot.pages.size
-    invariant every child in page.children[..slot] {
-      page_at(@snapshot, child) is none or walk.is_reached[child]
-    }
-
-    invariant every id, was_reached in old walk.is_reached {
-      if was_reached or id == visit.id {
-        walk.is_reached[id]
-      } else {
-        not walk.is_reached[id] or has_marked_children(@snapshot, walk.is_reached, id)
-      }
-    }
-
-    invariant every spans: List<Span> {
-      if is_next_visit(@snapshot, spans, old walk, visit) {
-        span = spans[visit.id]
-        is_smooth(@snapshot, spans, walk) and every id, is_reached in walk.is_reached {
-          is_reached
-            == ((old walk).is_reached[id]
-              or id == visit.id
-              or starts_within(
-                @snapshot,
-                spans,
-                id,
-                span.height - 1,
-                span.low,
-                share_start(page, span, slot),
-              ))
-        }
-      }
-    }
+    invariant has_recorded_children(@snapshot, entered, walk, visit, page.children[..slot])
+    invariant has_marked_so_far(@snapshot, old walk, walk, visit, page.children[..slot])
+    invariant has_covered_shares(@snapshot, old walk, walk, visit, page, slot)
 
     @walk_below(edit walk, visit.child(page, slot))
   }

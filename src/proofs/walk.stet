@@ -1,6 +1,60 @@
-// Why `View.walk` finds what it claims to. First, it reaches every leaf of any tree. Then, it finds
-// nothing wrong in a tree that's in order, which is why a sound tree is never blamed.
+// Why `View.walk` finds what it claims to. It records the leaves in order, it marks every leaf of
+// any tree, and it finds nothing wrong in a tree that's in order, so a sound tree is never blamed.
+//
+// `before` and `after` are the walk on either side of one visit, or of its first few children.
 part of view
+
+spec fn may_visit(tree: Snapshot, walk: Walk, visit: Visit) -> Bool {
+  is_record_of(tree, walk)
+    and 0 <= visit.depth <= walk.visits.size
+    and (visit.depth > 0 or visit.id == tree.root)
+    and has_true_ranges(tree, walk)
+    and if walk.disordered.is_empty() { is_on_route(tree, visit) }
+}
+
+// Whether the walk is still true, and has gained just the leaves below the page, unless it has met
+// a dead end.
+spec fn has_recorded_subtree(tree: Snapshot, before: Walk, after: Walk, visit: Visit) -> Bool {
+  levels = tree.pages.size - visit.depth
+  has_only_grown(tree, before, after)
+    and if after.dead_ends.is_empty() {
+      before.dead_ends.is_empty()
+        and is_intact_below(tree, visit.id, levels)
+        and leaves_among(tree, after.visits)
+          == leaves_among(tree, before.visits) + leaves_below(tree, visit.id, levels)
+        and depths_among(tree, after.visits)
+          == depths_among(tree, before.visits) + depths_below(tree, visit.id, visit.depth, levels)
+    }
+}
+
+// The same of the children that are `done`, where `before` already has the page itself.
+spec fn has_recorded_children(
+  tree: Snapshot,
+  before: Walk,
+  after: Walk,
+  visit: Visit,
+  done: [PageId],
+) -> Bool {
+  levels = tree.pages.size - visit.depth - 1
+  has_only_grown(tree, before, after)
+    and if after.dead_ends.is_empty() {
+      before.dead_ends.is_empty()
+        and (every child in done { is_intact_below(tree, child, levels) })
+        and leaves_among(tree, after.visits)
+          == leaves_among(tree, before.visits)
+            + done.flat_map(child => leaves_below(tree, child, levels))
+        and depths_among(tree, after.visits)
+          == depths_among(tree, before.visits)
+            + done.flat_map(child => depths_below(tree, child, visit.depth + 1, levels))
+    }
+}
+
+spec fn has_only_grown(tree: Snapshot, before: Walk, after: Walk) -> Bool {
+  is_record_of(tree, after)
+    and has_true_ranges(tree, after)
+    and after.visits.size >= before.visits.size
+    and after.disordered.size >= before.disordered.size
+}
 
 // Whether each of the page's children is marked, unless it's free.
 spec fn has_marked_children(tree: Snapshot, is_reached: [Bool], id: Int) -> Bool {
@@ -8,6 +62,38 @@ spec fn has_marked_children(tree: Snapshot, is_reached: [Bool], id: Int) -> Bool
   every child in page.children {
     page_at(tree, child) is none or is_reached.get(child) == true
   }
+}
+
+// Whether no mark is lost, and a page that has been newly marked has its children marked too.
+spec fn has_marked_subtree(tree: Snapshot, before: Walk, after: Walk, visit: Visit) -> Bool {
+  (page_at(tree, visit.id) is none or after.is_reached.get(visit.id) == true)
+    and every id, was_reached in before.is_reached {
+      if was_reached {
+        after.is_reached.get(id) == true
+      } else {
+        after.is_reached.get(id) == false or has_marked_children(tree, after.is_reached, id)
+      }
+    }
+}
+
+// The same, except that the page itself has only had the children that are `done` marked.
+spec fn has_marked_so_far(
+  tree: Snapshot,
+  before: Walk,
+  after: Walk,
+  visit: Visit,
+  done: [PageId],
+) -> Bool {
+  (every child in done {
+    page_at(tree, child) is none or after.is_reached.get(child) == true
+  })
+    and every id, was_reached in before.is_reached {
+      if was_reached or id == visit.id {
+        after.is_reached.get(id) == true
+      } else {
+        after.is_reached.get(id) == false or has_marked_children(tree, after.is_reached, id)
+      }
+    }
 }
 
 proof fn leaves_are_marked(tree: Snapshot, is_reached: [Bool], id: PageId, levels: Int) {
@@ -76,6 +162,41 @@ spec fn is_next_visit(tree: Snapshot, spans: [Span], walk: Walk, visit: Visit) -
     and every id, is_reached in walk.is_reached {
       not (is_reached and is_below(tree, spans, id, visit.id))
     }
+}
+
+// Whether, in a tree that's in order, the visit has found nothing wrong and marked just the pages
+// in its span.
+spec fn has_covered_span(tree: Snapshot, before: Walk, after: Walk, visit: Visit) -> Bool {
+  every spans: List<Span> {
+    if is_next_visit(tree, spans, before, visit) {
+      is_smooth(tree, spans, after) and every id, is_reached in after.is_reached {
+        is_reached == (before.is_reached.get(id) == true or is_below(tree, spans, id, visit.id))
+      }
+    }
+  }
+}
+
+// The same of the page itself, and the shares of its children before `slot`.
+spec fn has_covered_shares(
+  tree: Snapshot,
+  before: Walk,
+  after: Walk,
+  visit: Visit,
+  page: Page,
+  slot: Int,
+) -> Bool {
+  every spans: List<Span> {
+    if is_next_visit(tree, spans, before, visit) {
+      span = spans[visit.id]
+      end = share_start(page, span, slot)
+      is_smooth(tree, spans, after) and every id, is_reached in after.is_reached {
+        is_reached
+          == (before.is_reached.get(id) == true
+            or id == visit.id
+            or starts_within(tree, spans, id, span.height - 1, span.low, end))
+      }
+    }
+  }
 }
 
 // Where the share of the branch's child at `slot` starts, or else where the branch's span ends.
