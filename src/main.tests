@@ -4,7 +4,9 @@ import server/scenarios { CommandResult, run_command, write_file }
 
 const borrow_workload: Str = embed "../workloads/borrow.txt"
 const figure_workload: Str = embed "../workloads/figure.txt"
+const marking_workload: Str = embed "../workloads/marking.txt"
 const term_workload: Str = embed "../workloads/term.txt"
+const readme: Str = embed "../README.md"
 const golden_files = embed "golden/"
 
 // The report that's saved under this name in golden/.
@@ -28,6 +30,19 @@ test "a harmless difference is labeled and drawn" with scenarios {
   with_tool(() => {
     expect run_command("borrow.txt") == CommandResult { stdout: golden("borrow.txt") }
     expect run_command("", input: borrow_workload) == CommandResult { stdout: golden("borrow.txt") }
+  })
+}
+
+fn indented(text: Str) -> Text {
+  text.lines().map(line => if line.is_empty() { "\n" } else { "    {line}\n" }).join("")
+}
+
+test "the examples in README.md run as they're shown" with scenarios {
+  (input, options, exit_code) = each((borrow_workload, "", 0), (marking_workload, "--draw off", 1))
+  with_tool(() => {
+    result = run_command(options, input: input)
+    expect result.exit_code == exit_code
+    expect readme.contains(indented(input)) and readme.contains(indented(result.stdout))
   })
 }
 
